@@ -2,9 +2,87 @@
 
 pub module
 
-import ./sequence
+import ./selection { Candidate, select }
+import ./sequence { starting_at }
 import ./state
 
 pub trait State = state.State
 pub type Sequence<S: State> = sequence.Sequence<S>
 pub type Step<Label: Owned> = sequence.Step<Label>
+pub type Limit = selection.Limit
+pub type Limits = selection.Limits
+pub type Dropped = selection.Dropped
+
+// One way to go on from a state.
+pub data Extension<S: State> {
+  label: S.Label,
+  // What this step adds to the sequence's score. Higher is better, so a cost is negative.
+  score: Int,
+  // Where the step leads.
+  state: S,
+}
+
+// A sequence's score plus that of one of its extensions doesn't fit in an Int.
+pub data ScoreOverflow { sequence_score: Int, step_score: Int }
+
+ScoreOverflow is Shown {
+  fn text(self) -> Text {
+    "a step of {@step_score} after a score of {@sequence_score} doesn't fit in an Int"
+  }
+}
+
+// A search that its caller takes forward a step at a time.
+pub type Beam<S: State> {
+  pub readonly limits: Limits,
+  // The sequences that the next step will extend, best first.
+  pub readonly live: List<Sequence<S>>,
+  // How many candidates gave way to one with the same key and at least their score.
+  pub readonly merged: Size,
+  pub readonly dropped: Dropped,
+}
+
+// Returns a beam whose only sequence is at `start`, with no steps and a score of 0.
+pub fn Beam.new(take start: S, limits: Limits) -> Beam<S> {
+  Beam { limits, live: [starting_at(start)], merged: 0, dropped: Dropped {} }
+}
+
+// Takes one step. It calls `expand` once for each live sequence, best first, and a sequence that
+// gets no extensions is a dead end. If the step fails, the beam is left as it was.
+pub fn Beam.advance<S: State, E>(edit self, expand: fn(S) -> List<Extension<S>> fails E)
+    fails ScoreOverflow | E {
+  @advance_with(@live.map(parent => expand(parent.state)))
+}
+
+// Takes one step, given a list of extensions for each of `live`, in the same order. That suits a
+// caller who scores the whole beam at once. If the step fails, the beam is left as it was.
+pub fn Beam.advance_with(edit self, take extensions: List<List<Extension<S>>>) fails ScoreOverflow {
+  require extensions.size == @live.size
+
+  chosen = select(candidates_from(@live, extensions), @limits)
+  @live = chosen.survivors.map(survivor => built(@live, survivor))
+  @merged += chosen.merged
+  @dropped.by_width += chosen.dropped.by_width
+  @dropped.by_group += chosen.dropped.by_group
+}
+
+fn candidates_from<S: State>(
+  live: [Sequence<S>],
+  take extensions: List<List<Extension<S>>>,
+) -> List<Candidate<S>> fails ScoreOverflow {
+  var candidates = List<Candidate<S>>()
+  for parent, offered in take extensions {
+    sequence_score = live[parent].score
+    for extension in take offered {
+      step = Step { label: extension.label, score: extension.score }
+      score = sequence_score.checked_add(step.score)
+        else fail ScoreOverflow { sequence_score, step_score: step.score }
+      candidates.push(Candidate { parent, step, state: extension.state, score })
+    }
+  }
+
+  candidates
+}
+
+fn built<S: State>(live: [Sequence<S>], candidate: Candidate<S>) -> Sequence<S> {
+  live[candidate.parent].followed_by(candidate.step, candidate.state)
+}

@@ -1,0 +1,82 @@
+// Its key is its name, and its group is the name's first letter.
+data Place { name: Text }
+
+Place is State {
+  Label = Text
+  fn key(self) -> Text { @name }
+  fn group(self) -> Text { @name.first_bytes(1) }
+}
+
+fn to(name: Str, score: Int) -> Extension<Place> {
+  Extension { label: name, score, state: Place { name } }
+}
+
+fn from_home(width: Limit, per_group: Limit) -> Beam<Place> {
+  Beam.new(Place { name: "home" }, Limits { width, per_group })
+}
+
+fn described(sequences: [Sequence<Place>]) -> Text {
+  sequences.map(route => "{route.labels().join(">")} {route.score}").join(", ")
+}
+
+test "the beam keeps a second best that later wins" {
+  var beam = from_home(2, 2)
+  beam.advance(_ => [to("inn", 5), to("mill", 4), to("pond", 3)])
+  expect described(beam.live) == "inn 5, mill 4"
+
+  beam.advance(place => if place.name == "mill" { [to("farm", 9)] } else { [to("well", 1)] })
+  expect described(beam.live) == "mill>farm 13, inn>well 6"
+}
+
+test "merges and drops add up over the steps" {
+  var beam = from_home(2, 1)
+  beam.advance_with([[to("mill", 5), to("moor", 4), to("inn", 3), to("pond", 2)]])
+  beam.advance_with([
+    [to("farm", 0), to("well", -9)],
+    [to("farm", 3), to("ford", 2), to("bog", -9)],
+  ])
+  expect described(beam.live) == "inn>farm 6, mill>well -4"
+  expect beam.merged == 1 and beam.dropped == Dropped { by_width: 2, by_group: 2 }
+}
+
+test "a tie goes to the better parent, and then to the earlier extension" {
+  var beam = from_home(3, 3)
+  beam.advance_with([[to("inn", 1), to("mill", 2)]])
+  beam.advance_with([[to("well", 0), to("farm", 0)], [to("bog", 1), to("farm", 1), to("pond", 1)]])
+  expect described(beam.live) == "mill>well 2, mill>farm 2, inn>bog 2"
+}
+
+test "a dead end isn't a drop, and an empty beam stays empty" {
+  var beam = from_home(1, 1)
+  beam.advance(_ => [])
+  beam.advance(_ => [to("inn", 1)])
+  expect beam.live.is_empty() and beam.dropped.total() == 0
+}
+
+test "a score that overflows fails the step, and changes nothing" {
+  (extreme, further) = each((Int.max_value(), 1), (Int.min_value(), -1))
+  var beam = from_home(1, 1)
+  beam.advance(_ => [to("inn", extreme)])
+  expect beam.advance(_ => [
+    to("mill", 0),
+    to("mill", 0),
+    to("pond", 0),
+    to("well", further),
+  ]) fails ScoreOverflow { .. }
+  expect described(beam.live) == "inn {extreme}"
+  expect beam.merged == 0 and beam.dropped.total() == 0
+}
+
+data NoMap {}
+
+test "a failure of the caller's own passes through, and changes nothing" {
+  var beam = from_home(2, 2)
+  beam.advance(_ => [to("inn", 2), to("mill", 1)])
+  expect beam.advance(place => if place.name == "inn" {
+    [to("well", 1)]
+  } else {
+    fail NoMap {}
+  }) fails NoMap {}
+
+  expect described(beam.live) == "inn 2, mill 1"
+}
