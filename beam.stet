@@ -2,7 +2,7 @@
 
 pub module
 
-import ./selection { Candidate, select }
+import ./selection { Candidate, rank_of, select }
 import ./sequence { starting_at }
 import ./state
 
@@ -20,6 +20,8 @@ pub data Extension<S: State> {
   score: Int,
   // Where the step leads.
   state: S,
+  // Whether the sequence ends here. If so it's set aside, and takes no room in the beam.
+  is_finished: Bool = false,
 }
 
 // A sequence's score plus that of one of its extensions doesn't fit in an Int.
@@ -39,11 +41,13 @@ pub type Beam<S: State> {
   // How many candidates gave way to one with the same key and at least their score.
   pub readonly merged: Size,
   pub readonly dropped: Dropped,
+  // The best finished sequence for each key.
+  set_aside: Map<S.Identity, Sequence<S>>,
 }
 
 // Returns a beam whose only sequence is at `start`, with no steps and a score of 0.
 pub fn Beam.new(take start: S, limits: Limits) -> Beam<S> {
-  Beam { limits, live: [starting_at(start)], merged: 0, dropped: Dropped {} }
+  Beam { limits, live: [starting_at(start)], merged: 0, dropped: Dropped {}, set_aside: Map() }
 }
 
 // Takes one step. It calls `expand` once for each live sequence, best first, and a sequence that
@@ -58,29 +62,60 @@ pub fn Beam.advance<S: State, E>(edit self, expand: fn(S) -> List<Extension<S>> 
 pub fn Beam.advance_with(edit self, take extensions: List<List<Extension<S>>>) fails ScoreOverflow {
   require extensions.size == @live.size
 
-  chosen = select(candidates_from(@live, extensions), @limits)
+  // Only this can fail, so it comes before any change.
+  (continuing, finishing) = candidates_from(@live, extensions)
+
+  @merged += keep_finished(edit @set_aside, @live, finishing)
+  chosen = select(continuing, @limits)
   @live = chosen.survivors.map(survivor => built(@live, survivor))
   @merged += chosen.merged
   @dropped.by_width += chosen.dropped.by_width
   @dropped.by_group += chosen.dropped.by_group
 }
 
+// Returns the best sequence that has finished with each key, best first. If several tie, they're in
+// the order in which their keys first finished.
+pub fn Beam.finished(self) -> List<Sequence<S>> {
+  var ranked = @set_aside.values()
+  ranked.sort_by_int(result => rank_of(result.score))
+  ranked
+}
+
+// Returns the candidates that would go on, and those that are finished.
 fn candidates_from<S: State>(
   live: [Sequence<S>],
   take extensions: List<List<Extension<S>>>,
-) -> List<Candidate<S>> fails ScoreOverflow {
-  var candidates = List<Candidate<S>>()
+) -> (List<Candidate<S>>, List<Candidate<S>>) fails ScoreOverflow {
+  var continuing = List<Candidate<S>>(), finishing = List<Candidate<S>>()
   for parent, offered in take extensions {
     sequence_score = live[parent].score
     for extension in take offered {
       step = Step { label: extension.label, score: extension.score }
       score = sequence_score.checked_add(step.score)
         else fail ScoreOverflow { sequence_score, step_score: step.score }
-      candidates.push(Candidate { parent, step, state: extension.state, score })
+      candidate = Candidate { parent, step, state: extension.state, score }
+      if extension.is_finished { finishing.push(candidate) } else { continuing.push(candidate) }
     }
   }
 
-  candidates
+  (continuing, finishing)
+}
+
+// Keeps each candidate that beats what has finished with its key. Returns how many sequences were
+// merged away, whether old or new.
+fn keep_finished<S: State>(
+  edit set_aside: Map<S.Identity, Sequence<S>>,
+  live: [Sequence<S>],
+  finishing: [Candidate<S>],
+) -> Int {
+  size_before = set_aside.size
+  for candidate in finishing {
+    key = candidate.state.key()
+    if set_aside.get(key) is some(rival) and rival.score >= candidate.score { continue }
+    set_aside[key] = built(live, candidate)
+  }
+
+  finishing.size - (set_aside.size - size_before)
 }
 
 fn built<S: State>(live: [Sequence<S>], candidate: Candidate<S>) -> Sequence<S> {

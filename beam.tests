@@ -11,6 +11,10 @@ fn to(name: Str, score: Int) -> Extension<Place> {
   Extension { label: name, score, state: Place { name } }
 }
 
+fn ending_at(name: Str, score: Int) -> Extension<Place> {
+  Extension { ..to(name, score), is_finished: true }
+}
+
 fn from_home(width: Limit, per_group: Limit) -> Beam<Place> {
   Beam.new(Place { name: "home" }, Limits { width, per_group })
 }
@@ -79,4 +83,34 @@ test "a failure of the caller's own passes through, and changes nothing" {
   }) fails NoMap {}
 
   expect described(beam.live) == "inn 2, mill 1"
+}
+
+test "finished sequences take no room, and no limit applies to them" {
+  var beam = from_home(1, 1)
+  beam.advance(_ => [ending_at("moor", 7), to("mill", 1), ending_at("market", 9)])
+  beam.advance(_ => [ending_at("meadow", 7)])
+  expect described(beam.finished()) == "market 9, mill>meadow 8, moor 7"
+  expect beam.live.is_empty() and beam.dropped.total() == 0
+}
+
+test "a sequence can both end at a state and go on from it" {
+  var beam = from_home(1, 1)
+  beam.advance(_ => [ending_at("inn", 2), to("inn", 1)])
+  expect described(beam.finished()) == "inn 2" and described(beam.live) == "inn 1"
+  expect beam.merged == 0
+}
+
+test "a finished sequence gives way only to a better one with its key" {
+  var beam = from_home(1, 1)
+  beam.advance(_ => [ending_at("inn", 5), ending_at("well", 5), ending_at("bog", 5), to("mill", 0)])
+  beam.advance(_ => [ending_at("inn", 4), ending_at("well", 5), ending_at("bog", 6)])
+  expect described(beam.finished()) == "mill>bog 6, inn 5, well 5"
+  expect beam.merged == 3
+}
+
+test "a step that fails sets nothing aside" {
+  var beam = from_home(1, 1)
+  beam.advance(_ => [to("inn", Int.max_value())])
+  expect beam.advance(_ => [ending_at("mill", 0), ending_at("well", 1)]) fails ScoreOverflow { .. }
+  expect beam.finished().is_empty()
 }

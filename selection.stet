@@ -34,8 +34,7 @@ internal data Selection<S: State> { survivors: List<Candidate<S>>, merged: Size,
 // Merging isn't a pass of its own, since one key may turn up in several groups. If the best of them
 // were then dropped from a full group, the others would have been lost for nothing.
 internal fn select<S: State>(take candidates: List<Candidate<S>>, limits: Limits) -> Selection<S> {
-  // Plain negation would overflow on the lowest Int.
-  candidates.sort_by_int(candidate => -1 - candidate.score)
+  candidates.sort_by_int(candidate => rank_of(candidate.score))
 
   var survivors = List<Candidate<S>>(), merged: Size = 0, dropped = Dropped {}
   var keys = Set<S.Identity>(), group_sizes = Map<S.Group, Int>()
@@ -59,3 +58,6 @@ internal fn select<S: State>(take candidates: List<Candidate<S>>, limits: Limits
 
   Selection { survivors, merged, dropped }
 }
+
+// A sort key that puts the highest score first. Plain negation would overflow on the lowest Int.
+internal fn rank_of(score: Int) -> Int { -1 - score }
