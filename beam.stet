@@ -33,6 +33,37 @@ ScoreOverflow is Shown {
   }
 }
 
+pub data Outcome<S: State> {
+  // The best sequence that finished with each key, best first.
+  finished: List<Sequence<S>>,
+  // What was still in the beam when the steps ran out, best first.
+  unfinished: List<Sequence<S>>,
+  // How many candidates gave way to one with the same key and at least their score.
+  merged: Size,
+  dropped: Dropped,
+}
+
+// Whether a limit cost any candidate its place. If not, and states with one key really are
+// interchangeable, the results are the best that there are in that many steps.
+pub fn Outcome.has_dropped(self) -> Bool { @dropped.total() > 0 }
+
+// Extends the best sequences from `start`, until none can go on or they have `max_steps` steps.
+// `expand` lists the ways to go on from a state, and a failure of its own ends the search.
+pub fn search<S: State, E>(
+  take start: S,
+  limits: Limits,
+  max_steps: Size,
+  expand: fn(S) -> List<Extension<S>> fails E,
+) -> Outcome<S> fails ScoreOverflow | E {
+  var beam = Beam.new(start, limits)
+  for _ in 0..max_steps {
+    if beam.live.is_empty() { break }
+    beam.advance(expand)
+  }
+
+  beam.outcome()
+}
+
 // A search that its caller takes forward a step at a time.
 pub type Beam<S: State> {
   pub readonly limits: Limits,
@@ -79,6 +110,11 @@ pub fn Beam.finished(self) -> List<Sequence<S>> {
   var ranked = @set_aside.values()
   ranked.sort_by_int(result => rank_of(result.score))
   ranked
+}
+
+// Returns the results so far. The beam can still be advanced.
+pub fn Beam.outcome(self) -> Outcome<S> {
+  Outcome { finished: @finished(), unfinished: @live, merged: @merged, dropped: @dropped }
 }
 
 // Returns the candidates that would go on, and those that are finished.

@@ -114,3 +114,35 @@ test "a step that fails sets nothing aside" {
   expect beam.advance(_ => [ending_at("mill", 0), ending_at("well", 1)]) fails ScoreOverflow { .. }
   expect beam.finished().is_empty()
 }
+
+// The quick start, by the inn, is the slow way to town. The pond leads back to itself.
+fn roads(place: Place) -> List<Extension<Place>> {
+  match place.name {
+    "home" => [to("inn", -1), to("mill", -2), to("pond", -3)]
+    "inn" => [ending_at("town", -9)]
+    "mill" => [ending_at("town", -2)]
+    else => [to("pond", -1)]
+  }
+}
+
+fn search_roads(width: Limit, max_steps: Size) -> Outcome<Place> {
+  search(Place { name: "home" }, Limits { width, per_group: width }, max_steps, roads)
+}
+
+test "a narrow search ends when its beam empties, and says that it dropped something" {
+  outcome = search_roads(1, 1 << 56)
+  expect described(outcome.finished) == "inn>town -10" and outcome.unfinished.is_empty()
+  expect outcome.has_dropped()
+}
+
+test "a search that could go on forever returns what's left after its last step" {
+  outcome = search_roads(3, 3)
+  expect described(outcome.finished) == "mill>town -4"
+  expect described(outcome.unfinished) == "pond>pond>pond -5"
+  expect outcome.merged == 1 and not outcome.has_dropped()
+}
+
+test "a search of no steps returns its start" {
+  outcome = search_roads(3, 0)
+  expect outcome.finished.is_empty() and outcome.unfinished.map(route => route.size) == [0]
+}
