@@ -34,11 +34,59 @@ internal data Selection<S: State> { survivors: List<Candidate<S>>, merged: Size,
 // Merging isn't a pass of its own, since one key may turn up in several groups. If the best of them
 // were then dropped from a full group, the others would have been lost for nothing.
 internal fn select<S: State>(take candidates: List<Candidate<S>>, limits: Limits) -> Selection<S> {
+  claim result.survivors.size <= limits.width
+  claim every group: S.Group { count_in(group, result.survivors) <= limits.per_group }
+  claim is_ranked_without_duplicates(result.survivors)
+  claim every survivor in result.survivors {
+    any candidate in old candidates { identical(survivor, candidate) }
+  }
+
+  claim result.survivors.size + result.merged + result.dropped.total() == old candidates.size
+  claim every candidate in old candidates {
+    is_matched(candidate, result.survivors)
+      or (result.dropped.total() > 0 and is_crowded_out(candidate, result.survivors, limits))
+  }
+
+  // Whatever the limits are, nobody loses out to a worse member of their own group.
+  claim every candidate in old candidates {
+    every survivor in result.survivors {
+      if survivor.state.group() == candidate.state.group() and survivor.score < candidate.score {
+        is_matched(candidate, result.survivors)
+      }
+    }
+  }
+
   candidates.sort_by_int(candidate => rank_of(candidate.score))
+  spec ranked = candidates
 
   var survivors = List<Candidate<S>>(), merged: Size = 0, dropped = Dropped {}
   var keys = Set<S.Identity>(), group_sizes = Map<S.Group, Int>()
-  for candidate in take candidates {
+  for at, candidate in take candidates {
+    invariant survivors.size <= limits.width
+    invariant survivors.size + merged + dropped.total() == at
+    invariant every key: S.Identity {
+      keys.has(key) == any survivor in survivors { survivor.state.key() == key }
+    }
+
+    invariant every group: S.Group {
+      (group_sizes.get(group) else 0) == count_in(group, survivors)
+    }
+
+    invariant every group: S.Group { count_in(group, survivors) <= limits.per_group }
+    invariant is_ranked_without_duplicates(survivors)
+    invariant every survivor in survivors {
+      any earlier in ranked[..at] { identical(survivor, earlier) }
+    }
+
+    invariant every survivor in survivors {
+      every later in ranked[at..] { survivor.score >= later.score }
+    }
+
+    invariant every earlier in ranked[..at] {
+      is_matched(earlier, survivors)
+        or (dropped.total() > 0 and is_crowded_out(earlier, survivors, limits))
+    }
+
     key = candidate.state.key()
     if keys.has(key) {
       merged += 1
@@ -61,3 +109,39 @@ internal fn select<S: State>(take candidates: List<Candidate<S>>, limits: Limits
 
 // A sort key that puts the highest score first. Plain negation would overflow on the lowest Int.
 internal fn rank_of(score: Int) -> Int { -1 - score }
+
+// The claims above are written in terms of these definitions.
+
+internal spec fn count_in<S: State>(group: S.Group, survivors: [Candidate<S>]) -> Int {
+  survivors.count(survivor => survivor.state.group() == group)
+}
+
+internal spec fn is_ranked_without_duplicates<S: State>(survivors: [Candidate<S>]) -> Bool {
+  every j in 0..survivors.size {
+    every i in 0..j {
+      survivors[i].score >= survivors[j].score
+        and survivors[i].state.key() != survivors[j].state.key()
+    }
+  }
+}
+
+// The candidate survived, or one with its key that's at least as good did.
+internal spec fn is_matched<S: State>(candidate: Candidate<S>, survivors: [Candidate<S>]) -> Bool {
+  any survivor in survivors {
+    survivor.state.key() == candidate.state.key() and survivor.score >= candidate.score
+  }
+}
+
+// The beam, or the candidate's group, is full of survivors that are at least as good.
+internal spec fn is_crowded_out<S: State>(
+  candidate: Candidate<S>,
+  survivors: [Candidate<S>],
+  limits: Limits,
+) -> Bool {
+  group = candidate.state.group()
+  (survivors.size == limits.width
+      and every survivor in survivors { survivor.score >= candidate.score })
+    or (count_in(group, survivors) == limits.per_group and every survivor in survivors {
+      if survivor.state.group() == group { survivor.score >= candidate.score }
+    })
+}
