@@ -75,6 +75,8 @@ pub type Beam<S: State> {
   // The best finished sequence for each key.
   set_aside: Map<S.Identity, Sequence<S>>,
 }
+  claim is_within(@limits, @live)
+  claim is_ranked_and_distinct(@live)
 
 // Returns a beam whose only sequence is at `start`, with no steps and a score of 0.
 pub fn Beam.new(take start: S, limits: Limits) -> Beam<S> {
@@ -92,6 +94,37 @@ pub fn Beam.advance<S: State, E>(edit self, expand: fn(S) -> List<Extension<S>> 
 // caller who scores the whole beam at once. If the step fails, the beam is left as it was.
 pub fn Beam.advance_with(edit self, take extensions: List<List<Extension<S>>>) fails ScoreOverflow {
   require extensions.size == @live.size
+  claim fails == any parent, offered in old extensions {
+    any extension in offered { overflows((old @live)[parent], extension) }
+  }
+
+  claim if fails { identical(self, old self) }
+  claim @limits == old @limits and @dropped.total() >= (old @dropped).total()
+
+  // Each live sequence is an old one, followed by one of the extensions that it was given.
+  claim if succeeds {
+    every child in @live {
+      any parent, offered in old extensions {
+        any extension in offered {
+          not extension.is_finished and is_extended(child, (old @live)[parent], extension)
+        }
+      }
+    }
+  }
+
+  // A candidate is only lost if there's no room for it among those that are as good, and then
+  // that's reported.
+  claim if succeeds {
+    every parent, offered in old extensions {
+      every extension in offered {
+        score = (old @live)[parent].score + extension.score
+        extension.is_finished
+          or has_match(@live, extension.state, score)
+          or (@dropped.total() > (old @dropped).total()
+            and has_no_room(@live, @limits, extension.state, score))
+      }
+    }
+  }
 
   // Only this can fail, so it comes before any change.
   (continuing, finishing) = candidates_from(@live, extensions)
@@ -122,10 +155,41 @@ fn candidates_from<S: State>(
   live: [Sequence<S>],
   take extensions: List<List<Extension<S>>>,
 ) -> (List<Candidate<S>>, List<Candidate<S>>) fails ScoreOverflow {
+  require extensions.size == live.size
+  claim fails == any parent, offered in old extensions {
+    any extension in offered { overflows(live[parent], extension) }
+  }
+
+  claim if succeeds {
+    every parent, offered in old extensions {
+      are_listed(offered, live, parent, result.0, result.1)
+    }
+  }
+
+  claim if succeeds {
+    all_come_from(result.0, live, old extensions, false)
+      and all_come_from(result.1, live, old extensions, true)
+  }
+
   var continuing = List<Candidate<S>>(), finishing = List<Candidate<S>>()
+  spec given = extensions
   for parent, offered in take extensions {
+    invariant all_come_from(continuing, live, given, false)
+      and all_come_from(finishing, live, given, true)
+    invariant every earlier in 0..parent {
+      are_listed(given[earlier], live, earlier, continuing, finishing)
+    }
+
     sequence_score = live[parent].score
-    for extension in take offered {
+    for at, extension in take offered {
+      invariant all_come_from(continuing, live, given, false)
+        and all_come_from(finishing, live, given, true)
+      invariant every earlier in 0..parent {
+        are_listed(given[earlier], live, earlier, continuing, finishing)
+      }
+
+      invariant are_listed(given[parent][..at], live, parent, continuing, finishing)
+
       step = Step { label: extension.label, score: extension.score }
       score = sequence_score.checked_add(step.score)
         else fail ScoreOverflow { sequence_score, step_score: step.score }
@@ -156,4 +220,103 @@ fn keep_finished<S: State>(
 
 fn built<S: State>(live: [Sequence<S>], candidate: Candidate<S>) -> Sequence<S> {
   live[candidate.parent].followed_by(candidate.step, candidate.state)
+}
+
+// The claims above are written in terms of these definitions.
+
+pub spec fn is_within<S: State>(limits: Limits, sequences: [Sequence<S>]) -> Bool {
+  sequences.size <= limits.width
+    and every group: S.Group { size_of_group(group, sequences) <= limits.per_group }
+}
+
+spec fn size_of_group<S: State>(group: S.Group, sequences: [Sequence<S>]) -> Int {
+  sequences.count(member => member.state.group() == group)
+}
+
+// The best come first, and no two have the same key.
+pub spec fn is_ranked_and_distinct<S: State>(sequences: [Sequence<S>]) -> Bool {
+  every j in 0..sequences.size {
+    every i in 0..j {
+      sequences[i].score >= sequences[j].score
+        and sequences[i].state.key() != sequences[j].state.key()
+    }
+  }
+}
+
+// One of the sequences has this state's key, and at least this score.
+pub spec fn has_match<S: State>(sequences: [Sequence<S>], reached: S, score: Int) -> Bool {
+  any kept in sequences { kept.state.key() == reached.key() and kept.score >= score }
+}
+
+// The beam, or this state's group, is full of sequences that have at least this score.
+pub spec fn has_no_room<S: State>(
+  live: [Sequence<S>],
+  limits: Limits,
+  reached: S,
+  score: Int,
+) -> Bool {
+  group = reached.group()
+  (live.size == limits.width and every kept in live { kept.score >= score })
+    or (size_of_group(group, live) == limits.per_group and every kept in live {
+      if kept.state.group() == group { kept.score >= score }
+    })
+}
+
+pub spec fn is_extended<S: State>(
+  child: Sequence<S>,
+  parent: Sequence<S>,
+  extension: Extension<S>,
+) -> Bool {
+  identical(child.state, extension.state)
+    and identical(
+      child.history(),
+      parent.history() + [Step { label: extension.label, score: extension.score }],
+    )
+}
+
+spec fn overflows<S: State>(parent: Sequence<S>, extension: Extension<S>) -> Bool {
+  not (Int.min_value() <= parent.score + extension.score <= Int.max_value())
+}
+
+spec fn stands_for<S: State>(
+  candidate: Candidate<S>,
+  live: [Sequence<S>],
+  parent: Int,
+  extension: Extension<S>,
+) -> Bool {
+  candidate.parent == parent
+    and 0 <= parent < live.size
+    and candidate.score == live[parent].score + extension.score
+    and identical(candidate.state, extension.state)
+    and identical(candidate.step, Step { label: extension.label, score: extension.score })
+}
+
+spec fn all_come_from<S: State>(
+  candidates: [Candidate<S>],
+  live: [Sequence<S>],
+  extensions: [List<Extension<S>>],
+  is_finished: Bool,
+) -> Bool {
+  every candidate in candidates {
+    candidate.parent < extensions.size and any extension in extensions[candidate.parent] {
+      extension.is_finished == is_finished
+        and stands_for(candidate, live, candidate.parent, extension)
+    }
+  }
+}
+
+spec fn are_listed<S: State>(
+  offered: [Extension<S>],
+  live: [Sequence<S>],
+  parent: Int,
+  continuing: [Candidate<S>],
+  finishing: [Candidate<S>],
+) -> Bool {
+  every extension in offered {
+    if extension.is_finished {
+      any candidate in finishing { stands_for(candidate, live, parent, extension) }
+    } else {
+      any candidate in continuing { stands_for(candidate, live, parent, extension) }
+    }
+  }
 }
