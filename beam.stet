@@ -55,6 +55,12 @@ pub fn search<S: State, E>(
   max_steps: Size,
   expand: fn(S) -> List<Extension<S>> fails E,
 ) -> Outcome<S> fails ScoreOverflow | E {
+  claim if succeeds {
+    is_ranked_and_distinct(result.finished)
+      and is_ranked_and_distinct(result.unfinished)
+      and is_within(limits, result.unfinished)
+  }
+
   var beam = Beam.new(start, limits)
   for _ in 0..max_steps {
     if beam.live.is_empty() { break }
@@ -77,9 +83,13 @@ pub type Beam<S: State> {
 }
   claim is_within(@limits, @live)
   claim is_ranked_and_distinct(@live)
+  claim is_keyed(@set_aside)
 
 // Returns a beam whose only sequence is at `start`, with no steps and a score of 0.
 pub fn Beam.new(take start: S, limits: Limits) -> Beam<S> {
+  claim result.limits == limits and result.results().is_empty() and result.dropped.total() == 0
+  claim result.live is [only] and only.size == 0 and identical(only.state, old start)
+
   Beam { limits, live: [starting_at(start)], merged: 0, dropped: Dropped {}, set_aside: Map() }
 }
 
@@ -87,6 +97,9 @@ pub fn Beam.new(take start: S, limits: Limits) -> Beam<S> {
 // gets no extensions is a dead end. If the step fails, the beam is left as it was.
 pub fn Beam.advance<S: State, E>(edit self, expand: fn(S) -> List<Extension<S>> fails E)
     fails ScoreOverflow | E {
+  claim if fails { identical(self, old self) }
+  claim @limits == old @limits
+
   @advance_with(@live.map(parent => expand(parent.state)))
 }
 
@@ -126,6 +139,31 @@ pub fn Beam.advance_with(edit self, take extensions: List<List<Extension<S>>>) f
     }
   }
 
+  // A finished sequence, old or new, only gives way to one with its key that's at least as good.
+  claim every earlier in (old self).results() {
+    has_match(@results(), earlier.state, earlier.score)
+  }
+
+  claim if succeeds {
+    every parent, offered in old extensions {
+      every extension in offered {
+        if extension.is_finished {
+          has_match(@results(), extension.state, (old @live)[parent].score + extension.score)
+        }
+      }
+    }
+  }
+
+  // Each finished sequence was there before, or comes from an extension that finishes.
+  claim every found in @results() {
+    (any earlier in (old self).results() { identical(found, earlier) })
+      or any parent, offered in old extensions {
+        any extension in offered {
+          extension.is_finished and is_extended(found, (old @live)[parent], extension)
+        }
+      }
+  }
+
   // Only this can fail, so it comes before any change.
   (continuing, finishing) = candidates_from(@live, extensions)
 
@@ -140,13 +178,18 @@ pub fn Beam.advance_with(edit self, take extensions: List<List<Extension<S>>>) f
 // Returns the best sequence that has finished with each key, best first. If several tie, they're in
 // the order in which their keys first finished.
 pub fn Beam.finished(self) -> List<Sequence<S>> {
+  claim is_permutation(result, @results()) and is_ranked_and_distinct(result)
+
   var ranked = @set_aside.values()
-  ranked.sort_by_int(result => rank_of(result.score))
+  ranked.sort_by_int(found => rank_of(found.score))
   ranked
 }
 
 // Returns the results so far. The beam can still be advanced.
 pub fn Beam.outcome(self) -> Outcome<S> {
+  claim identical(result.finished, @finished()) and identical(result.unfinished, @live)
+  claim result.has_dropped() == (@dropped.by_width > 0 or @dropped.by_group > 0)
+
   Outcome { finished: @finished(), unfinished: @live, merged: @merged, dropped: @dropped }
 }
 
@@ -207,15 +250,38 @@ fn keep_finished<S: State>(
   edit set_aside: Map<S.Identity, Sequence<S>>,
   live: [Sequence<S>],
   finishing: [Candidate<S>],
-) -> Int {
-  size_before = set_aside.size
-  for candidate in finishing {
+) -> Size {
+  proved require is_keyed(set_aside)
+  proved require every candidate in finishing {
+    candidate.parent < live.size
+      and candidate.score == live[candidate.parent].score + candidate.step.score
+  }
+
+  claim is_keyed(set_aside) and has_only_improved(old set_aside, set_aside)
+  claim every candidate in finishing {
+    set_aside.get(candidate.state.key()) is some(kept) and kept.score >= candidate.score
+  }
+
+  claim has_only_gained(old set_aside, set_aside, live, finishing)
+
+  var merged: Size = 0
+  for at, candidate in finishing {
+    invariant is_keyed(set_aside) and has_only_improved(old set_aside, set_aside)
+    invariant has_only_gained(old set_aside, set_aside, live, finishing)
+    invariant every done in finishing[..at] {
+      set_aside.get(done.state.key()) is some(kept) and kept.score >= done.score
+    }
+
     key = candidate.state.key()
-    if set_aside.get(key) is some(rival) and rival.score >= candidate.score { continue }
+    if set_aside.get(key) is some(rival) {
+      merged += 1
+      if rival.score >= candidate.score { continue }
+    }
+
     set_aside[key] = built(live, candidate)
   }
 
-  finishing.size - (set_aside.size - size_before)
+  merged
 }
 
 fn built<S: State>(live: [Sequence<S>], candidate: Candidate<S>) -> Sequence<S> {
@@ -223,6 +289,9 @@ fn built<S: State>(live: [Sequence<S>], candidate: Candidate<S>) -> Sequence<S> 
 }
 
 // The claims above are written in terms of these definitions.
+
+// The finished sequences, in no particular order.
+pub spec fn Beam.results(self) -> [Sequence<S>] { @set_aside.values() }
 
 pub spec fn is_within<S: State>(limits: Limits, sequences: [Sequence<S>]) -> Bool {
   sequences.size <= limits.width
@@ -317,6 +386,32 @@ spec fn are_listed<S: State>(
       any candidate in finishing { stands_for(candidate, live, parent, extension) }
     } else {
       any candidate in continuing { stands_for(candidate, live, parent, extension) }
+    }
+  }
+}
+
+spec fn is_keyed<S: State>(set_aside: Map<S.Identity, Sequence<S>>) -> Bool {
+  every key, kept in set_aside { kept.state.key() == key }
+}
+
+spec fn has_only_improved<S: State>(
+  before: Map<S.Identity, Sequence<S>>,
+  after: Map<S.Identity, Sequence<S>>,
+) -> Bool {
+  every key, earlier in before { after.get(key) is some(kept) and kept.score >= earlier.score }
+}
+
+spec fn has_only_gained<S: State>(
+  before: Map<S.Identity, Sequence<S>>,
+  after: Map<S.Identity, Sequence<S>>,
+  live: [Sequence<S>],
+  finishing: [Candidate<S>],
+) -> Bool {
+  every key, kept in after {
+    identical(before.get(key), some(kept)) or any candidate in finishing {
+      candidate.parent < live.size
+        and identical(kept.state, candidate.state)
+        and identical(kept.history(), live[candidate.parent].history() + [candidate.step])
     }
   }
 }
