@@ -1,0 +1,62 @@
+// The harms that a user must never meet, stated through the package's public calls. This file is
+// only here for its proofs, and the package's users can't import it.
+
+import ./beam { Beam, Extension, Limits, Outcome, State, has_match }
+
+// Generic code is proved for the types that it's given. This one's key and group are unrelated, and
+// neither says all that there is to say about it.
+pub data Sample { id: Int, family: Int, rest: Int }
+
+Sample is State {
+  Label = Int
+  fn key(self) -> Int { @id }
+  fn group(self) -> Int { @family }
+}
+
+pub data Unknown {}
+
+// Any extensions, or a failure, for any state.
+pub type Moves = Map<Sample, List<Extension<Sample>>>
+
+fn moves_from(moves: Moves, sample: Sample) -> List<Extension<Sample>> {
+  moves.get(sample) else fail Unknown {}
+}
+
+// This has search's own claims proved for any moves.
+pub fn search_any(start: Sample, limits: Limits, max_steps: Size, moves: Moves) -> Outcome<Sample> {
+  beam.search(start, limits, max_steps, sample => moves_from(moves, sample))
+}
+
+pub fn advance_any(edit searched: Beam<Sample>, moves: Moves) {
+  // If a worse member of a candidate's group is in the beam, then so is the candidate, or one with
+  // its key that's at least as good.
+  claim if succeeds {
+    every parent in old searched.live {
+      every extension in moves[parent.state] {
+        score = parent.score + extension.score
+        is_beaten_by_worse = any kept in searched.live {
+          kept.state.family == extension.state.family and kept.score < score
+        }
+
+        if is_beaten_by_worse and not extension.is_finished {
+          has_match(searched.live, extension.state, score)
+        }
+      }
+    }
+  }
+
+  // If the outcome says that nothing was dropped, then nothing was, in this step or an earlier one.
+  claim if succeeds and not searched.outcome().has_dropped() {
+    not (old searched).outcome().has_dropped() and every parent in old searched.live {
+      every extension in moves[parent.state] {
+        has_match(
+          if extension.is_finished { searched.finished() } else { searched.live },
+          extension.state,
+          parent.score + extension.score,
+        )
+      }
+    }
+  }
+
+  searched.advance(sample => moves_from(moves, sample))
+}
