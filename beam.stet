@@ -2,6 +2,8 @@
 
 pub module
 
+part candidates
+
 import ./selection { Candidate, rank_of, select }
 import ./sequence { starting_at }
 import ./state
@@ -193,101 +195,6 @@ pub fn Beam.outcome(self) -> Outcome<S> {
   Outcome { finished: @finished(), unfinished: @live, merged: @merged, dropped: @dropped }
 }
 
-// Returns the candidates that would go on, and those that are finished.
-fn candidates_from<S: State>(
-  live: [Sequence<S>],
-  take extensions: List<List<Extension<S>>>,
-) -> (List<Candidate<S>>, List<Candidate<S>>) fails ScoreOverflow {
-  require extensions.size == live.size
-  claim fails == any parent, offered in old extensions {
-    any extension in offered { overflows(live[parent], extension) }
-  }
-
-  claim if succeeds {
-    every parent, offered in old extensions {
-      are_listed(offered, live, parent, result.0, result.1)
-    }
-  }
-
-  claim if succeeds {
-    all_come_from(result.0, live, old extensions, false)
-      and all_come_from(result.1, live, old extensions, true)
-  }
-
-  var continuing = List<Candidate<S>>(), finishing = List<Candidate<S>>()
-  spec given = extensions
-  for parent, offered in take extensions {
-    invariant all_come_from(continuing, live, given, false)
-      and all_come_from(finishing, live, given, true)
-    invariant every earlier in 0..parent {
-      are_listed(given[earlier], live, earlier, continuing, finishing)
-    }
-
-    sequence_score = live[parent].score
-    for at, extension in take offered {
-      invariant all_come_from(continuing, live, given, false)
-        and all_come_from(finishing, live, given, true)
-      invariant every earlier in 0..parent {
-        are_listed(given[earlier], live, earlier, continuing, finishing)
-      }
-
-      invariant are_listed(given[parent][..at], live, parent, continuing, finishing)
-
-      step = Step { label: extension.label, score: extension.score }
-      score = sequence_score.checked_add(step.score)
-        else fail ScoreOverflow { sequence_score, step_score: step.score }
-      candidate = Candidate { parent, step, state: extension.state, score }
-      if extension.is_finished { finishing.push(candidate) } else { continuing.push(candidate) }
-    }
-  }
-
-  (continuing, finishing)
-}
-
-// Keeps each candidate that beats what has finished with its key. Returns how many sequences were
-// merged away, whether old or new.
-fn keep_finished<S: State>(
-  edit set_aside: Map<S.Identity, Sequence<S>>,
-  live: [Sequence<S>],
-  finishing: [Candidate<S>],
-) -> Size {
-  proved require is_keyed(set_aside)
-  proved require every candidate in finishing {
-    candidate.parent < live.size
-      and candidate.score == live[candidate.parent].score + candidate.step.score
-  }
-
-  claim is_keyed(set_aside) and has_only_improved(old set_aside, set_aside)
-  claim every candidate in finishing {
-    set_aside.get(candidate.state.key()) is some(kept) and kept.score >= candidate.score
-  }
-
-  claim has_only_gained(old set_aside, set_aside, live, finishing)
-
-  var merged: Size = 0
-  for at, candidate in finishing {
-    invariant is_keyed(set_aside) and has_only_improved(old set_aside, set_aside)
-    invariant has_only_gained(old set_aside, set_aside, live, finishing)
-    invariant every done in finishing[..at] {
-      set_aside.get(done.state.key()) is some(kept) and kept.score >= done.score
-    }
-
-    key = candidate.state.key()
-    if set_aside.get(key) is some(rival) {
-      merged += 1
-      if rival.score >= candidate.score { continue }
-    }
-
-    set_aside[key] = built(live, candidate)
-  }
-
-  merged
-}
-
-fn built<S: State>(live: [Sequence<S>], candidate: Candidate<S>) -> Sequence<S> {
-  live[candidate.parent].followed_by(candidate.step, candidate.state)
-}
-
 // The claims above are written in terms of these definitions.
 
 // The finished sequences, in no particular order.
@@ -345,73 +252,4 @@ pub spec fn is_extended<S: State>(
 
 spec fn overflows<S: State>(parent: Sequence<S>, extension: Extension<S>) -> Bool {
   not (Int.min_value() <= parent.score + extension.score <= Int.max_value())
-}
-
-spec fn stands_for<S: State>(
-  candidate: Candidate<S>,
-  live: [Sequence<S>],
-  parent: Int,
-  extension: Extension<S>,
-) -> Bool {
-  candidate.parent == parent
-    and 0 <= parent < live.size
-    and candidate.score == live[parent].score + extension.score
-    and identical(candidate.state, extension.state)
-    and identical(candidate.step, Step { label: extension.label, score: extension.score })
-}
-
-spec fn all_come_from<S: State>(
-  candidates: [Candidate<S>],
-  live: [Sequence<S>],
-  extensions: [List<Extension<S>>],
-  is_finished: Bool,
-) -> Bool {
-  every candidate in candidates {
-    candidate.parent < extensions.size and any extension in extensions[candidate.parent] {
-      extension.is_finished == is_finished
-        and stands_for(candidate, live, candidate.parent, extension)
-    }
-  }
-}
-
-spec fn are_listed<S: State>(
-  offered: [Extension<S>],
-  live: [Sequence<S>],
-  parent: Int,
-  continuing: [Candidate<S>],
-  finishing: [Candidate<S>],
-) -> Bool {
-  every extension in offered {
-    if extension.is_finished {
-      any candidate in finishing { stands_for(candidate, live, parent, extension) }
-    } else {
-      any candidate in continuing { stands_for(candidate, live, parent, extension) }
-    }
-  }
-}
-
-spec fn is_keyed<S: State>(set_aside: Map<S.Identity, Sequence<S>>) -> Bool {
-  every key, kept in set_aside { kept.state.key() == key }
-}
-
-spec fn has_only_improved<S: State>(
-  before: Map<S.Identity, Sequence<S>>,
-  after: Map<S.Identity, Sequence<S>>,
-) -> Bool {
-  every key, earlier in before { after.get(key) is some(kept) and kept.score >= earlier.score }
-}
-
-spec fn has_only_gained<S: State>(
-  before: Map<S.Identity, Sequence<S>>,
-  after: Map<S.Identity, Sequence<S>>,
-  live: [Sequence<S>],
-  finishing: [Candidate<S>],
-) -> Bool {
-  every key, kept in after {
-    identical(before.get(key), some(kept)) or any candidate in finishing {
-      candidate.parent < live.size
-        and identical(kept.state, candidate.state)
-        and identical(kept.history(), live[candidate.parent].history() + [candidate.step])
-    }
-  }
 }
