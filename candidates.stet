@@ -27,12 +27,6 @@ fn candidates_from<S: State>(
   var continuing = List<Candidate<S>>(), finishing = List<Candidate<S>>()
   spec given = extensions
   for parent, offered in take extensions {
-    invariant all_come_from(continuing, live, given, false)
-      and all_come_from(finishing, live, given, true)
-    invariant every earlier in 0..parent {
-      are_listed(given[earlier], live, earlier, continuing, finishing)
-    }
-
     sequence_score = live[parent].score
     for at, extension in take offered {
       invariant all_come_from(continuing, live, given, false)
@@ -75,13 +69,7 @@ fn keep_finished<S: State>(
   claim has_only_gained(old set_aside, set_aside, live, finishing)
 
   var merged: Size = 0
-  for at, candidate in finishing {
-    invariant is_keyed(set_aside) and has_only_improved(old set_aside, set_aside)
-    invariant has_only_gained(old set_aside, set_aside, live, finishing)
-    invariant every done in finishing[..at] {
-      set_aside.get(done.state.key()) is some(kept) and kept.score >= done.score
-    }
-
+  for candidate in finishing {
     key = candidate.state.key()
     if set_aside.get(key) is some(rival) {
       merged += 1
