@@ -14,3 +14,11 @@
 5. Results come best first, and a finished sequence is never lost, except to one with its key that is at least as good.
 6. If I'm told that nothing was dropped, nothing was.
 7. A step that fails leaves the beam as it was.
+
+## Other rules
+- Of two candidates that tie, the one whose parent ranks higher wins, and then the one that was listed first.
+- A finished sequence that only ties with an earlier one of its key doesn't replace it. Results that tie are in the order in which their keys first finished.
+- The start has a score of 0 and is never finished. If it's already a goal, give it an extension that finishes and scores 0.
+- A state with no extensions leaves the beam. It isn't a result, and doesn't count as dropped.
+- A duplicate of a dropped candidate counts as dropped too, unless it survives in another group.
+- A score that overflows fails the step even if that candidate would have been dropped.
