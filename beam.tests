@@ -85,6 +85,35 @@ test "a failure of the caller's own passes through, and changes nothing" {
   expect described(beam.live) == "inn 2, mill 1"
 }
 
+test "a step calls expand once for each live sequence, best first" {
+  var beam = from_home(3, 3), asked = List<Text>()
+  beam.advance(_ => [
+    to("inn", 1),
+    to("bog", 0),
+    to("pond", 3),
+    ending_at("town", 9),
+    to("mill", 2),
+  ])
+  beam.advance(place => {
+    asked.push(place.name)
+    if place.name == "mill" { [] } else { [to("well", 0)] }
+  })
+
+  expect asked == ["pond", "mill", "inn"]
+}
+
+test "once expand has failed, it isn't called again" {
+  var beam = from_home(3, 3), asked = List<Text>()
+  beam.advance(_ => [to("inn", 1), to("pond", 3), to("mill", 2)])
+  expect beam.advance(place => {
+    asked.push(place.name)
+    if place.name == "mill" { fail NoMap {} }
+    [to("well", 0)]
+  }) fails NoMap {}
+
+  expect asked == ["pond", "mill"]
+}
+
 test "finished sequences take no room, and no limit applies to them" {
   var beam = from_home(1, 1)
   beam.advance(_ => [ending_at("moor", 7), to("mill", 1), ending_at("market", 9)])
@@ -145,4 +174,36 @@ test "a search that could go on forever returns what's left after its last step"
 test "a search of no steps returns its start" {
   outcome = search_roads(3, 0)
   expect outcome.finished.is_empty() and outcome.unfinished.map(route => route.size) == [0]
+}
+
+test "a search calls expand only for what's live at each of its steps" {
+  (max_steps, expected) = each((0, ""), (1, "home"), (3, "home inn mill pond pond"))
+  var asked = List<Text>()
+  _ = search(Place { name: "home" }, Limits { width: 3, per_group: 3 }, max_steps, place => {
+    asked.push(place.name)
+    roads(place)
+  })
+
+  expect asked.join(" ") == expected
+}
+
+test "a failure ends a search at once, whatever has finished by then" {
+  var asked = List<Text>()
+  expect search(Place { name: "home" }, Limits { width: 3, per_group: 3 }, 9, place => {
+    asked.push(place.name)
+    if asked.size == 5 { fail NoMap {} }
+    roads(place)
+  }) fails NoMap {}
+
+  expect asked == ["home", "inn", "mill", "pond", "pond"]
+}
+
+test "a search whose score overflows says which sum didn't fit" {
+  limits = Limits { width: 1, per_group: 1 }
+  expect search(Place { name: "home" }, limits, 9, place => [
+    to("inn", if place.name == "home" { Int.max_value() } else { 2 }),
+  ]) fails ScoreOverflow { sequence_score: 9223372036854775807, step_score: 2 }
+
+  expect "{ScoreOverflow { sequence_score: 7, step_score: 2 }}"
+    == "a step of 2 after a score of 7 doesn't fit in an Int"
 }

@@ -60,3 +60,19 @@ pub fn advance_any(edit searched: Beam<Sample>, moves: Moves) {
 
   searched.advance(sample => moves_from(moves, sample))
 }
+
+// Takes a step, and adds each state that `expand` is called with to `asked`.
+pub fn advance_watched(edit searched: Beam<Sample>, moves: Moves, edit asked: List<Sample>) {
+  require asked.is_empty()
+
+  // `expand` is called once for each live sequence, best first. A failure only cuts that short.
+  spec states = (old searched.live).map(parent => parent.state)
+
+  claim if succeeds { asked == states }
+  claim asked.is_prefix_of(states)
+
+  searched.advance(sample => {
+    asked.push(sample)
+    moves_from(moves, sample)
+  })
+}
