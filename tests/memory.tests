@@ -1,0 +1,116 @@
+// Checks that a search only holds what it still needs. Each test handles many times more data than
+// its memory limit, so it's stopped if the package keeps or copies what it shouldn't.
+
+import beam { Beam, Extension, Limits, State }
+import sim
+import tasks
+
+const memory_limit = tasks.Limits { memory: 1 << 20 }
+const payload_size = 10_000
+const steps = 2_000
+
+data Node { id: Int, family: Int, depth: Int, payload: Text }
+
+Node is State {
+  Label = Text
+  fn key(self) -> Int { @id }
+  fn group(self) -> Int { @family }
+}
+
+const root = Node { id: 0, family: 0, depth: 0, payload: "" }
+
+fn payload() -> Text { "x".repeat(payload_size) }
+
+// Both its label and its state are large.
+fn heavy(from: Node, id: Int, family: Int, score: Int) -> Extension<Node> {
+  Extension {
+    label: payload(),
+    score,
+    state: Node { id, family, depth: from.depth + 1, payload: payload() },
+  }
+}
+
+const limits = Limits { width: 4, per_group: 2 }
+
+// Node 0 is a trunk that goes on forever, with empty labels. At each step it puts out branches,
+// which between them die in every way that there is.
+fn grow(node: Node) -> List<Extension<Node>> {
+  match node.id {
+    0 => [
+      Extension { ..heavy(node, 0, 0, 0), label: "" },
+      heavy(node, 1, 1, -1),  // It lives for three steps.
+      heavy(node, 1, 1, -2),  // It's merged.
+      heavy(node, 4, 1, -2),  // It survives in a group of two, and is then a dead end.
+      heavy(node, 5, 1, -2),  // Its group is full.
+      heavy(node, 6, 2, -9),  // The beam is full.
+      // The first replaces the last step's result, and the second is worse than the first.
+      Extension { ..heavy(node, 7, 0, node.depth), is_finished: true },
+      Extension { ..heavy(node, 7, 0, -1), is_finished: true },
+    ]
+    1 => [heavy(node, 2, 2, -2)]
+    2 => [heavy(node, 3, 2, 0)]  // It's crowded out, and takes its two earlier steps with it.
+    else => []
+  }
+}
+
+test "a search frees the branches that die, and the states that it has left" {
+  outcome = tasks.isolated(limits: memory_limit, () => beam.search(root, limits, steps, grow))
+  expect outcome.unfinished.map(found => found.state.id) == [0, 1, 4, 2]
+  expect outcome.finished.map(found => found.size) == [steps]
+  expect outcome.merged >= steps and outcome.dropped.by_group == steps
+  expect outcome.dropped.by_width >= steps
+}
+
+// Steps a beam by hand, and returns how many earlier beams it kept.
+fn step_by_hand(keeps_earlier: Bool) -> Int {
+  var searched = Beam.new(root, limits), earlier = List<Beam<Node>>()
+  for _ in 0..steps {
+    if keeps_earlier { earlier.push(searched) }
+    searched.advance_with(searched.live.map(parent => grow(parent.state)))
+    _ = searched.outcome()
+  }
+
+  earlier.size
+}
+
+test "so does a beam that's stepped by hand" {
+  expect tasks.isolated(limits: memory_limit, () => step_by_hand(keeps_earlier: false)) == 0
+}
+
+test "the memory limit does stop a search that keeps its dead branches" {
+  sim.allow_panics(1)
+  expect tasks.isolated(
+    limits: memory_limit,
+    () => step_by_hand(keeps_earlier: true),
+  ) fails tasks.StopReport { reason: :memory, .. }
+}
+
+// Returns a beam with one sequence, whose labels are all large.
+fn chain_of(size: Size) -> Beam<Node> {
+  var searched = Beam.new(root, Limits { width: 500, per_group: 500 })
+  for _ in 0..size { searched.advance(node => [heavy(node, 0, 0, 0)]) }
+  searched
+}
+
+fn fan_out(edit searched: Beam<Node>) {
+  searched.advance(_ => List.filled_by(500, id => {
+    Extension { label: "", score: 0, state: Node { ..root, id }, is_finished: id % 2 == 0 }
+  }))
+}
+
+test "sequences hold one copy of their common prefix" {
+  sizes = tasks.isolated(limits: memory_limit, () => {
+    var searched = chain_of(20)
+    fan_out(edit searched)
+    outcome = searched.outcome()
+    (outcome.finished + outcome.unfinished).map(found => found.size)
+  })
+
+  expect sizes == List.filled(500, 21)
+}
+
+test "extending a long sequence allocates no more than extending a short one" {
+  var short = chain_of(1), long = chain_of(200)
+  expect sim.bytes_allocated(() => fan_out(edit long))
+    == sim.bytes_allocated(() => fan_out(edit short))
+}
