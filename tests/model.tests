@@ -1,6 +1,7 @@
 // Compares the package with a slow model of the spec, and with trying every sequence.
 
-import beam { Beam, Dropped, Extension, Limits, Sequence, State, Step }
+import beam { Beam, Dropped, Extension, Limit, Limits, Outcome, Sequence, State, Step }
+import random
 
 // These are all small, so that keys, groups and scores often coincide.
 type Id = Int where 0 <= it < 6
@@ -9,7 +10,7 @@ type Points = Int where -3 <= it <= 3
 type Room = Int where 1 <= it <= 4
 type Ending = Int where 0 <= it < 4  // 0 finishes the sequence.
 
-data Token { id: Id, family: Family }
+data Token { id: Int, family: Int }
 
 Token is State {
   Label = Int
@@ -28,6 +29,10 @@ fn Route.with_step(self, extension: Extension<Token>) -> Route {
 }
 
 data Model { live: List<Route>, finished: List<Route>, merged: Int, dropped: Dropped }
+
+fn Model.new(start: Token) -> Model {
+  Model { live: [Route { token: start, steps: [] }], finished: [], merged: 0, dropped: Dropped {} }
+}
 
 fn Model.advance(edit self, extensions: [List<Extension<Token>>], limits: Limits) {
   var waiting = List<Route>()
@@ -59,12 +64,13 @@ fn Model.finish(edit self, route: Route) {
   if route.score() > @finished[at].score() { @finished[at] = route }
 }
 
+// Takes each score in turn, from the highest, so routes that tie stay in their order.
 fn best_first(routes: [Route]) -> List<Route> {
-  var ranked = List<Route>()
-  for route in routes {
-    ranked.insert(ranked.count(other => other.score() >= route.score()), route)
-  }
+  var by_score = Map<Int, List<Route>>()
+  for route in routes { by_score.get_or_insert(route.score(), []).push(route) }
 
+  var ranked = List<Route>()
+  while by_score.keys().max() is some(best) { ranked.append(by_score.swap_remove(best) else []) }
   ranked
 }
 
@@ -73,8 +79,14 @@ fn expect_same(sequences: [Sequence<Token>], routes: [Route]) {
   expect sequences.map(found => found.score) == routes.map(route => route.score())
 }
 
+fn expect_agrees(outcome: Outcome<Token>, model: Model) {
+  expect_same(outcome.unfinished, model.live)
+  expect_same(outcome.finished, best_first(model.finished))
+  expect outcome.merged == model.merged and outcome.dropped == model.dropped
+}
+
 // `parent` picks one of the live sequences.
-data Offer { parent: u8, token: Token, points: Points, ending: Ending }
+data Offer { parent: u8, id: Id, family: Family, points: Points, ending: Ending }
 
 test "a beam agrees with the model after every step" (
   rounds: List<[Offer; 12]>,
@@ -83,14 +95,7 @@ test "a beam agrees with the model after every step" (
 ) {
   start = Token { id: 0, family: 0 }
   limits = Limits { width, per_group }
-  var real = Beam.new(start, limits)
-  var model = Model {
-    live: [Route { token: start, steps: [] }],
-    finished: [],
-    merged: 0,
-    dropped: Dropped {},
-  }
-
+  var real = Beam.new(start, limits), model = Model.new(start)
   for round in rounds {
     if model.live.is_empty() { break }
     var extensions = List.filled(model.live.size, List<Extension<Token>>())
@@ -98,22 +103,82 @@ test "a beam agrees with the model after every step" (
       extensions[Int(offer.parent) % model.live.size].push(Extension {
         label,
         score: offer.points,
-        state: offer.token,
+        state: Token { id: offer.id, family: offer.family },
         is_finished: offer.ending == 0,
       })
     }
 
     real.advance_with(extensions)
     model.advance(extensions, limits)
-    outcome = real.outcome()
-    expect_same(outcome.unfinished, model.live)
-    expect_same(outcome.finished, best_first(model.finished))
-    expect outcome.merged == model.merged and outcome.dropped == model.dropped
+    expect_agrees(real.outcome(), model)
   }
 }
 
+// The shape of a search whose steps are too large to generate an offer at a time.
+data Shape {
+  width: Limit,
+  per_group: Limit,
+  // The most extensions that a state gets.
+  branches: Size,
+  keys: Limit,
+  groups: Limit,
+}
+
+// There are only seven scores, so ties are everywhere. `scale` spreads them over an Int's bytes,
+// since a sort may treat a wide range differently.
+fn random_extensions(edit rng: random.Rng, shape: Shape, scale: Int) -> List<Extension<Token>> {
+  List.filled_by(rng.between(shape.branches / 2, shape.branches), label => Extension {
+    label,
+    score: rng.between(-3, 3) * scale,
+    state: Token { id: rng.below(shape.keys), family: rng.below(shape.groups) },
+    is_finished: rng.below(8) == 0,
+  })
+}
+
+// Compares a beam with the model after each of four steps, and returns the model.
+fn compare_steps(shape: Shape, scale: Int, seed: u64) -> Model {
+  start = Token { id: 0, family: 0 }
+  limits = Limits { width: shape.width, per_group: shape.per_group }
+  var rng = random.new(seed), real = Beam.new(start, limits), model = Model.new(start)
+  for _ in 0..4 {
+    extensions = model.live.map(_ => random_extensions(edit rng, shape, scale))
+    real.advance_with(extensions)
+    model.advance(extensions, limits)
+    expect_agrees(real.outcome(), model)
+  }
+
+  model
+}
+
+test "steps of thousands of candidates agree with the model" {
+  shape = each(
+    Shape { width: 50, per_group: 8, branches: 40, keys: 400, groups: 8 },
+    Shape { width: 300, per_group: 20, branches: 20, keys: 1_000, groups: 17 },
+    Shape { width: 10, per_group: 2, branches: 1_000, keys: 300, groups: 5 },
+  )
+
+  model = compare_steps(shape, scale: each(1, 1_000_003, (1 << 58) + 1), seed: 1)
+
+  // The comparison shows little unless each thing that can happen to a candidate did.
+  expect model.live.size == shape.width and model.finished.size > 100
+  expect model.merged > 0 and model.dropped.by_width > 0 and model.dropped.by_group > 0
+}
+
+type Few = Int where 1 <= it <= 40
+
+test "so do steps of any shape in between" (
+  width: Few,
+  per_group: Few,
+  branches: Few,
+  keys: Few,
+  groups: Few,
+  seed: u64,
+) {
+  _ = compare_steps(Shape { width, per_group, branches, keys: keys * keys, groups }, 1, seed)
+}
+
 // An edge depends only on the id that it leaves, so tokens with one id are interchangeable.
-data Edge { from: Id, to: Token, points: Points, ending: Ending }
+data Edge { from: Id, to: Id, family: Family, points: Points, ending: Ending }
 
 fn edges_from(token: Token, edges: [Edge]) -> List<Extension<Token>> {
   var extensions = List<Extension<Token>>()
@@ -122,7 +187,7 @@ fn edges_from(token: Token, edges: [Edge]) -> List<Extension<Token>> {
     extensions.push(Extension {
       label,
       score: edge.points,
-      state: edge.to,
+      state: Token { id: edge.to, family: edge.family },
       is_finished: edge.ending == 0,
     })
   }
@@ -160,4 +225,30 @@ test "each result is a real route, and if nothing was dropped, none was missed" 
       )
     }
   }
+}
+
+type StepLimit = Int where 0 <= it <= 8
+
+test "a search expands the states that the model does, and ends where it does" (
+  edges: [Edge; 12],
+  width: Room,
+  per_group: Room,
+  max_steps: StepLimit,
+) {
+  start = Token { id: edges[0].from, family: 0 }
+  limits = Limits { width, per_group }
+  var model = Model.new(start), expected = List<Token>()
+  for _ in 0..max_steps {
+    expected.extend(model.live.map(route => route.token))
+    model.advance(model.live.map(route => edges_from(route.token, edges)), limits)
+  }
+
+  var asked = List<Token>()
+  outcome = beam.search(start, limits, max_steps, token => {
+    asked.push(token)
+    edges_from(token, edges)
+  })
+
+  expect asked == expected
+  expect_agrees(outcome, model)
 }
