@@ -2,8 +2,11 @@
 
 pub module
 
+must only panic explicitly
+
 part candidates
 
+import ./count { add_count }
 import ./selection { Candidate, rank_of, select }
 import ./sequence { starting_at }
 import ./state
@@ -169,12 +172,12 @@ pub fn Beam.advance_with(edit self, take extensions: List<List<Extension<S>>>) f
   // Only this can fail, so it comes before any change.
   (continuing, finishing) = candidates_from(@live, extensions)
 
-  @merged += keep_finished(edit @set_aside, @live, finishing)
+  @merged = add_count(@merged, keep_finished(edit @set_aside, @live, finishing))
   chosen = select(continuing, @limits)
   @live = chosen.survivors.map(survivor => built(@live, survivor))
-  @merged += chosen.merged
-  @dropped.by_width += chosen.dropped.by_width
-  @dropped.by_group += chosen.dropped.by_group
+  @merged = add_count(@merged, chosen.merged)
+  @dropped.by_width = add_count(@dropped.by_width, chosen.dropped.by_width)
+  @dropped.by_group = add_count(@dropped.by_group, chosen.dropped.by_group)
 }
 
 // Returns the best sequence that has finished with each key, best first. If several tie, they're in

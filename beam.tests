@@ -1,3 +1,6 @@
+import sim
+import tasks
+
 // Its key is its name, and its group is the name's first letter.
 data Place { name: Text }
 
@@ -69,6 +72,15 @@ test "a score that overflows fails the step, and changes nothing" {
   ]) fails ScoreOverflow { .. }
   expect described(beam.live) == "inn {extreme}"
   expect beam.merged == 0 and beam.dropped.total() == 0
+}
+
+test "the wrong number of lists is a panic, and not a step that skips a sequence" {
+  sim.allow_panics(1)
+  lists = each(0, 2)
+  expect tasks.isolated(() => {
+    var beam = from_home(1, 1)
+    beam.advance_with(List.filled(lists, List<Extension<Place>>()))
+  }) fails tasks.StopReport { reason: :panic, .. }
 }
 
 data NoMap {}

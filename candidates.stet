@@ -56,11 +56,7 @@ fn keep_finished<S: State>(
   finishing: [Candidate<S>],
 ) -> Size {
   proved require is_keyed(set_aside)
-  proved require every candidate in finishing {
-    candidate.parent < live.size
-      and candidate.score == live[candidate.parent].score + candidate.step.score
-  }
-
+  proved require every candidate in finishing { has_parent_in(live, candidate) }
   claim is_keyed(set_aside) and has_only_improved(old set_aside, set_aside)
   claim every candidate in finishing {
     set_aside.get(candidate.state.key()) is some(kept) and kept.score >= candidate.score
@@ -83,10 +79,18 @@ fn keep_finished<S: State>(
 }
 
 fn built<S: State>(live: [Sequence<S>], candidate: Candidate<S>) -> Sequence<S> {
+  proved require has_parent_in(live, candidate)
+
   live[candidate.parent].followed_by(candidate.step, candidate.state)
 }
 
 // The claims above are written in terms of these definitions.
+
+// The candidate's parent is one of the live sequences, and its score follows from that one's.
+spec fn has_parent_in<S: State>(live: [Sequence<S>], candidate: Candidate<S>) -> Bool {
+  candidate.parent < live.size
+    and candidate.score == live[candidate.parent].score + candidate.step.score
+}
 
 spec fn stands_for<S: State>(
   candidate: Candidate<S>,

@@ -2,6 +2,7 @@
 // only here for its proofs, and the package's users can't import it.
 
 import ./beam { Beam, Extension, Limits, Outcome, State, has_match }
+import ./count
 
 // Generic code is proved for the types that it's given. This one's key and group are unrelated, and
 // neither says all that there is to say about it.
@@ -24,10 +25,16 @@ fn moves_from(moves: Moves, sample: Sample) -> List<Extension<Sample>> {
 
 // This has search's own claims proved for any moves.
 pub fn search_any(start: Sample, limits: Limits, max_steps: Size, moves: Moves) -> Outcome<Sample> {
+  claim never panics except [count.add_count]
+  claim terminates
+
   beam.search(start, limits, max_steps, sample => moves_from(moves, sample))
 }
 
 pub fn advance_any(edit searched: Beam<Sample>, moves: Moves) {
+  claim never panics except [count.add_count]
+  claim terminates
+
   // If a worse member of a candidate's group is in the beam, then so is the candidate, or one with
   // its key that's at least as good.
   claim if succeeds {
@@ -59,6 +66,15 @@ pub fn advance_any(edit searched: Beam<Sample>, moves: Moves) {
   }
 
   searched.advance(sample => moves_from(moves, sample))
+}
+
+// Reads a beam's results, by way of each of the calls that do that.
+pub fn read_any(searched: Beam<Sample>) -> (Bool, List<List<Int>>) {
+  claim never panics
+  claim terminates
+
+  outcome = searched.outcome()
+  (outcome.has_dropped(), outcome.finished.map(found => found.labels()))
 }
 
 // Takes a step, and adds each state that `expand` is called with to `asked`.

@@ -1,6 +1,7 @@
 // Scored sequences of steps. Those that begin alike share one copy of their common prefix, and a
 // step is freed along with the last sequence that has it.
 
+import ./count { add_count }
 import ./state { State }
 
 pub data Step<Label: Owned> { label: Label, score: Int }
@@ -49,14 +50,16 @@ internal fn starting_at<S: State>(take state: S) -> Sequence<S> {
   Sequence { state, score: 0, size: 0, last: none }
 }
 
-// Returns a sequence that has one more step. The new score has to fit in an Int.
+// Returns a sequence that has one more step.
 internal fn Sequence.followed_by(self, take step: Step<S.Label>, take state: S) -> Sequence<S> {
+  proved require Int.min_value() <= @score + step.score <= Int.max_value()
   claim identical(result.history(), @history() + [old step])
   claim identical(result.state, old state)
   claim result.score == @score + old step.score and result.size == @size + 1
 
   score = @score + step.score
-  Sequence { state, score, size: @size + 1, last: Frozen.of(Link { earlier: @last, step }) }
+  size = add_count(@size, 1)
+  Sequence { state, score, size, last: Frozen.of(Link { earlier: @last, step }) }
 }
 
 // The steps from first to last, for claims.
