@@ -7,7 +7,7 @@ must only panic explicitly
 part candidates
 
 import ./count { add_count }
-import ./selection { Candidate, rank_of, select }
+import ./selection { Candidate, best_first, rank_of, select, verdict_on }
 import ./sequence { starting_at }
 import ./state
 
@@ -93,6 +93,7 @@ pub type Beam<S: State> {
 // Returns a beam whose only sequence is at `start`, with no steps and a score of 0.
 pub fn Beam.new(take start: S, limits: Limits) -> Beam<S> {
   claim result.limits == limits and result.results().is_empty() and result.dropped.total() == 0
+  claim result.merged == 0
   claim result.live is [only] and only.size == 0 and identical(only.state, old start)
 
   Beam { limits, live: [starting_at(start)], merged: 0, dropped: Dropped {}, set_aside: Map() }
@@ -169,6 +170,25 @@ pub fn Beam.advance_with(edit self, take extensions: List<List<Extension<S>>>) f
       }
   }
 
+  // Exactly which candidates survive, in what order, and how the others are counted. Of two that
+  // tie, the one with the better parent goes first, and then the one that was listed first.
+  spec verdict = verdict_on(best_first(as_listed(old @live, old extensions, false)), old @limits)
+
+  claim if succeeds { are_built_from(@live, old @live, verdict.survivors) }
+  claim if succeeds {
+    @dropped.by_width == old @dropped.by_width + verdict.by_width
+      and @dropped.by_group == old @dropped.by_group + verdict.by_group
+  }
+
+  // A candidate that finishes either adds a result, or is merged with one.
+  claim if succeeds {
+    @merged + @results().size
+      == old @merged
+        + (old self).results().size
+        + verdict.merged
+        + as_listed(old @live, old extensions, true).size
+  }
+
   // Only this can fail, so it comes before any change.
   (continuing, finishing) = candidates_from(@live, extensions)
 
@@ -193,6 +213,7 @@ pub fn Beam.finished(self) -> List<Sequence<S>> {
 // Returns the results so far. The beam can still be advanced.
 pub fn Beam.outcome(self) -> Outcome<S> {
   claim identical(result.finished, @finished()) and identical(result.unfinished, @live)
+  claim result.merged == @merged and result.dropped == @dropped
   claim result.has_dropped() == (@dropped.by_width > 0 or @dropped.by_group > 0)
 
   Outcome { finished: @finished(), unfinished: @live, merged: @merged, dropped: @dropped }

@@ -24,9 +24,19 @@ fn candidates_from<S: State>(
       and all_come_from(result.1, live, old extensions, true)
   }
 
+  claim if succeeds {
+    identical(result.0, as_listed(live, old extensions, false))
+      and identical(result.1, as_listed(live, old extensions, true))
+  }
+
   var continuing = List<Candidate<S>>(), finishing = List<Candidate<S>>()
   spec given = extensions
   for parent, offered in take extensions {
+    invariant identical(continuing, as_listed(live, given[..parent], false))
+    invariant identical(finishing, as_listed(live, given[..parent], true))
+
+    spec earlier_continuing = continuing
+    spec earlier_finishing = finishing
     sequence_score = live[parent].score
     for at, extension in take offered {
       invariant all_come_from(continuing, live, given, false)
@@ -36,6 +46,14 @@ fn candidates_from<S: State>(
       }
 
       invariant are_listed(given[parent][..at], live, parent, continuing, finishing)
+      invariant identical(
+        continuing,
+        earlier_continuing + children_of(parent, sequence_score, given[parent][..at], false),
+      )
+      invariant identical(
+        finishing,
+        earlier_finishing + children_of(parent, sequence_score, given[parent][..at], true),
+      )
 
       step = Step { label: extension.label, score: extension.score }
       score = sequence_score.checked_add(step.score)
@@ -63,6 +81,7 @@ fn keep_finished<S: State>(
   }
 
   claim has_only_gained(old set_aside, set_aside, live, finishing)
+  claim result + set_aside.size == old set_aside.size + finishing.size
 
   var merged: Size = 0
   for candidate in finishing {
@@ -90,6 +109,48 @@ fn built<S: State>(live: [Sequence<S>], candidate: Candidate<S>) -> Sequence<S> 
 spec fn has_parent_in<S: State>(live: [Sequence<S>], candidate: Candidate<S>) -> Bool {
   candidate.parent < live.size
     and candidate.score == live[candidate.parent].score + candidate.step.score
+}
+
+// The candidates that finish, or else those that don't, by parent and then as they were listed.
+spec fn as_listed<S: State>(
+  live: [Sequence<S>],
+  extensions: [List<Extension<S>>],
+  is_finished: Bool,
+) -> [Candidate<S>] {
+  parent = Size.of(extensions.size - 1) else return []
+  sequence = live.get(parent) else return []
+  as_listed(live, extensions[..parent], is_finished)
+    + children_of(parent, sequence.score, extensions[parent], is_finished)
+}
+
+spec fn children_of<S: State>(
+  parent: Size,
+  parent_score: Int,
+  offered: [Extension<S>],
+  is_finished: Bool,
+) -> [Candidate<S>] {
+  last = offered.last() else return []
+  earlier = children_of(parent, parent_score, offered[..offered.size - 1], is_finished)
+  score = parent_score + last.score
+  if last.is_finished != is_finished or not (Int.min_value() <= score <= Int.max_value()) {
+    return earlier
+  }
+
+  step = Step { label: last.label, score: last.score }
+  earlier + [Candidate { parent, step, state: last.state, score }]
+}
+
+// Each sequence is the candidate at its position, built on that one's parent.
+spec fn are_built_from<S: State>(
+  sequences: [Sequence<S>],
+  live: [Sequence<S>],
+  candidates: [Candidate<S>],
+) -> Bool {
+  sequences.size == candidates.size and every at, candidate in candidates {
+    candidate.parent < live.size
+      and identical(sequences[at].state, candidate.state)
+      and identical(sequences[at].history(), live[candidate.parent].history() + [candidate.step])
+  }
 }
 
 spec fn stands_for<S: State>(

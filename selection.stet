@@ -56,8 +56,18 @@ internal fn select<S: State>(take candidates: List<Candidate<S>>, limits: Limits
     }
   }
 
+  // This settles each tie, and which count each loss goes to.
+  spec verdict = verdict_on(best_first(old candidates), limits)
+
+  claim identical(result.survivors, verdict.survivors) and result.merged == verdict.merged
+  claim result.dropped.by_width == verdict.by_width and result.dropped.by_group == verdict.by_group
+
+  spec given = candidates
   candidates.sort_by_int(candidate => rank_of(candidate.score))
   spec ranked = candidates
+  prove identical(ranked, best_first(given)) by {
+    stable_sorts_agree(ranked, best_first(given), given, (a, b) => a.score > b.score)
+  }
 
   var survivors = List<Candidate<S>>(), merged: Size = 0, dropped = Dropped {}
   var keys = Set<S.Identity>(), group_sizes = Map<S.Group, Int>()
@@ -86,6 +96,13 @@ internal fn select<S: State>(take candidates: List<Candidate<S>>, limits: Limits
       is_matched(earlier, survivors)
         or (dropped.total() > 0 and is_crowded_out(earlier, survivors, limits))
     }
+
+    invariant identical(verdict_on(ranked[..at], limits), Verdict {
+      survivors,
+      merged,
+      by_width: dropped.by_width,
+      by_group: dropped.by_group,
+    })
 
     key = candidate.state.key()
     if keys.has(key) {
@@ -144,4 +161,31 @@ internal spec fn is_crowded_out<S: State>(
     or (count_in(group, survivors) == limits.per_group and every survivor in survivors {
       if survivor.state.group() == group { survivor.score >= candidate.score }
     })
+}
+
+internal spec data Verdict<S: State> {
+  survivors: List<Candidate<S>>,
+  merged: Int,
+  by_width: Int,
+  by_group: Int,
+}
+
+// Those that tie stay in their order. It avoids `rank_of`, so that a slip there would be noticed.
+internal spec fn best_first<S: State>(candidates: [Candidate<S>]) -> [Candidate<S>] {
+  candidates.sorted_by(candidate => -1 - candidate.score)
+}
+
+// What becomes of the candidates if they're taken one at a time, in this order.
+internal spec fn verdict_on<S: State>(ranked: [Candidate<S>], limits: Limits) -> Verdict<S> {
+  last = ranked.last() else return Verdict { survivors: [], merged: 0, by_width: 0, by_group: 0 }
+  before = verdict_on(ranked[..ranked.size - 1], limits)
+  if before.survivors.any(survivor => survivor.state.key() == last.state.key()) {
+    Verdict { ..before, merged: before.merged + 1 }
+  } else if before.survivors.size >= limits.width {
+    Verdict { ..before, by_width: before.by_width + 1 }
+  } else if count_in(last.state.group(), before.survivors) >= limits.per_group {
+    Verdict { ..before, by_group: before.by_group + 1 }
+  } else {
+    Verdict { ..before, survivors: before.survivors + [last] }
+  }
 }
