@@ -181,12 +181,17 @@ pub fn Beam.advance_with(edit self, take extensions: List<List<Extension<S>>>) f
   }
 
   // A candidate that finishes either adds a result, or is merged with one.
+  spec finishers = as_listed(old @live, old extensions, true)
+
   claim if succeeds {
     @merged + @results().size
-      == old @merged
-        + (old self).results().size
-        + verdict.merged
-        + as_listed(old @live, old extensions, true).size
+      == old @merged + (old self).results().size + verdict.merged + finishers.size
+  }
+
+  // Keys stay in the order in which they first finished, and a tie doesn't replace a result.
+  claim if succeeds {
+    identical(@set_aside.keys(), with_new_keys(old @set_aside.keys(), finishers))
+      and has_only_gained(old @set_aside, @set_aside, old @live, finishers)
   }
 
   // Only this can fail, so it comes before any change.
@@ -204,6 +209,7 @@ pub fn Beam.advance_with(edit self, take extensions: List<List<Extension<S>>>) f
 // the order in which their keys first finished.
 pub fn Beam.finished(self) -> List<Sequence<S>> {
   claim is_permutation(result, @results()) and is_ranked_and_distinct(result)
+  claim keeps_ties(result, @results(), (a, b) => a.score > b.score)
 
   var ranked = @set_aside.values()
   ranked.sort_by_int(found => rank_of(found.score))
@@ -221,7 +227,7 @@ pub fn Beam.outcome(self) -> Outcome<S> {
 
 // The claims above are written in terms of these definitions.
 
-// The finished sequences, in no particular order.
+// The finished sequences, in the order in which their keys first finished.
 pub spec fn Beam.results(self) -> [Sequence<S>] { @set_aside.values() }
 
 pub spec fn is_within<S: State>(limits: Limits, sequences: [Sequence<S>]) -> Bool {

@@ -82,6 +82,7 @@ fn keep_finished<S: State>(
 
   claim has_only_gained(old set_aside, set_aside, live, finishing)
   claim result + set_aside.size == old set_aside.size + finishing.size
+  claim identical(set_aside.keys(), with_new_keys(old set_aside.keys(), finishing))
 
   var merged: Size = 0
   for candidate in finishing {
@@ -140,17 +141,23 @@ spec fn children_of<S: State>(
   earlier + [Candidate { parent, step, state: last.state, score }]
 }
 
-// Each sequence is the candidate at its position, built on that one's parent.
 spec fn are_built_from<S: State>(
   sequences: [Sequence<S>],
   live: [Sequence<S>],
   candidates: [Candidate<S>],
 ) -> Bool {
-  sequences.size == candidates.size and every at, candidate in candidates {
-    candidate.parent < live.size
-      and identical(sequences[at].state, candidate.state)
-      and identical(sequences[at].history(), live[candidate.parent].history() + [candidate.step])
-  }
+  sequences.size == candidates.size
+    and every at, candidate in candidates { is_built_from(sequences[at], live, candidate) }
+}
+
+spec fn is_built_from<S: State>(
+  sequence: Sequence<S>,
+  live: [Sequence<S>],
+  candidate: Candidate<S>,
+) -> Bool {
+  candidate.parent < live.size
+    and identical(sequence.state, candidate.state)
+    and identical(sequence.history(), live[candidate.parent].history() + [candidate.step])
 }
 
 spec fn stands_for<S: State>(
@@ -207,6 +214,7 @@ spec fn has_only_improved<S: State>(
   every key, earlier in before { after.get(key) is some(kept) and kept.score >= earlier.score }
 }
 
+// Each result is as it was, or comes from a candidate that beat all before it with its key.
 spec fn has_only_gained<S: State>(
   before: Map<S.Identity, Sequence<S>>,
   after: Map<S.Identity, Sequence<S>>,
@@ -214,10 +222,19 @@ spec fn has_only_gained<S: State>(
   finishing: [Candidate<S>],
 ) -> Bool {
   every key, kept in after {
-    identical(before.get(key), some(kept)) or any candidate in finishing {
-      candidate.parent < live.size
-        and identical(kept.state, candidate.state)
-        and identical(kept.history(), live[candidate.parent].history() + [candidate.step])
+    identical(before.get(key), some(kept)) or any at, candidate in finishing {
+      is_built_from(kept, live, candidate)
+        and (if before.get(key) is some(rival) { rival.score < kept.score })
+        and every rival in finishing[..at] {
+          if rival.state.key() == key { rival.score < kept.score }
+        }
     }
   }
+}
+
+// The keys, followed by each of the candidates' that isn't there yet.
+spec fn with_new_keys<S: State>(keys: [S.Identity], finishing: [Candidate<S>]) -> [S.Identity] {
+  last = finishing.last() else return keys
+  earlier = with_new_keys(keys, finishing[..finishing.size - 1])
+  if earlier.has(last.state.key()) { earlier } else { earlier + [last.state.key()] }
 }
