@@ -4,7 +4,7 @@ pub module
 
 must only panic explicitly
 
-part candidates
+part candidates, routes
 
 import ./count { add_count }
 import ./selection { Candidate, best_first, rank_of, select, verdict_on }
@@ -66,8 +66,30 @@ pub fn search<S: State, E>(
       and is_within(limits, result.unfinished)
   }
 
+  // Each result is a real route, and one that's unfinished has had all its steps.
+  claim if succeeds {
+    every found in result.unfinished {
+      found.size == max_steps and is_route(old start, found.history(), found.state, false, expand)
+    }
+  }
+
+  claim if succeeds {
+    every found in result.finished {
+      found.size <= max_steps and is_route(old start, found.history(), found.state, true, expand)
+    }
+  }
+
+  spec origin = start
   var beam = Beam.new(start, limits)
-  for _ in 0..max_steps {
+  for taken in 0..max_steps {
+    invariant every found in beam.live {
+      found.size == taken and is_route(origin, found.history(), found.state, false, expand)
+    }
+
+    invariant every found in beam.results() {
+      found.size <= taken and is_route(origin, found.history(), found.state, true, expand)
+    }
+
     if beam.live.is_empty() { break }
     beam.advance(expand)
   }
@@ -105,6 +127,18 @@ pub fn Beam.advance<S: State, E>(edit self, expand: fn(S) -> List<Extension<S>> 
     fails ScoreOverflow | E {
   claim if fails { identical(self, old self) }
   claim @limits == old @limits
+
+  // Each new sequence is an old one, followed by one of the extensions that `expand` gives for it.
+  claim if succeeds {
+    every child in @live {
+      any parent in old @live { is_child(child, parent, false, expand) }
+    }
+  }
+
+  claim every found in @results() {
+    (any earlier in (old self).results() { identical(found, earlier) })
+      or any parent in old @live { is_child(found, parent, true, expand) }
+  }
 
   @advance_with(@live.map(parent => expand(parent.state)))
 }
