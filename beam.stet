@@ -4,7 +4,7 @@ pub module
 
 must only panic explicitly
 
-part candidates, routes
+part candidates, routes, proofs/best_results
 
 import ./count { add_count }
 import ./selection { Candidate, best_first, rank_of, select, verdict_on }
@@ -79,6 +79,12 @@ pub fn search<S: State, E>(
     }
   }
 
+  // If nothing was dropped, no route of up to `max_steps` steps beats the result with its key.
+  claim if succeeds and not result.has_dropped() and keys_suffice(expand) {
+    matches_finished_routes(result.finished, old start, max_steps, expand)
+      and matches_unfinished_routes(result.unfinished, old start, max_steps, expand)
+  }
+
   spec origin = start
   var beam = Beam.new(start, limits)
   for taken in 0..max_steps {
@@ -90,8 +96,21 @@ pub fn search<S: State, E>(
       found.size <= taken and is_route(origin, found.history(), found.state, true, expand)
     }
 
-    if beam.live.is_empty() { break }
+    invariant if beam.dropped.total() == 0 and keys_suffice(expand) {
+      matches_finished_routes(beam.results(), origin, taken, expand)
+        and matches_unfinished_routes(beam.live, origin, taken, expand)
+    }
+
+    if beam.live.is_empty() {
+      proof no_route_goes_further(beam.live, beam.results(), origin, taken, max_steps, expand)
+      break
+    }
+
+    spec before = beam
     beam.advance(expand)
+    proof if beam.dropped.total() == 0 and keys_suffice(expand) {
+      matches_one_step_further(before, beam, origin, taken, expand)
+    }
   }
 
   beam.outcome()
@@ -138,6 +157,12 @@ pub fn Beam.advance<S: State, E>(edit self, expand: fn(S) -> List<Extension<S>> 
   claim every found in @results() {
     (any earlier in (old self).results() { identical(found, earlier) })
       or any parent in old @live { is_child(found, parent, true, expand) }
+  }
+
+  // Unless it reports a drop, each of those extensions is kept or merged.
+  claim @dropped.total() >= (old @dropped).total()
+  claim if succeeds and @dropped.total() == (old @dropped).total() {
+    has_lost_nothing(old self, self, expand)
   }
 
   @advance_with(@live.map(parent => expand(parent.state)))
