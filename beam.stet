@@ -85,6 +85,15 @@ pub fn search<S: State, E>(
       and matches_unfinished_routes(result.unfinished, old start, max_steps, expand)
   }
 
+  // It only fails if it gets to a state where `expand` does, or where a score overflows.
+  claim if fails {
+    any stuck: Sequence<S> {
+      stuck.size < max_steps
+        and is_route(old start, stuck.history(), stuck.state, false, expand)
+        and fails_at(stuck, expand)
+    }
+  }
+
   spec origin = start
   var beam = Beam.new(start, limits)
   for taken in 0..max_steps {
@@ -144,6 +153,7 @@ pub fn Beam.new(take start: S, limits: Limits) -> Beam<S> {
 // gets no extensions is a dead end. If the step fails, the beam is left as it was.
 pub fn Beam.advance<S: State, E>(edit self, expand: fn(S) -> List<Extension<S>> fails E)
     fails ScoreOverflow | E {
+  claim fails == any parent in old @live { fails_at(parent, expand) }
   claim if fails { identical(self, old self) }
   claim @limits == old @limits
 

@@ -44,6 +44,16 @@ spec fn is_child<S: State, E>(
   }
 }
 
+// `expand` fails at the sequence's state, or gives it an extension whose score overflows.
+spec fn fails_at<S: State, E>(
+  parent: Sequence<S>,
+  expand: fn(S) -> List<Extension<S>> fails E,
+) -> Bool {
+  expand(parent.state) fails
+    or (expand(parent.state) returns offered
+      and any extension in offered { overflows(parent, extension) })
+}
+
 // States with one key really are interchangeable: each can match any move of the other's.
 spec fn keys_suffice<S: State, E>(expand: fn(S) -> List<Extension<S>> fails E) -> Bool {
   every one: S, other: S {
