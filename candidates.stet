@@ -32,18 +32,12 @@ fn candidates_from<S: State>(
   var continuing = List<Candidate<S>>(), finishing = List<Candidate<S>>()
   spec given = extensions
   for parent, offered in take extensions {
-    invariant identical(continuing, as_listed(live, given[..parent], false))
-    invariant identical(finishing, as_listed(live, given[..parent], true))
-
     spec earlier_continuing = continuing
     spec earlier_finishing = finishing
     sequence_score = live[parent].score
     for at, extension in take offered {
       invariant all_come_from(continuing, live, given, false)
         and all_come_from(finishing, live, given, true)
-      invariant every earlier in 0..parent {
-        are_listed(given[earlier], live, earlier, continuing, finishing)
-      }
 
       invariant are_listed(given[parent][..at], live, parent, continuing, finishing)
       invariant identical(

@@ -53,10 +53,6 @@ proof fn matches_longer_route<S: State, E>(
 
   earlier = steps[..steps.size - 1]
   last = steps[steps.size - 1]
-  prove steps.sum(step => step.score) == earlier.sum(step => step.score) + last.score
-  prove any from: S {
-    is_route(start, earlier, from, false, expand) and is_move(from, last, to, is_finished, expand)
-  }
 
   prove every from: S {
     if is_route(start, earlier, from, false, expand)
@@ -68,7 +64,6 @@ proof fn matches_longer_route<S: State, E>(
       )
     }
   } by {
-    prove has_match(before.live, from, earlier.sum(step => step.score))
     matches_move(
       before,
       after,
@@ -99,7 +94,6 @@ proof fn matches_move<S: State, E>(
 
   if before.live.first_where(kept => kept.state.key() == from.key() and kept.score >= score)
       is some(parent) {
-    prove expand(parent.state) returns _
     prove expand(parent.state) returns answers and any answer in answers {
       answer.state.key() == to.key()
         and answer.score >= step.score
