@@ -2,12 +2,10 @@
 
 pub module
 
-must only panic explicitly
-
 part candidates, routes, proofs/best_results
 
 import ./count { add_count }
-import ./selection { Candidate, best_first, rank_of, select, verdict_on }
+import ./selection { Candidate, best_first, count_in, rank_of, select, verdict_on }
 import ./sequence { starting_at }
 import ./state
 
@@ -269,6 +267,9 @@ pub fn Beam.advance_with(edit self, take extensions: List<List<Extension<S>>>) f
   @merged = add_count(@merged, keep_finished(edit @set_aside, @live, finishing))
   chosen = select(continuing, @limits)
   @live = chosen.survivors.map(survivor => built(@live, survivor))
+
+  // The package's own types don't need this step, but a user's may (test/user.sh).
+  proof groups_are_kept(@live, chosen.survivors, @limits)
   @merged = add_count(@merged, chosen.merged)
   @dropped.by_width = add_count(@dropped.by_width, chosen.dropped.by_width)
   @dropped.by_group = add_count(@dropped.by_group, chosen.dropped.by_group)

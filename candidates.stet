@@ -232,3 +232,11 @@ spec fn with_new_keys<S: State>(keys: [S.Identity], finishing: [Candidate<S>]) -
   earlier = with_new_keys(keys, finishing[..finishing.size - 1])
   if earlier.has(last.state.key()) { earlier } else { earlier + [last.state.key()] }
 }
+
+// Building the survivors doesn't change how many each group has.
+proof fn groups_are_kept<S: State>(live: [Sequence<S>], survivors: [Candidate<S>], limits: Limits) {
+  require live.size == survivors.size, survivors.size <= limits.width
+  require every at in 0..live.size { identical(live[at].state, survivors[at].state) }
+  require every group: S.Group { count_in(group, survivors) <= limits.per_group }
+  claim is_within(limits, live)
+}

@@ -1,6 +1,10 @@
 // The harms that a user must never meet, stated through the package's public calls. This file is
 // only here for its proofs, and the package's users can't import it.
 
+// This covers all of the package. In beam.stet, it would make each user's release prove the
+// package's claims again.
+must only panic explicitly
+
 import ./beam { Beam, Extension, Limits, Outcome, State, has_match }
 import ./count
 
