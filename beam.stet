@@ -2,7 +2,7 @@
 
 pub module
 
-part candidates, routes, proofs/best_results
+part candidates, routes, proofs/real_results, proofs/best_results
 
 import ./count { add_count }
 import ./selection { Candidate, best_first, count_in, rank_of, select, verdict_on }
@@ -67,13 +67,13 @@ pub fn search<S: State, E>(
   // Each result is a real route, and one that's unfinished has had all its steps.
   claim if succeeds {
     every found in result.unfinished {
-      found.size == max_steps and is_route(old start, found.history(), found.state, false, expand)
+      found.size == max_steps and is_real(found, old start, false, expand)
     }
   }
 
   claim if succeeds {
     every found in result.finished {
-      found.size <= max_steps and is_route(old start, found.history(), found.state, true, expand)
+      found.size <= max_steps and is_real(found, old start, true, expand)
     }
   }
 
@@ -87,20 +87,21 @@ pub fn search<S: State, E>(
   claim if fails {
     any stuck: Sequence<S> {
       stuck.size < max_steps
-        and is_route(old start, stuck.history(), stuck.state, false, expand)
+        and is_real(stuck, old start, false, expand)
         and fails_at(stuck, expand)
     }
   }
 
   spec origin = start
   var beam = Beam.new(start, limits)
+  proof is_real_by(beam.live[0], origin, Route<S> { moves: [] }, expand)
   for taken in 0..max_steps {
     invariant every found in beam.live {
-      found.size == taken and is_route(origin, found.history(), found.state, false, expand)
+      found.size == taken and is_real(found, origin, false, expand)
     }
 
     invariant every found in beam.results() {
-      found.size <= taken and is_route(origin, found.history(), found.state, true, expand)
+      found.size <= taken and is_real(found, origin, true, expand)
     }
 
     invariant if beam.dropped.total() == 0 and keys_suffice(expand) {
@@ -115,6 +116,7 @@ pub fn search<S: State, E>(
 
     spec before = beam
     beam.advance(expand)
+    proof children_are_real(before.live, origin, expand)
     proof if beam.dropped.total() == 0 and keys_suffice(expand) {
       matches_one_step_further(before, beam, origin, taken, expand)
     }

@@ -2,33 +2,55 @@
 
 part of beam
 
-// `expand` offers this step from one state to the other.
-spec fn is_move<S: State, E>(
-  from: S,
-  step: Step<S.Label>,
-  to: S,
-  is_finished: Bool,
-  expand: fn(S) -> List<Extension<S>> fails E,
-) -> Bool {
-  expand(from) returns offered and any extension in offered {
-    identical(step, Step { label: extension.label, score: extension.score })
-      and identical(to, extension.state)
-      and is_finished == extension.is_finished
-  }
+// Some extensions, one after another. Unlike a Sequence, it has the states along the way.
+spec data Route<S: State> { moves: List<Extension<S>> }
+
+spec fn end_of<S: State>(start: S, moves: [Extension<S>]) -> S {
+  last = moves.last() else return start
+  last.state
 }
 
-// These steps can lead from `start` to `to`. Only the last of them may finish.
+spec fn finishes<S: State>(moves: [Extension<S>]) -> Bool {
+  moves.last() is some(last) and last.is_finished
+}
+
+// `expand` offers each move from where the one before it led, and only the last may finish.
 spec fn is_route<S: State, E>(
   start: S,
-  steps: [Step<S.Label>],
-  to: S,
+  moves: [Extension<S>],
+  expand: fn(S) -> List<Extension<S>> fails E,
+) -> Bool {
+  last = moves.last() else return true
+  earlier = moves[..moves.size - 1]
+  is_route(start, earlier, expand)
+    and not finishes(earlier)
+    and offers(end_of(start, earlier), last, expand)
+}
+
+spec fn offers<S: State, E>(
+  from: S,
+  move: Extension<S>,
+  expand: fn(S) -> List<Extension<S>> fails E,
+) -> Bool {
+  expand(from) returns offered and any extension in offered { identical(extension, move) }
+}
+
+// The sequence has the steps of these moves, and the state that they lead to.
+spec fn follows<S: State>(found: Sequence<S>, start: S, moves: [Extension<S>]) -> Bool {
+  identical(found.state, end_of(start, moves))
+    and identical(found.history(), moves.map(move => Step { label: move.label, score: move.score }))
+}
+
+spec fn is_real<S: State, E>(
+  found: Sequence<S>,
+  start: S,
   is_finished: Bool,
   expand: fn(S) -> List<Extension<S>> fails E,
 ) -> Bool {
-  last = steps.last() else return identical(to, start) and not is_finished
-  any from: S {
-    is_route(start, steps[..steps.size - 1], from, false, expand)
-      and is_move(from, last, to, is_finished, expand)
+  any route: Route<S> {
+    is_route(start, route.moves, expand)
+      and finishes(route.moves) == is_finished
+      and follows(found, start, route.moves)
   }
 }
 
@@ -71,6 +93,10 @@ spec fn keys_suffice<S: State, E>(expand: fn(S) -> List<Extension<S>> fails E) -
   }
 }
 
+spec fn matches_route<S: State>(sequences: [Sequence<S>], start: S, moves: [Extension<S>]) -> Bool {
+  has_match(sequences, end_of(start, moves), moves.sum(move => move.score))
+}
+
 // Each route that finishes within `size` steps has a match among the sequences.
 spec fn matches_finished_routes<S: State, E>(
   sequences: [Sequence<S>],
@@ -78,9 +104,9 @@ spec fn matches_finished_routes<S: State, E>(
   size: Int,
   expand: fn(S) -> List<Extension<S>> fails E,
 ) -> Bool {
-  every steps: [Step<S.Label>], to: S {
-    if steps.size <= size and is_route(start, steps, to, true, expand) {
-      has_match(sequences, to, steps.sum(step => step.score))
+  every moves: [Extension<S>] {
+    if moves.size <= size and finishes(moves) and is_route(start, moves, expand) {
+      matches_route(sequences, start, moves)
     }
   }
 }
@@ -92,9 +118,9 @@ spec fn matches_unfinished_routes<S: State, E>(
   size: Int,
   expand: fn(S) -> List<Extension<S>> fails E,
 ) -> Bool {
-  every steps: [Step<S.Label>], to: S {
-    if steps.size == size and is_route(start, steps, to, false, expand) {
-      has_match(sequences, to, steps.sum(step => step.score))
+  every moves: [Extension<S>] {
+    if moves.size == size and not finishes(moves) and is_route(start, moves, expand) {
+      matches_route(sequences, start, moves)
     }
   }
 }

@@ -15,63 +15,19 @@ proof fn matches_one_step_further<S: State, E>(
   claim matches_finished_routes(after.results(), start, size + 1, expand)
   claim matches_unfinished_routes(after.live, start, size + 1, expand)
 
-  prove every steps: [Step<S.Label>], to: S {
-    if steps.size == size + 1 and is_route(start, steps, to, true, expand) {
-      has_match(after.results(), to, steps.sum(step => step.score))
+  prove every moves: [Extension<S>] {
+    if moves.size == size + 1 and is_route(start, moves, expand) {
+      matches_route(if finishes(moves) { after.results() } else { after.live }, start, moves)
     }
   } by {
-    matches_longer_route(before, after, start, steps, to, true, expand)
-  }
-
-  prove every steps: [Step<S.Label>], to: S {
-    if steps.size == size + 1 and is_route(start, steps, to, false, expand) {
-      has_match(after.live, to, steps.sum(step => step.score))
-    }
-  } by {
-    matches_longer_route(before, after, start, steps, to, false, expand)
-  }
-}
-
-// All but the route's last step has a match in the beam, which can then match that step.
-proof fn matches_longer_route<S: State, E>(
-  before: Beam<S>,
-  after: Beam<S>,
-  start: S,
-  steps: [Step<S.Label>],
-  to: S,
-  is_finished: Bool,
-  expand: fn(S) -> List<Extension<S>> fails E,
-) {
-  require keys_suffice(expand), has_lost_nothing(before, after, expand)
-  require 0 < steps.size <= Size.max_items(), is_route(start, steps, to, is_finished, expand)
-  require matches_unfinished_routes(before.live, start, steps.size - 1, expand)
-  claim has_match(
-    if is_finished { after.results() } else { after.live },
-    to,
-    steps.sum(step => step.score),
-  )
-
-  earlier = steps[..steps.size - 1]
-  last = steps[steps.size - 1]
-
-  prove every from: S {
-    if is_route(start, earlier, from, false, expand)
-        and is_move(from, last, to, is_finished, expand) {
-      has_match(
-        if is_finished { after.results() } else { after.live },
-        to,
-        earlier.sum(step => step.score) + last.score,
-      )
-    }
-  } by {
+    earlier = moves[..size]
+    prove matches_route(before.live, start, earlier)
     matches_move(
       before,
       after,
-      from,
-      earlier.sum(step => step.score),
-      last,
-      to,
-      is_finished,
+      end_of(start, earlier),
+      earlier.sum(move => move.score),
+      moves[size],
       expand,
     )
   }
@@ -83,21 +39,23 @@ proof fn matches_move<S: State, E>(
   after: Beam<S>,
   from: S,
   score: Int,
-  step: Step<S.Label>,
-  to: S,
-  is_finished: Bool,
+  move: Extension<S>,
   expand: fn(S) -> List<Extension<S>> fails E,
 ) {
   require keys_suffice(expand), has_lost_nothing(before, after, expand)
-  require has_match(before.live, from, score), is_move(from, step, to, is_finished, expand)
-  claim has_match(if is_finished { after.results() } else { after.live }, to, score + step.score)
+  require has_match(before.live, from, score), offers(from, move, expand)
+  claim has_match(
+    if move.is_finished { after.results() } else { after.live },
+    move.state,
+    score + move.score,
+  )
 
   if before.live.first_where(kept => kept.state.key() == from.key() and kept.score >= score)
       is some(parent) {
     prove expand(parent.state) returns answers and any answer in answers {
-      answer.state.key() == to.key()
-        and answer.score >= step.score
-        and answer.is_finished == is_finished
+      answer.state.key() == move.state.key()
+        and answer.score >= move.score
+        and answer.is_finished == move.is_finished
     }
   }
 }

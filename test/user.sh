@@ -29,5 +29,26 @@ pub fn numbers_left(value: Int) -> Int {
 
   beam.search(Number { value }, Limits { width: 12, per_group: 8 }, 30, moves).unfinished.size
 }
+
+// A state of a recursive type has infinitely many values, which not every definition can allow for.
+type Tree = leaf | branch(List<Tree>)
+
+data Plant { height: Int, tree: Tree }
+
+Plant is State {
+  Label = Int
+  fn key(self) -> Int { @height }
+  fn group(self) -> Int { @height % 3 }
+}
+
+pub fn plants_left(height: Int) -> Int {
+  claim if succeeds { result <= 4 }
+
+  outcome = beam.search(Plant { height, tree: :leaf }, Limits { width: 4, per_group: 2 }, 9, plant => [
+    Extension { label: 0, score: 1, state: Plant { ..plant, tree: :branch([plant.tree]) } },
+  ])
+
+  outcome.unfinished.size
+}
 END
 stet prove --thorough
