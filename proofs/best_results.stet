@@ -21,7 +21,6 @@ proof fn matches_one_step_further<S: State, E>(
     }
   } by {
     earlier = moves[..size]
-    prove matches_route(before.live, start, earlier)
     matches_move(
       before,
       after,
