@@ -1,6 +1,6 @@
 // Adds to a count of candidates or of steps. Only time limits how far those can grow.
 
-// Reaching 2^56 would take over a century, at 50 ns for each candidate. This is the package's only
+// Passing 2^56 would take over a century, at 50 ns for each candidate. This is the package's only
 // `panic`, and it has a function to itself so that claims can name it.
 internal fn add_count(count: Size, more: Size) -> Size {
   claim result == count + more

@@ -96,3 +96,11 @@ pub fn advance_watched(edit searched: Beam<Sample>, moves: Moves, edit asked: Li
     moves_from(moves, sample)
   })
 }
+
+// The claims above allow `add_count` to panic. It only does once a count would pass 2^56.
+pub fn add_any(total: Size, more: Size) -> Size {
+  require total + more <= 1 << 56
+  claim never panics
+
+  count.add_count(total, more)
+}
