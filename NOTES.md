@@ -14,6 +14,9 @@
 5. Results come best first, and a finished sequence is never lost, except to one with its key that is at least as good.
 6. If I'm told that nothing was dropped, nothing was.
 7. A step that fails leaves the beam as it was.
+8. A step calls `expand` once for each live sequence, best first.
+9. Sequences share their common prefixes, and a branch that dies is freed.
+10. No scores, limits or extensions make the package panic, short of a count that passes 2^56. Giving `advance_with` the wrong number of lists does.
 
 ## Other rules
 - Of two candidates that tie, the one whose parent ranks higher wins, and then the one that was listed first.
@@ -22,3 +25,4 @@
 - A state with no extensions leaves the beam. It isn't a result, and doesn't count as dropped.
 - A duplicate of a dropped candidate counts as dropped too, unless it survives in another group.
 - A score that overflows fails the step even if that candidate would have been dropped.
+- Once `expand` has failed, that step doesn't call it again.

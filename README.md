@@ -45,7 +45,7 @@ demo/main.stet writes sentences, and shows what a limit per group changes. Build
 |-|-|
 | `search(start, limits, max_steps, expand)` | Takes steps until nothing can go on or `max_steps` are taken, and returns an Outcome. |
 | `Beam.new(start, limits)` | Starts a search that you take forward yourself, as when you have your own rule for stopping. |
-| `beam.advance(expand)` | Takes one step. |
+| `beam.advance(expand)` | Takes one step, for which it calls `expand` once for each live sequence, best first. |
 | `beam.advance_with(lists)` | The same, given one list of extensions for each of `beam.live`, so that you can score them in a batch. The wrong number of lists is a panic. |
 | `beam.live`, `beam.finished()`, `beam.outcome()` | What's in the beam, what has finished, and the Outcome so far. |
 
@@ -63,13 +63,30 @@ A step goes through the unfinished candidates from best to worst. One is merged 
 A step holds all its candidates at once, and takes about 50 to 150 ns for each if states are small. Sequences share their common prefixes, so extending one doesn't copy its steps, and a branch that dies is freed.
 
 ## What's proved
+Of a beam and each of its steps, at any size:
 - The beam never holds more than its width, more of a group than its limit, or two states with the same key.
 - Within a group, a candidate is never dropped in favor of a worse one. An unfinished candidate is lost only if the beam or its group is full of ones that are at least as good, or one with its key and at least its score survives.
+- `advance_with`, which takes every step, keeps exactly the candidates that "How it chooses" says, and counts each merge and drop exactly. A tie goes to the better parent, and then to the extension that was listed first.
 - Each sequence's score is exactly the sum of its steps, and each that a step produces is an earlier one plus an extension that you gave for it.
-- Results come best first, with no key twice. A finished sequence gives way only to one with its key that's at least as good.
+- Results come best first, with no key twice. A finished sequence gives way only to one with its key that's better, or as good and earlier. Results that tie are in the order in which their keys first finished.
 - If a beam's outcome says that nothing was dropped, then every candidate was kept or merged.
-- A step that fails leaves the beam as it was. The package fails a step only if a score overflows.
+- `advance` calls `expand` once for each live sequence, best first. A failure can only cut that short.
+- A step fails exactly when `expand` fails or a score overflows, and it then leaves the beam as it was.
 
-The proofs are checked for sample types of state, with any scores and extensions (proved.stet), and take your `key` and `group` as given.
+Of a whole `search`:
+- Each result is a route that `expand` offers from the start, of at most `max_steps` steps. An unfinished one has exactly that many.
+- If nothing was dropped, and states with one key can match each other's moves, then every route that finishes within `max_steps` has a result with its key and at least its score.
+- It only fails if a route leads to a state where `expand` fails or a score overflows.
 
-These are only tested: the order of ties, the exact counts of merges and drops, that `search` takes each step with your `expand` and stops when it should, and that a search which drops nothing finds the best results. tests/model.tests compares the package with a plain model and with trying every sequence. test/large.stet runs a width of 100,000, 50,000 extensions for each state, and a million steps. That dead branches are freed was measured by hand.
+Of panics: searching, stepping and reading the results always end, and no index or sum in the package can fail. It panics only if `advance_with` gets the wrong number of lists, or if a count of merges, drops or steps passes 2^56. Both are checked at run time.
+
+### Where the proofs stop
+- They are checked for sample types of state, with any scores and extensions (proved.stet). To have one checked for your own types, put a claim on your function that calls the package, as test/user.sh does.
+- They take your `key`, `group` and `expand` as given, and say nothing of a call in which one of those panics or never ends, or in which memory runs out.
+- What they say of the routes that `expand` offers, and of where it fails, is for an `expand` that edits nothing and uses no ports.
+
+## What's only tested
+- **That a branch that dies is freed, and that prefixes are shared.** tests/memory.tests runs searches under a memory limit that's far below what they handle.
+- **That `search` gives just what stepping a beam would, with the same calls of `expand` and the same counts.** So if it drops something, the proofs don't say how good its results are. tests/model.tests compares it with a plain model, and with trying every sequence. It also compares steps of up to thousands of candidates with that model.
+- **That large searches work in a built program.** test/large.stet runs a width of 100,000, 50,000 extensions for each state, and a million steps. It prints its times, and nothing checks them.
+- **That the example above prints what it says,** from a project of its own (test/user.sh).
