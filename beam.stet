@@ -5,7 +5,9 @@ pub module
 part candidates, routes, proofs/real_results, proofs/best_results
 
 import ./count { add_count }
-import ./selection { Candidate, best_first, count_in, rank_of, select, verdict_on }
+import ./selection {
+  Candidate, best_first, count_in, is_crowded_out, is_matched, rank_of, select, verdict_on,
+}
 import ./sequence { starting_at }
 import ./state
 
@@ -267,11 +269,22 @@ pub fn Beam.advance_with(edit self, take extensions: List<List<Extension<S>>>) f
   (continuing, finishing) = candidates_from(@live, extensions)
 
   @merged = add_count(@merged, keep_finished(edit @set_aside, @live, finishing))
+  spec contenders = continuing
   chosen = select(continuing, @limits)
   @live = chosen.survivors.map(survivor => built(@live, survivor))
 
-  // The package's own types don't need this step, but a user's may (test/user.sh).
+  // The package's own types don't need this step, but a user's may (test/user_types.sh).
   proof groups_are_kept(@live, chosen.survivors, @limits)
+
+  // The same goes for this one.
+  prove every candidate in contenders {
+    has_match(@live, candidate.state, candidate.score)
+      or (chosen.dropped.total() > 0
+        and has_no_room(@live, @limits, candidate.state, candidate.score))
+  } by {
+    reasons_are_kept(@live, chosen.survivors, @limits, candidate)
+  }
+
   @merged = add_count(@merged, chosen.merged)
   @dropped.by_width = add_count(@dropped.by_width, chosen.dropped.by_width)
   @dropped.by_group = add_count(@dropped.by_group, chosen.dropped.by_group)

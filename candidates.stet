@@ -240,3 +240,24 @@ proof fn groups_are_kept<S: State>(live: [Sequence<S>], survivors: [Candidate<S>
   require every group: S.Group { count_in(group, survivors) <= limits.per_group }
   claim is_within(limits, live)
 }
+
+// Nor does it change why each of the other candidates was lost.
+proof fn reasons_are_kept<S: State>(
+  live: [Sequence<S>],
+  survivors: [Candidate<S>],
+  limits: Limits,
+  candidate: Candidate<S>,
+) {
+  require live.size == survivors.size
+  require every at in 0..live.size {
+    identical(live[at].state, survivors[at].state) and live[at].score == survivors[at].score
+  }
+
+  claim if is_matched(candidate, survivors) { has_match(live, candidate.state, candidate.score) }
+  claim if is_crowded_out(candidate, survivors, limits) {
+    has_no_room(live, limits, candidate.state, candidate.score)
+  }
+
+  // The group has as many members as it had.
+  prove size_of_group(candidate.state.group(), live) == count_in(candidate.state.group(), survivors)
+}

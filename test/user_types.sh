@@ -1,7 +1,6 @@
 #!/bin/sh
 # A user's claims are proved through the package's, afresh for the user's own types. This checks that
-# they can be, for each of many kinds of state, key, group and label. Run it from the package's top
-# after changing a claim or the code under one. It takes a few minutes.
+# they can be, for each of many kinds of state, key, group and label.
 set -eu
 
 package=$PWD
