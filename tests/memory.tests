@@ -114,3 +114,13 @@ test "extending a long sequence allocates no more than extending a short one" {
   expect sim.bytes_allocated(() => fan_out(edit long))
     == sim.bytes_allocated(() => fan_out(edit short))
 }
+
+test "a step doesn't copy the states and labels that it keeps" {
+  var searched = Beam.new(root, limits)
+  var lists: List<List<Extension<Node>>> = [
+    [heavy(root, 1, 1, 0), Extension { ..heavy(root, 2, 2, 0), is_finished: true }],
+  ]
+
+  expect sim.bytes_allocated(() => searched.advance_with(lists.take())) < payload_size
+  expect searched.live.size == 1 and searched.finished().size == 1
+}
