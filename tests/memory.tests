@@ -124,3 +124,38 @@ test "a step doesn't copy the states and labels that it keeps" {
   expect sim.bytes_allocated(() => searched.advance_with(lists.take())) < payload_size
   expect searched.live.size == 1 and searched.finished().size == 1
 }
+
+// These are all small, so that candidates are often merged, dropped and replaced.
+type Few = Int where 0 <= it < 4
+
+data Offer { id: Few, family: Few, score: Few, is_finished: Bool }
+
+// Returns how much a search allocates, apart from its extensions, if each of their states and
+// labels holds `size` bytes. Each call of `expand` is given the next list of offers.
+fn allocated_by_search(offers: [[Offer; 4]], size: Size, max_steps: Size) -> Int {
+  var lists = offers.map(offered => offered.map(offer => Extension {
+    label: "x".repeat(size),
+    score: offer.score,
+    state: Node { id: offer.id, family: offer.family, depth: 0, payload: "x".repeat(size) },
+    is_finished: offer.is_finished,
+  }))
+
+  sim.bytes_allocated(() => {
+    _ = beam.search(root, limits, max_steps, _ => lists.pop() else [])
+  })
+}
+
+test "what a search allocates doesn't depend on the size of its states and labels" (
+  offers: [[Offer; 4]; 9],
+  max_steps: Few,
+) {
+  expect allocated_by_search(offers, payload_size, max_steps)
+    == allocated_by_search(offers, 1, max_steps)
+}
+
+test "reading a sequence copies each of its labels once" {
+  searched = chain_of(10)
+  found = searched.live[0]
+  expect sim.bytes_allocated(() => { _ = found.steps() }) < 11 * payload_size
+  expect sim.bytes_allocated(() => { _ = found.labels() }) < 11 * payload_size
+}
