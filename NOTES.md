@@ -15,7 +15,7 @@
 6. If I'm told that nothing was dropped, nothing was.
 7. A step that fails leaves the beam as it was.
 8. A step calls `expand` once for each live sequence, best first.
-9. Sequences share their common prefixes, and a branch that dies is freed.
+9. Sequences share their common prefixes, and a branch that dies is freed. A search never copies a state or a label.
 10. No scores, limits or extensions make the package panic, short of a count that passes 2^56. Giving `advance_with` the wrong number of lists does.
 
 ## Other rules

@@ -81,12 +81,13 @@ Of a whole `search`:
 Of panics: searching, stepping and reading the results always end, and no index or sum in the package can fail. It panics only if `advance_with` gets the wrong number of lists, or if a count of merges, drops or steps passes 2^56. Both are checked at run time.
 
 ### Where the proofs stop
-- They are checked for sample types of state, with any scores and extensions (proved.stet). To have one checked for your own types, put a claim on your function that calls the package, as test/user.sh does.
+- They are checked for sample types of state, with any scores and extensions (proved.stet). To have one checked for your own types, put a claim on your function that calls the package, as test/user.sh does. The prover then starts afresh, and test/user_types.sh checks that it succeeds for twelve kinds of state.
 - They take your `key`, `group` and `expand` as given, and say nothing of a call in which one of those panics or never ends, or in which memory runs out.
 - What they say of the routes that `expand` offers, and of where it fails, is for an `expand` that edits nothing and uses no ports.
 
 ## What's only tested
 - **That a branch that dies is freed, and that prefixes are shared.** tests/memory.tests runs searches under a memory limit that's far below what they handle.
+- **That a search moves the states and labels that you give it,** and never copies them (tests/memory.tests).
 - **That `search` gives just what stepping a beam would, with the same calls of `expand` and the same counts.** So if it drops something, the proofs don't say how good its results are. tests/model.tests compares it with a plain model, and with trying every sequence. It also compares steps of up to thousands of candidates with that model.
 - **That large searches work in a built program.** test/large.stet runs a width of 100,000, 50,000 extensions for each state, and a million steps. It prints its times, and nothing checks them.
 - **That the example above prints what it says,** from a project of its own (test/user.sh).

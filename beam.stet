@@ -6,7 +6,8 @@ part candidates, routes, proofs/real_results, proofs/best_results
 
 import ./count { add_count }
 import ./selection {
-  Candidate, best_first, count_in, is_crowded_out, is_matched, rank_of, select, verdict_on,
+  Candidate, Selection, best_first, count_in, is_crowded_out, is_matched, rank_of, select,
+  verdict_on,
 }
 import ./sequence { starting_at }
 import ./state
@@ -124,7 +125,7 @@ pub fn search<S: State, E>(
     }
   }
 
-  beam.outcome()
+  beam.into_outcome()
 }
 
 // A search that its caller takes forward a step at a time.
@@ -270,24 +271,24 @@ pub fn Beam.advance_with(edit self, take extensions: List<List<Extension<S>>>) f
 
   @merged = add_count(@merged, keep_finished(edit @set_aside, @live, finishing))
   spec contenders = continuing
-  chosen = select(continuing, @limits)
-  @live = chosen.survivors.map(survivor => built(@live, survivor))
+  Selection { survivors, merged, dropped } = select(continuing, @limits)
+  spec kept = survivors
+  @live = all_built(@live, survivors)
 
   // The package's own types don't need this step, but a user's may (test/user_types.sh).
-  proof groups_are_kept(@live, chosen.survivors, @limits)
+  proof groups_are_kept(@live, kept, @limits)
 
   // The same goes for this one.
   prove every candidate in contenders {
     has_match(@live, candidate.state, candidate.score)
-      or (chosen.dropped.total() > 0
-        and has_no_room(@live, @limits, candidate.state, candidate.score))
+      or (dropped.total() > 0 and has_no_room(@live, @limits, candidate.state, candidate.score))
   } by {
-    reasons_are_kept(@live, chosen.survivors, @limits, candidate)
+    reasons_are_kept(@live, kept, @limits, candidate)
   }
 
-  @merged = add_count(@merged, chosen.merged)
-  @dropped.by_width = add_count(@dropped.by_width, chosen.dropped.by_width)
-  @dropped.by_group = add_count(@dropped.by_group, chosen.dropped.by_group)
+  @merged = add_count(@merged, merged)
+  @dropped.by_width = add_count(@dropped.by_width, dropped.by_width)
+  @dropped.by_group = add_count(@dropped.by_group, dropped.by_group)
 }
 
 // Returns the best sequence that has finished with each key, best first. If several tie, they're in
@@ -296,9 +297,12 @@ pub fn Beam.finished(self) -> List<Sequence<S>> {
   claim is_permutation(result, @results()) and is_ranked_and_distinct(result)
   claim keeps_ties(result, @results(), (a, b) => a.score > b.score)
 
-  var ranked = @set_aside.values()
-  ranked.sort_by_int(found => rank_of(found.score))
-  ranked
+  by_rank(@set_aside.values())
+}
+
+fn by_rank<S: State>(take sequences: List<Sequence<S>>) -> List<Sequence<S>> {
+  sequences.sort_by_int(found => rank_of(found.score))
+  sequences
 }
 
 // Returns the results so far. The beam can still be advanced.
@@ -308,6 +312,23 @@ pub fn Beam.outcome(self) -> Outcome<S> {
   claim result.has_dropped() == (@dropped.by_width > 0 or @dropped.by_group > 0)
 
   Outcome { finished: @finished(), unfinished: @live, merged: @merged, dropped: @dropped }
+}
+
+// The same, but it moves the states where `outcome` has to copy them.
+fn Beam.into_outcome(take self) -> Outcome<S> {
+  claim identical(result, (old self).outcome())
+
+  spec results = @results()
+  spec copied = @finished()
+  Beam { live, merged, dropped, set_aside, .. } = take self
+  var moved = List<Sequence<S>>()
+  for (_, found) in take set_aside.into_list() { moved.push(found) }
+  prove identical(moved, results)
+  finished = by_rank(moved)
+
+  // Without this step the proof needs a long search, which each user's would repeat.
+  proof stable_sorts_agree(finished, copied, results, (a, b) => a.score > b.score)
+  Outcome { finished, unfinished: live, merged, dropped }
 }
 
 // The claims above are written in terms of these definitions.

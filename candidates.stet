@@ -65,21 +65,29 @@ fn candidates_from<S: State>(
 fn keep_finished<S: State>(
   edit set_aside: Map<S.Identity, Sequence<S>>,
   live: [Sequence<S>],
-  finishing: [Candidate<S>],
+  take finishing: List<Candidate<S>>,
 ) -> Size {
   proved require is_keyed(set_aside)
   proved require every candidate in finishing { has_parent_in(live, candidate) }
   claim is_keyed(set_aside) and has_only_improved(old set_aside, set_aside)
-  claim every candidate in finishing {
+  claim every candidate in old finishing {
     set_aside.get(candidate.state.key()) is some(kept) and kept.score >= candidate.score
   }
 
-  claim has_only_gained(old set_aside, set_aside, live, finishing)
-  claim result + set_aside.size == old set_aside.size + finishing.size
-  claim identical(set_aside.keys(), with_new_keys(old set_aside.keys(), finishing))
+  claim has_only_gained(old set_aside, set_aside, live, old finishing)
+  claim result + set_aside.size == old set_aside.size + old finishing.size
+  claim identical(set_aside.keys(), with_new_keys(old set_aside.keys(), old finishing))
 
   var merged: Size = 0
-  for candidate in finishing {
+  for at, candidate in take finishing {
+    // Without these the proof needs a long search, which each user's would repeat.
+    invariant has_only_gained(old set_aside, set_aside, live, (old finishing)[..at])
+      and has_only_improved(old set_aside, set_aside)
+      and identical(set_aside.keys(), with_new_keys(old set_aside.keys(), (old finishing)[..at]))
+      and every earlier in (old finishing)[..at] {
+        set_aside.get(earlier.state.key()) is some(kept) and kept.score >= earlier.score
+      }
+
     key = candidate.state.key()
     if set_aside.get(key) is some(rival) {
       merged += 1
@@ -92,7 +100,21 @@ fn keep_finished<S: State>(
   merged
 }
 
-fn built<S: State>(live: [Sequence<S>], candidate: Candidate<S>) -> Sequence<S> {
+fn all_built<S: State>(
+  live: [Sequence<S>],
+  take survivors: List<Candidate<S>>,
+) -> List<Sequence<S>> {
+  proved require every survivor in survivors { has_parent_in(live, survivor) }
+  claim are_built_from(result, live, old survivors)
+  claim every at, survivor in old survivors { result[at].score == survivor.score }
+
+  var sequences = List<Sequence<S>>()
+  sequences.reserve(survivors.size)
+  for survivor in take survivors { sequences.push(built(live, survivor)) }
+  sequences
+}
+
+fn built<S: State>(live: [Sequence<S>], take candidate: Candidate<S>) -> Sequence<S> {
   proved require has_parent_in(live, candidate)
 
   live[candidate.parent].followed_by(candidate.step, candidate.state)

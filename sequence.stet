@@ -41,7 +41,9 @@ pub fn Sequence.steps(self) -> List<Step<S.Label>> {
 pub fn Sequence.labels(self) -> List<S.Label> {
   claim identical(result, @history().map(step => step.label))
 
-  @steps().map(step => step.label)
+  var labels = List<S.Label>()
+  for step in take @steps() { labels.push(step.label) }
+  labels
 }
 
 internal fn starting_at<S: State>(take state: S) -> Sequence<S> {
