@@ -70,10 +70,11 @@ Of a beam and each of its steps, at any size:
 - Each sequence's score is exactly the sum of its steps, and each that a step produces is an earlier one plus an extension that you gave for it.
 - Results come best first, with no key twice. A finished sequence gives way only to one with its key that's better, or as good and earlier. Results that tie are in the order in which their keys first finished.
 - If a beam's outcome says that nothing was dropped, then every candidate was kept or merged.
-- `advance` calls `expand` once for each live sequence, best first. A failure can only cut that short.
+- `advance` calls `expand` once for each live sequence, best first, and takes just the step that `advance_with` would, given those lists. A failure can only cut that short.
 - A step fails exactly when `expand` fails or a score overflows, and it then leaves the beam as it was.
 
 Of a whole `search`:
+- It gives just the outcome or the failure that stepping a new beam would, so all of the above holds at each of its steps.
 - Each result is a route that `expand` offers from the start, of at most `max_steps` steps. An unfinished one has exactly that many.
 - If nothing was dropped, and states with one key can match each other's moves, then every route that finishes within `max_steps` has a result with its key and at least its score.
 - It only fails if a route leads to a state where `expand` fails or a score overflows.
@@ -83,11 +84,11 @@ Of panics: searching, stepping and reading the results always end, and no index 
 ### Where the proofs stop
 - They are checked for sample types of state, with any scores and extensions (proved.stet). To have one checked for your own types, put a claim on your function that calls the package, as test/user.sh does. The prover then starts afresh, and test/user_types.sh checks that it succeeds for twelve kinds of state.
 - They take your `key`, `group` and `expand` as given, and say nothing of a call in which one of those panics or never ends, or in which memory runs out.
-- What they say of the routes that `expand` offers, and of where it fails, is for an `expand` that edits nothing and uses no ports.
+- What they say of the routes that `expand` offers, of where it fails, and of one call being the same as another, is for an `expand` that edits nothing and uses no ports.
 
 ## What's only tested
 - **That a branch that dies is freed, and that prefixes are shared.** tests/memory.tests runs searches under a memory limit that's far below what they handle.
 - **That a search moves the states and labels that you give it,** and never copies them (tests/memory.tests).
-- **That `search` gives just what stepping a beam would, with the same calls of `expand` and the same counts.** So if it drops something, the proofs don't say how good its results are. tests/model.tests compares it with a plain model, and with trying every sequence. It also compares steps of up to thousands of candidates with that model.
+- **That `search` makes the same calls of `expand` as stepping a beam would, and which failure is reported if there are several.** tests/model.tests compares `search` with a plain model, and with trying every sequence. It also compares steps of up to thousands of candidates with that model.
 - **That large searches work in a built program.** test/large.stet runs a width of 100,000, 50,000 extensions for each state, and a million steps. It prints its times, and nothing checks them.
 - **That the example above prints what it says,** from a project of its own (test/user.sh).

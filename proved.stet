@@ -27,8 +27,31 @@ fn moves_from(moves: Moves, sample: Sample) -> List<Extension<Sample>> {
   moves.get(sample) else fail Unknown {}
 }
 
+// The claims of `advance_with` say exactly what a step does. These two change a beam in no other
+// way, so those rules hold for `advance` and `search`, which are proved to be the same as them.
+fn advance_by_hand(edit searched: Beam<Sample>, moves: Moves) {
+  claim never panics except [count.add_count]
+  claim terminates
+
+  searched.advance_with(searched.live.map(parent => moves_from(moves, parent.state)))
+}
+
+fn search_by_hand(start: Sample, limits: Limits, max_steps: Size, moves: Moves) -> Outcome<Sample> {
+  claim never panics except [count.add_count]
+  claim terminates
+
+  var searched = Beam.new(start, limits)
+  for _ in 0..max_steps {
+    if searched.live.is_empty() { break }
+    advance_by_hand(edit searched, moves)
+  }
+
+  searched.outcome()
+}
+
 // This has search's own claims proved for any moves.
 pub fn search_any(start: Sample, limits: Limits, max_steps: Size, moves: Moves) -> Outcome<Sample> {
+  claim same as search_by_hand
   claim never panics except [count.add_count]
   claim terminates
 
@@ -36,6 +59,7 @@ pub fn search_any(start: Sample, limits: Limits, max_steps: Size, moves: Moves) 
 }
 
 pub fn advance_any(edit searched: Beam<Sample>, moves: Moves) {
+  claim same as advance_by_hand
   claim never panics except [count.add_count]
   claim terminates
 
