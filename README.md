@@ -76,7 +76,7 @@ Of a beam and each of its steps, at any size:
 Of a whole `search`:
 - It gives just the outcome or the failure that stepping a new beam would, so all of the above holds at each of its steps.
 - Each result is a route that `expand` offers from the start, of at most `max_steps` steps. An unfinished one has exactly that many.
-- If nothing was dropped, and states with one key can match each other's moves, then every route that finishes within `max_steps` has a result with its key and at least its score.
+- If nothing was dropped, and states with one key that are reached in the same number of steps can match each other's moves, then every route that finishes within `max_steps` has a result with its key and at least its score.
 - It only fails if a route leads to a state where `expand` fails or a score overflows.
 
 Of panics: searching, stepping and reading the results always end, and no index or sum in the package can fail. It panics only if `advance_with` gets the wrong number of lists, or if a count of merges, drops or steps passes 2^56. Both are checked at run time.

@@ -81,7 +81,7 @@ pub fn search<S: State, E>(
   }
 
   // If nothing was dropped, no route of up to `max_steps` steps beats the result with its key.
-  claim if succeeds and not result.has_dropped() and keys_suffice(expand) {
+  claim if succeeds and not result.has_dropped() and keys_suffice(old start, max_steps, expand) {
     matches_finished_routes(result.finished, old start, max_steps, expand)
       and matches_unfinished_routes(result.unfinished, old start, max_steps, expand)
   }
@@ -107,7 +107,7 @@ pub fn search<S: State, E>(
       found.size <= taken and is_real(found, origin, true, expand)
     }
 
-    invariant if beam.dropped.total() == 0 and keys_suffice(expand) {
+    invariant if beam.dropped.total() == 0 and keys_suffice(origin, max_steps, expand) {
       matches_finished_routes(beam.results(), origin, taken, expand)
         and matches_unfinished_routes(beam.live, origin, taken, expand)
     }
@@ -120,8 +120,8 @@ pub fn search<S: State, E>(
     spec before = beam
     beam.advance(expand)
     proof children_are_real(before.live, origin, expand)
-    proof if beam.dropped.total() == 0 and keys_suffice(expand) {
-      matches_one_step_further(before, beam, origin, taken, expand)
+    proof if beam.dropped.total() == 0 and keys_suffice(origin, max_steps, expand) {
+      matches_one_step_further(before, beam, origin, taken, max_steps, expand)
     }
   }
 

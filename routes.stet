@@ -76,21 +76,46 @@ spec fn fails_at<S: State, E>(
       and any extension in offered { overflows(parent, extension) })
 }
 
-// States with one key really are interchangeable: each can match any move of the other's.
-spec fn keys_suffice<S: State, E>(expand: fn(S) -> List<Extension<S>> fails E) -> Bool {
-  every one: S, other: S {
-    if one.key() == other.key() {
-      expand(one) fails
-        or expand(other) fails
-        or (expand(one) returns moves and expand(other) returns answers and every move in moves {
-          any answer in answers {
-            answer.state.key() == move.state.key()
-              and answer.score >= move.score
-              and answer.is_finished == move.is_finished
-          }
-        })
+// States that a search could merge really are interchangeable. Those are the ones with one key that
+// routes of one size lead to, so it doesn't matter what `expand` would do with any others.
+spec fn keys_suffice<S: State, E>(
+  start: S,
+  max_steps: Int,
+  expand: fn(S) -> List<Extension<S>> fails E,
+) -> Bool {
+  every one: [Extension<S>], other: [Extension<S>] {
+    if one.size == other.size < max_steps
+        and goes_on(start, one, expand)
+        and goes_on(start, other, expand)
+        and end_of(start, one).key() == end_of(start, other).key() {
+      can_stand_in(end_of(start, other), end_of(start, one), expand)
     }
   }
+}
+
+spec fn goes_on<S: State, E>(
+  start: S,
+  moves: [Extension<S>],
+  expand: fn(S) -> List<Extension<S>> fails E,
+) -> Bool {
+  is_route(start, moves, expand) and not finishes(moves)
+}
+
+// `kept` can match any move from `lost`.
+spec fn can_stand_in<S: State, E>(
+  kept: S,
+  lost: S,
+  expand: fn(S) -> List<Extension<S>> fails E,
+) -> Bool {
+  expand(lost) fails
+    or expand(kept) fails
+    or (expand(lost) returns moves and expand(kept) returns answers and every move in moves {
+      any answer in answers {
+        answer.state.key() == move.state.key()
+          and answer.score >= move.score
+          and answer.is_finished == move.is_finished
+      }
+    })
 }
 
 spec fn matches_route<S: State>(sequences: [Sequence<S>], start: S, moves: [Extension<S>]) -> Bool {

@@ -7,9 +7,15 @@ proof fn matches_one_step_further<S: State, E>(
   after: Beam<S>,
   start: S,
   size: Size,
+  max_steps: Size,
   expand: fn(S) -> List<Extension<S>> fails E,
 ) {
-  require keys_suffice(expand), has_lost_nothing(before, after, expand)
+  require size < max_steps, keys_suffice(start, max_steps, expand)
+  require every parent in before.live {
+    parent.size == size and is_real(parent, start, false, expand)
+  }
+
+  require has_lost_nothing(before, after, expand)
   require matches_finished_routes(before.results(), start, size, expand)
   require matches_unfinished_routes(before.live, start, size, expand)
   claim matches_finished_routes(after.results(), start, size + 1, expand)
@@ -21,6 +27,14 @@ proof fn matches_one_step_further<S: State, E>(
     }
   } by {
     earlier = moves[..size]
+    prove every parent in before.live {
+      if parent.state.key() == end_of(start, earlier).key() {
+        can_stand_in(parent.state, end_of(start, earlier), expand)
+      }
+    } by {
+      stands_in_for_route(parent, start, earlier, max_steps, expand)
+    }
+
     matches_move(
       before,
       after,
@@ -29,6 +43,20 @@ proof fn matches_one_step_further<S: State, E>(
       moves[size],
       expand,
     )
+  }
+}
+
+proof fn stands_in_for_route<S: State, E>(
+  kept: Sequence<S>,
+  start: S,
+  moves: [Extension<S>],
+  max_steps: Size,
+  expand: fn(S) -> List<Extension<S>> fails E,
+) {
+  require kept.size == moves.size < max_steps, keys_suffice(start, max_steps, expand)
+  require is_real(kept, start, false, expand), goes_on(start, moves, expand)
+  claim if kept.state.key() == end_of(start, moves).key() {
+    can_stand_in(kept.state, end_of(start, moves), expand)
   }
 }
 
@@ -41,7 +69,11 @@ proof fn matches_move<S: State, E>(
   move: Extension<S>,
   expand: fn(S) -> List<Extension<S>> fails E,
 ) {
-  require keys_suffice(expand), has_lost_nothing(before, after, expand)
+  require every kept in before.live {
+    if kept.state.key() == from.key() { can_stand_in(kept.state, from, expand) }
+  }
+
+  require has_lost_nothing(before, after, expand)
   require has_match(before.live, from, score), offers(from, move, expand)
   claim has_match(
     if move.is_finished { after.results() } else { after.live },
