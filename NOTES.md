@@ -3,8 +3,8 @@
 ## Open questions about the spec
 - **Are scores whole numbers?** The spec asks for a score that is *exactly* the sum of its steps, which floats can't give, so scores are Ints and higher is better.
 - **Can two states have the same key and different groups?** They can here. A candidate is merged only into one that survives. If the best candidate for a key is in a full group, the next best can take the key. Merging first would lose both, and could leave a worse candidate in the second one's group.
-- **What applies to finished sequences?** They are merged by key, even if they finished at different steps, so the results have no duplicates. Neither the width nor the limit per group applies to them.
-- **Is a merged duplicate "dropped"?** No, since an interchangeable state that scores at least as well is kept. It has a count of its own.
+- **What applies to finished sequences?** They are merged by key, even if they finished at different steps, so the results have no duplicates. Neither the width nor the limit per group applies to them. So they pile up for as long as new keys finish, and one group can fill the top of the results. The alternative is a limit of their own, with what it cuts counted as dropped.
+- **Is a merged duplicate "dropped"?** No, since an interchangeable state that scores at least as well is kept. It has a count of its own. But a candidate that meets a full group counts as dropped even if a later one with its key and its score survives in another group. So a search can report a drop that lost nothing, though never the reverse. The alternative is to count that one as merged.
 
 ## Rules that must always hold
 1. The beam never holds more than its width, or more of one group than the group's limit.

@@ -60,7 +60,7 @@ A step goes through the unfinished candidates from best to worst. One is merged 
 - **Unfinished states are only merged within a step.** A search can come back to a state, and `max_steps` is what ends a cycle.
 - **For a plain beam search,** set `per_group` to the width. With fewer groups than `width / per_group`, the beam stays partly empty.
 
-A step holds all its candidates at once, and takes about 50 to 150 ns for each if states are small. Sequences share their common prefixes, so extending one doesn't copy its steps, and a branch that dies is freed.
+A step holds all its candidates at once, and takes about 50 to 250 ns for each if states are small. Sequences share their common prefixes, so extending one doesn't copy its steps, and a branch that dies is freed. `beam.finished()` and `beam.outcome()` copy and sort all that has finished, so if that's thousands of sequences, don't call them after every step.
 
 ## What's proved
 Of a beam and each of its steps, at any size:

@@ -292,7 +292,7 @@ pub fn Beam.advance_with(edit self, take extensions: List<List<Extension<S>>>) f
 }
 
 // Returns the best sequence that has finished with each key, best first. If several tie, they're in
-// the order in which their keys first finished.
+// the order in which their keys first finished. Each call copies and sorts them all.
 pub fn Beam.finished(self) -> List<Sequence<S>> {
   claim is_permutation(result, @results()) and is_ranked_and_distinct(result)
   claim keeps_ties(result, @results(), (a, b) => a.score > b.score)

@@ -12,7 +12,7 @@ pub data Limits {
   per_group: Limit,
 }
 
-// How many candidates were lost, with nothing as good and of the same key in their place.
+// How many candidates found no room, and no survivor with their key, when their turn came.
 pub data Dropped {
   // The beam was full.
   by_width: Size = 0,

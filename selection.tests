@@ -50,6 +50,16 @@ test "a candidate isn't merged into one that is then dropped" {
   expect selection.merged == 0 and selection.dropped == Dropped { by_group: 2 }
 }
 
+test "a candidate that's dropped stays a drop, even if its equal then survives in another group" {
+  dropped_first = select_among([(1, 0, 9), (2, 0, 8), (2, 1, 8)], 3, 1)
+  expect positions(dropped_first) == [0, 2]
+  expect dropped_first.merged == 0 and dropped_first.dropped == Dropped { by_group: 1 }
+
+  kept_first = select_among([(1, 0, 9), (2, 1, 8), (2, 0, 8)], 3, 1)
+  expect positions(kept_first) == [0, 1]
+  expect kept_first.merged == 1 and kept_first.dropped.total() == 0
+}
+
 test "the extreme scores are ranked like any others" {
   offers = [(1, 0, Int.min_value()), (2, 0, 0), (3, 0, Int.max_value()), (4, 0, -1)]
   expect positions(select_among(offers, Int.max_value(), Int.max_value())) == [2, 1, 3, 0]
