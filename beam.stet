@@ -283,6 +283,7 @@ pub fn Beam.advance_with(edit self, take extensions: List<List<Extension<S>>>) f
     has_match(@live, candidate.state, candidate.score)
       or (dropped.total() > 0 and has_no_room(@live, @limits, candidate.state, candidate.score))
   } by {
+    // Without the lemma, it would take a search that depends on the user's `key` and `group`.
     reasons_are_kept(@live, kept, @limits, candidate)
   }
 

@@ -27,14 +27,6 @@ proof fn matches_one_step_further<S: State, E>(
     }
   } by {
     earlier = moves[..size]
-    prove every parent in before.live {
-      if parent.state.key() == end_of(start, earlier).key() {
-        can_stand_in(parent.state, end_of(start, earlier), expand)
-      }
-    } by {
-      stands_in_for_route(parent, start, earlier, max_steps, expand)
-    }
-
     matches_move(
       before,
       after,
@@ -43,20 +35,6 @@ proof fn matches_one_step_further<S: State, E>(
       moves[size],
       expand,
     )
-  }
-}
-
-proof fn stands_in_for_route<S: State, E>(
-  kept: Sequence<S>,
-  start: S,
-  moves: [Extension<S>],
-  max_steps: Size,
-  expand: fn(S) -> List<Extension<S>> fails E,
-) {
-  require kept.size == moves.size < max_steps, keys_suffice(start, max_steps, expand)
-  require is_real(kept, start, false, expand), goes_on(start, moves, expand)
-  claim if kept.state.key() == end_of(start, moves).key() {
-    can_stand_in(kept.state, end_of(start, moves), expand)
   }
 }
 
@@ -80,15 +58,6 @@ proof fn matches_move<S: State, E>(
     move.state,
     score + move.score,
   )
-
-  if before.live.first_where(kept => kept.state.key() == from.key() and kept.score >= score)
-      is some(parent) {
-    prove expand(parent.state) returns answers and any answer in answers {
-      answer.state.key() == move.state.key()
-        and answer.score >= move.score
-        and answer.is_finished == move.is_finished
-    }
-  }
 }
 
 // Once the beam is empty, there are no longer routes to miss.
