@@ -70,11 +70,11 @@ Of a beam and each of its steps, at any size:
 - Each sequence's score is exactly the sum of its steps, and each that a step produces is an earlier one plus an extension that you gave for it.
 - Results come best first, with no key twice. A finished sequence gives way only to one with its key that's better, or as good and earlier. Results that tie are in the order in which their keys first finished.
 - If a beam's outcome says that nothing was dropped, then every candidate was kept or merged.
-- `advance` calls `expand` once for each live sequence, best first, and takes just the step that `advance_with` would, given those lists. A failure can only cut that short.
+- `advance` calls `expand` once for each live sequence, best first, unless a failure cuts that short. It then takes just the step that `advance_with` would, given those lists.
 - A step fails exactly when `expand` fails or a score overflows, and it then leaves the beam as it was.
 
 Of a whole `search`:
-- It gives just the outcome or the failure that stepping a new beam would, so all of the above holds at each of its steps.
+- It gives just the outcome or the failure that stepping a new beam would, so it keeps, merges, drops and ranks by the rules above.
 - Each result is a route that `expand` offers from the start, of at most `max_steps` steps. An unfinished one has exactly that many.
 - If nothing was dropped, and states with one key that are reached in the same number of steps can match each other's moves, then every route that finishes within `max_steps` has a result with its key and at least its score.
 - It only fails if a route leads to a state where `expand` fails or a score overflows.
@@ -89,6 +89,7 @@ Of panics: searching, stepping and reading the results always end, and no index 
 ## What's only tested
 - **That a branch that dies is freed, and that prefixes are shared.** tests/memory.tests runs searches under a memory limit that's far below what they handle.
 - **That a search moves the states and labels that you give it,** and never copies them (tests/memory.tests).
-- **That `search` makes the same calls of `expand` as stepping a beam would, and which failure is reported if there are several.** tests/model.tests compares `search` with a plain model, and with trying every sequence. It also compares steps of up to thousands of candidates with that model.
+- **That `search` makes the same calls of `expand` as stepping a beam would.** tests/model.tests compares it with a plain model, and with trying every sequence. It also compares steps of up to thousands of candidates with that model.
+- **That a `ScoreOverflow` holds the two scores that didn't add up** (beam.tests).
 - **That large searches work in a built program.** test/large.stet runs a width of 100,000, 50,000 extensions for each state, and a million steps. It prints its times, and nothing checks them.
 - **That the example above prints what it says,** from a project of its own (test/user.sh).
