@@ -138,10 +138,13 @@ pub type Beam<S: State> {
   pub readonly dropped: Dropped,
   // The best finished sequence for each key.
   set_aside: Map<S.Identity, Sequence<S>>,
+  // The position in `set_aside` of the one that ranks first, or 0 if it's empty.
+  best_at: Size,
 }
   claim is_within(@limits, @live)
   claim is_ranked_and_distinct(@live)
   claim is_keyed(@set_aside)
+  claim is_best_at(@best_at, @set_aside.values())
 
 // Returns a beam whose only sequence is at `start`, with no steps and a score of 0.
 pub fn Beam.new(take start: S, limits: Limits) -> Beam<S> {
@@ -149,7 +152,14 @@ pub fn Beam.new(take start: S, limits: Limits) -> Beam<S> {
   claim result.merged == 0
   claim result.live is [only] and only.size == 0 and identical(only.state, old start)
 
-  Beam { limits, live: [starting_at(start)], merged: 0, dropped: Dropped {}, set_aside: Map() }
+  Beam {
+    limits,
+    live: [starting_at(start)],
+    merged: 0,
+    dropped: Dropped {},
+    set_aside: Map(),
+    best_at: 0,
+  }
 }
 
 // Takes one step. It calls `expand` once for each live sequence, best first, and a sequence that
@@ -269,7 +279,7 @@ pub fn Beam.advance_with(edit self, take extensions: List<List<Extension<S>>>) f
   // Only this can fail, so it comes before any change.
   (continuing, finishing) = candidates_from(@live, extensions)
 
-  @merged = add_count(@merged, keep_finished(edit @set_aside, @live, finishing))
+  @merged = add_count(@merged, keep_finished(edit @set_aside, edit @best_at, @live, finishing))
   spec contenders = continuing
   Selection { survivors, merged, dropped } = select(continuing, @limits)
   spec kept = survivors
@@ -304,6 +314,15 @@ pub fn Beam.finished(self) -> List<Sequence<S>> {
 fn by_rank<S: State>(take sequences: List<Sequence<S>>) -> List<Sequence<S>> {
   sequences.sort_by_int(found => rank_of(found.score))
   sequences
+}
+
+// Returns the first of `finished()`, or none if nothing has finished. It only copies that one, so
+// its time doesn't depend on how many there are.
+pub fn Beam.best(self) -> Sequence<S>? {
+  claim identical(result, @finished().first())
+
+  if @set_aside.is_empty() { return none }
+  @set_aside.value_at(@best_at)
 }
 
 // Returns the results so far. The beam can still be advanced.

@@ -64,10 +64,11 @@ fn candidates_from<S: State>(
 // merged away, whether old or new.
 fn keep_finished<S: State>(
   edit set_aside: Map<S.Identity, Sequence<S>>,
+  edit best_at: Size,
   live: [Sequence<S>],
   take finishing: List<Candidate<S>>,
 ) -> Size {
-  proved require is_keyed(set_aside)
+  proved require is_keyed(set_aside) and is_best_at(best_at, set_aside.values())
   proved require every candidate in finishing { has_parent_in(live, candidate) }
   claim is_keyed(set_aside) and has_only_improved(old set_aside, set_aside)
   claim every candidate in old finishing {
@@ -77,6 +78,7 @@ fn keep_finished<S: State>(
   claim has_only_gained(old set_aside, set_aside, live, old finishing)
   claim result + set_aside.size == old set_aside.size + old finishing.size
   claim identical(set_aside.keys(), with_new_keys(old set_aside.keys(), old finishing))
+  claim is_best_at(best_at, set_aside.values())
 
   var merged: Size = 0
   for at, candidate in take finishing {
@@ -89,12 +91,18 @@ fn keep_finished<S: State>(
       }
 
     key = candidate.state.key()
-    if set_aside.get(key) is some(rival) {
+    place = set_aside.position(key) else set_aside.size
+    if place < set_aside.size {
       merged += 1
-      if rival.score >= candidate.score { continue }
+      if set_aside.value_at(place).score >= candidate.score { continue }
     }
 
+    score = candidate.score
     set_aside[key] = built(live, candidate)
+
+    // A key that only catches up with the best still goes ahead of it, if it finished first.
+    best_score = set_aside.value_at(best_at).score
+    if score > best_score or (score == best_score and place < best_at) { best_at = place }
   }
 
   merged
@@ -221,6 +229,15 @@ spec fn are_listed<S: State>(
 
 spec fn is_keyed<S: State>(set_aside: Map<S.Identity, Sequence<S>>) -> Bool {
   every key, kept in set_aside { kept.state.key() == key }
+}
+
+// No result is better than the one at this position, and none before it is as good.
+spec fn is_best_at<S: State>(best_at: Int, results: [Sequence<S>]) -> Bool {
+  if results.is_empty() { return best_at == 0 }
+  0 <= best_at < results.size and every at, other in results {
+    other.score < results[best_at].score
+      or (other.score == results[best_at].score and at >= best_at)
+  }
 }
 
 spec fn has_only_improved<S: State>(

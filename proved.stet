@@ -97,12 +97,12 @@ pub fn advance_any(edit searched: Beam<Sample>, moves: Moves) {
 }
 
 // Reads a beam's results, by way of each of the calls that do that.
-pub fn read_any(searched: Beam<Sample>) -> (Bool, List<List<Int>>) {
+pub fn read_any(searched: Beam<Sample>) -> (Bool, List<List<Int>>, Int?) {
   claim never panics
   claim terminates
 
   outcome = searched.outcome()
-  (outcome.has_dropped(), outcome.finished.map(found => found.labels()))
+  (outcome.has_dropped(), outcome.finished.map(found => found.labels()), searched.best()?.score)
 }
 
 // Takes a step, and adds each state that `expand` is called with to `asked`.

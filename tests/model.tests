@@ -85,6 +85,12 @@ fn expect_agrees(outcome: Outcome<Token>, model: Model) {
   expect outcome.merged == model.merged and outcome.dropped == model.dropped
 }
 
+fn expect_beam_agrees(real: Beam<Token>, model: Model) {
+  expect_agrees(real.outcome(), model)
+  expect real.best().map(found => Route { token: found.state, steps: found.steps() })
+    == best_first(model.finished).first()
+}
+
 // `parent` picks one of the live sequences.
 data Offer { parent: u8, id: Id, family: Family, points: Points, ending: Ending }
 
@@ -110,7 +116,7 @@ test "a beam agrees with the model after every step" (
 
     real.advance_with(extensions)
     model.advance(extensions, limits)
-    expect_agrees(real.outcome(), model)
+    expect_beam_agrees(real, model)
   }
 }
 
@@ -144,7 +150,7 @@ fn compare_steps(shape: Shape, scale: Int, seed: u64) -> Model {
     extensions = model.live.map(_ => random_extensions(edit rng, shape, scale))
     real.advance_with(extensions)
     model.advance(extensions, limits)
-    expect_agrees(real.outcome(), model)
+    expect_beam_agrees(real, model)
   }
 
   model
