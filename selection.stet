@@ -22,20 +22,38 @@ pub data Dropped {
 
 pub fn Dropped.total(self) -> Int { @by_width + @by_group }
 
+// What selection needs to know about a candidate of any kind.
+internal trait Contender: Owned + Copy {
+  type Identity: Key + Owned + Copy
+  type Group: Key + Owned + Copy
+
+  key(self) -> Self.Identity uses nothing
+  group(self) -> Self.Group uses nothing
+
+  // The score of the whole sequence.
+  total(self) -> Int uses nothing
+}
+
 // A sequence that isn't built yet. Most are dropped, so it only has the position of its parent in
 // the beam. Its score includes the parent's.
 internal data Candidate<S: State> { parent: Size, step: Step<S.Label>, state: S, score: Int }
 
-internal data Selection<S: State> { survivors: List<Candidate<S>>, merged: Size, dropped: Dropped }
+pub Candidate<S: State> is Contender {
+  fn key(self) -> S.Identity { @state.key() }
+  fn group(self) -> S.Group { @state.group() }
+  fn total(self) -> Int { @score }
+}
+
+internal data Selection<C: Contender> { survivors: List<C>, merged: Size, dropped: Dropped }
 
 // Goes through the candidates from best to worst, and keeps each one that there's room for. Of two
 // that tie, the earlier one goes first.
 //
 // Merging isn't a pass of its own, since one key may turn up in several groups. If the best of them
 // were then dropped from a full group, the others would have been lost for nothing.
-internal fn select<S: State>(take candidates: List<Candidate<S>>, limits: Limits) -> Selection<S> {
+internal fn select<C: Contender>(take candidates: List<C>, limits: Limits) -> Selection<C> {
   claim result.survivors.size <= limits.width
-  claim every group: S.Group { count_in(group, result.survivors) <= limits.per_group }
+  claim every group: C.Group { count_in(group, result.survivors) <= limits.per_group }
   claim is_ranked_without_duplicates(result.survivors)
   claim every survivor in result.survivors {
     any candidate in old candidates { identical(survivor, candidate) }
@@ -50,7 +68,7 @@ internal fn select<S: State>(take candidates: List<Candidate<S>>, limits: Limits
   // Whatever the limits are, nobody loses out to a worse member of their own group.
   claim every candidate in old candidates {
     every survivor in result.survivors {
-      if survivor.state.group() == candidate.state.group() and survivor.score < candidate.score {
+      if survivor.group() == candidate.group() and survivor.total() < candidate.total() {
         is_matched(candidate, result.survivors)
       }
     }
@@ -63,33 +81,33 @@ internal fn select<S: State>(take candidates: List<Candidate<S>>, limits: Limits
   claim result.dropped.by_width == verdict.by_width and result.dropped.by_group == verdict.by_group
 
   spec given = candidates
-  candidates.sort_by_int(candidate => rank_of(candidate.score))
+  candidates.sort_by_int(candidate => rank_of(candidate.total()))
   spec ranked = candidates
   prove identical(ranked, best_first(given)) by {
-    stable_sorts_agree(ranked, best_first(given), given, (a, b) => a.score > b.score)
+    stable_sorts_agree(ranked, best_first(given), given, (a, b) => a.total() > b.total())
   }
 
-  var survivors = List<Candidate<S>>(), merged: Size = 0, dropped = Dropped {}
-  var keys = Set<S.Identity>(), group_sizes = Map<S.Group, Int>()
+  var survivors = List<C>(), merged: Size = 0, dropped = Dropped {}
+  var keys = Set<C.Identity>(), group_sizes = Map<C.Group, Int>()
   for at, candidate in take candidates {
     invariant survivors.size <= limits.width
     invariant survivors.size + merged + dropped.total() == at
-    invariant every key: S.Identity {
-      keys.has(key) == any survivor in survivors { survivor.state.key() == key }
+    invariant every key: C.Identity {
+      keys.has(key) == any survivor in survivors { survivor.key() == key }
     }
 
-    invariant every group: S.Group {
+    invariant every group: C.Group {
       (group_sizes.get(group) else 0) == count_in(group, survivors)
     }
 
-    invariant every group: S.Group { count_in(group, survivors) <= limits.per_group }
+    invariant every group: C.Group { count_in(group, survivors) <= limits.per_group }
     invariant is_ranked_without_duplicates(survivors)
     invariant every survivor in survivors {
       any earlier in ranked[..at] { identical(survivor, earlier) }
     }
 
     invariant every survivor in survivors {
-      every later in ranked[at..] { survivor.score >= later.score }
+      every later in ranked[at..] { survivor.total() >= later.total() }
     }
 
     invariant every earlier in ranked[..at] {
@@ -104,13 +122,13 @@ internal fn select<S: State>(take candidates: List<Candidate<S>>, limits: Limits
       by_group: dropped.by_group,
     })
 
-    key = candidate.state.key()
+    key = candidate.key()
     if keys.has(key) {
       merged += 1
     } else if survivors.size == limits.width {
       dropped.by_width += 1
     } else {
-      edit group_size = group_sizes.get_or_insert(candidate.state.group(), 0)
+      edit group_size = group_sizes.get_or_insert(candidate.group(), 0)
       if group_size == limits.per_group {
         dropped.by_group += 1
       } else {
@@ -129,61 +147,60 @@ internal fn rank_of(score: Int) -> Int { -1 - score }
 
 // The claims above are written in terms of these definitions.
 
-internal spec fn count_in<S: State>(group: S.Group, survivors: [Candidate<S>]) -> Int {
-  survivors.count(survivor => survivor.state.group() == group)
+internal spec fn count_in<C: Contender>(group: C.Group, survivors: [C]) -> Int {
+  survivors.count(survivor => survivor.group() == group)
 }
 
-internal spec fn is_ranked_without_duplicates<S: State>(survivors: [Candidate<S>]) -> Bool {
+internal spec fn is_ranked_without_duplicates<C: Contender>(survivors: [C]) -> Bool {
   every j in 0..survivors.size {
     every i in 0..j {
-      survivors[i].score >= survivors[j].score
-        and survivors[i].state.key() != survivors[j].state.key()
+      survivors[i].total() >= survivors[j].total() and survivors[i].key() != survivors[j].key()
     }
   }
 }
 
 // The candidate survived, or one with its key that's at least as good did.
-internal spec fn is_matched<S: State>(candidate: Candidate<S>, survivors: [Candidate<S>]) -> Bool {
+internal spec fn is_matched<C: Contender>(candidate: C, survivors: [C]) -> Bool {
   any survivor in survivors {
-    survivor.state.key() == candidate.state.key() and survivor.score >= candidate.score
+    survivor.key() == candidate.key() and survivor.total() >= candidate.total()
   }
 }
 
 // The beam, or the candidate's group, is full of survivors that are at least as good.
-internal spec fn is_crowded_out<S: State>(
-  candidate: Candidate<S>,
-  survivors: [Candidate<S>],
+internal spec fn is_crowded_out<C: Contender>(
+  candidate: C,
+  survivors: [C],
   limits: Limits,
 ) -> Bool {
-  group = candidate.state.group()
+  group = candidate.group()
   (survivors.size == limits.width
-      and every survivor in survivors { survivor.score >= candidate.score })
+      and every survivor in survivors { survivor.total() >= candidate.total() })
     or (count_in(group, survivors) == limits.per_group and every survivor in survivors {
-      if survivor.state.group() == group { survivor.score >= candidate.score }
+      if survivor.group() == group { survivor.total() >= candidate.total() }
     })
 }
 
-internal spec data Verdict<S: State> {
-  survivors: List<Candidate<S>>,
+internal spec data Verdict<C: Contender> {
+  survivors: List<C>,
   merged: Int,
   by_width: Int,
   by_group: Int,
 }
 
 // Those that tie stay in their order. It avoids `rank_of`, so that a slip there would be noticed.
-internal spec fn best_first<S: State>(candidates: [Candidate<S>]) -> [Candidate<S>] {
-  candidates.sorted_by(candidate => -1 - candidate.score)
+internal spec fn best_first<C: Contender>(candidates: [C]) -> [C] {
+  candidates.sorted_by(candidate => -1 - candidate.total())
 }
 
 // What becomes of the candidates if they're taken one at a time, in this order.
-internal spec fn verdict_on<S: State>(ranked: [Candidate<S>], limits: Limits) -> Verdict<S> {
+internal spec fn verdict_on<C: Contender>(ranked: [C], limits: Limits) -> Verdict<C> {
   last = ranked.last() else return Verdict { survivors: [], merged: 0, by_width: 0, by_group: 0 }
   before = verdict_on(ranked[..ranked.size - 1], limits)
-  if before.survivors.any(survivor => survivor.state.key() == last.state.key()) {
+  if before.survivors.any(survivor => survivor.key() == last.key()) {
     Verdict { ..before, merged: before.merged + 1 }
   } else if before.survivors.size >= limits.width {
     Verdict { ..before, by_width: before.by_width + 1 }
-  } else if count_in(last.state.group(), before.survivors) >= limits.per_group {
+  } else if count_in(last.group(), before.survivors) >= limits.per_group {
     Verdict { ..before, by_group: before.by_group + 1 }
   } else {
     Verdict { ..before, survivors: before.survivors + [last] }

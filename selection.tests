@@ -7,7 +7,11 @@ Token is State {
 }
 
 // Selects among (key, group, score) triples, each of which is labeled with its position.
-fn select_among(offers: [(Int, Int, Int)], width: Limit, per_group: Limit) -> Selection<Token> {
+fn select_among(
+  offers: [(Int, Int, Int)],
+  width: Limit,
+  per_group: Limit,
+) -> Selection<Candidate<Token>> {
   var candidates = List<Candidate<Token>>()
   for label, (id, family, score) in offers {
     candidates.push(Candidate {
@@ -21,7 +25,7 @@ fn select_among(offers: [(Int, Int, Int)], width: Limit, per_group: Limit) -> Se
   select(candidates, Limits { width, per_group })
 }
 
-fn positions(selection: Selection<Token>) -> List<Int> {
+fn positions(selection: Selection<Candidate<Token>>) -> List<Int> {
   selection.survivors.map(survivor => survivor.step.label)
 }
 
