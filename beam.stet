@@ -5,6 +5,7 @@ pub module
 part candidates, routes, proofs/real_results, proofs/best_results
 
 import ./count { add_count }
+import ./finalists { Shortlist, shortlist }
 import ./selection {
   Candidate, Selection, best_first, count_in, is_crowded_out, is_matched, rank_of, select,
   verdict_on,
@@ -17,6 +18,7 @@ pub type Sequence<S: State> = sequence.Sequence<S>
 pub type Step<Label: Owned> = sequence.Step<Label>
 pub type Limit = selection.Limit
 pub type Limits = selection.Limits
+pub type ResultLimits = finalists.ResultLimits
 pub type Dropped = selection.Dropped
 
 // One way to go on from a state.
@@ -40,7 +42,7 @@ ScoreOverflow is Shown {
 }
 
 pub data Outcome<S: State> {
-  // The best sequence that finished with each key, best first.
+  // The best sequence that finished with each key, best first, apart from any that were cut.
   finished: List<Sequence<S>>,
   // What was still in the beam when the steps ran out, best first.
   unfinished: List<Sequence<S>>,
@@ -55,11 +57,13 @@ pub fn Outcome.has_dropped(self) -> Bool { @dropped.total() > 0 }
 
 // Extends the best sequences from `start`, until none can go on or they have `max_steps` steps.
 // `expand` lists the ways to go on from a state, and a failure of its own ends the search.
+// Without `result_limits`, there's a result for every key that finishes.
 pub fn search<S: State, E>(
   take start: S,
   limits: Limits,
   max_steps: Size,
   expand: fn(S) -> List<Extension<S>> fails E,
+  result_limits: ResultLimits? = none,
 ) -> Outcome<S> fails ScoreOverflow | E {
   claim if succeeds {
     is_ranked_and_distinct(result.finished)
@@ -96,7 +100,7 @@ pub fn search<S: State, E>(
   }
 
   spec origin = start
-  var beam = Beam.new(start, limits)
+  var beam = Beam.new(start, limits, result_limits)
   proof is_real_by(beam.live[0], origin, Route<S> { moves: [] }, expand)
   for taken in 0..max_steps {
     invariant every found in beam.live {
@@ -131,12 +135,13 @@ pub fn search<S: State, E>(
 // A search that its caller takes forward a step at a time.
 pub type Beam<S: State> {
   pub readonly limits: Limits,
+  pub readonly result_limits: ResultLimits?,
   // The sequences that the next step will extend, best first.
   pub readonly live: List<Sequence<S>>,
   // How many candidates gave way to one with the same key and at least their score.
   pub readonly merged: Size,
   pub readonly dropped: Dropped,
-  // The best finished sequence for each key.
+  // The results, in the order in which their keys first finished.
   set_aside: Map<S.Identity, Sequence<S>>,
   // The position in `set_aside` of the one that ranks first, or 0 if it's empty.
   best_at: Size,
@@ -146,14 +151,16 @@ pub type Beam<S: State> {
   claim is_keyed(@set_aside)
   claim is_best_at(@best_at, @set_aside.values())
 
-// Returns a beam whose only sequence is at `start`, with no steps and a score of 0.
-pub fn Beam.new(take start: S, limits: Limits) -> Beam<S> {
+// Returns a beam whose only sequence is at `start`, with no steps and a score of 0. Without
+// `result_limits`, it keeps a result for every key that finishes.
+pub fn Beam.new(take start: S, limits: Limits, result_limits: ResultLimits? = none) -> Beam<S> {
   claim result.limits == limits and result.results().is_empty() and result.dropped.total() == 0
   claim result.merged == 0
   claim result.live is [only] and only.size == 0 and identical(only.state, old start)
 
   Beam {
     limits,
+    result_limits,
     live: [starting_at(start)],
     merged: 0,
     dropped: Dropped {},
@@ -279,7 +286,14 @@ pub fn Beam.advance_with(edit self, take extensions: List<List<Extension<S>>>) f
   // Only this can fail, so it comes before any change.
   (continuing, finishing) = candidates_from(@live, extensions)
 
-  @merged = add_count(@merged, keep_finished(edit @set_aside, edit @best_at, @live, finishing))
+  (merged_results, cut) = if @result_limits is some(limits) {
+    keep_within(limits, edit @set_aside, edit @best_at, all_built(@live, finishing))
+  } else {
+    (keep_finished(edit @set_aside, edit @best_at, @live, finishing), 0)
+  }
+
+  @merged = add_count(@merged, merged_results)
+  @dropped.cut = add_count(@dropped.cut, cut)
   spec contenders = continuing
   Selection { survivors, merged, dropped } = select(continuing, @limits)
   spec kept = survivors
@@ -302,8 +316,9 @@ pub fn Beam.advance_with(edit self, take extensions: List<List<Extension<S>>>) f
   @dropped.by_group = add_count(@dropped.by_group, dropped.by_group)
 }
 
-// Returns the best sequence that has finished with each key, best first. If several tie, they're in
-// the order in which their keys first finished. Each call copies and sorts them all.
+// Returns the best sequence that has finished with each key, best first, apart from any that were
+// cut. If several tie, they're in the order in which their keys first finished. Each call copies
+// and sorts them all.
 pub fn Beam.finished(self) -> List<Sequence<S>> {
   claim is_permutation(result, @results()) and is_ranked_and_distinct(result)
   claim keeps_ties(result, @results(), (a, b) => a.score > b.score)
@@ -329,7 +344,7 @@ pub fn Beam.best(self) -> Sequence<S>? {
 pub fn Beam.outcome(self) -> Outcome<S> {
   claim identical(result.finished, @finished()) and identical(result.unfinished, @live)
   claim result.merged == @merged and result.dropped == @dropped
-  claim result.has_dropped() == (@dropped.by_width > 0 or @dropped.by_group > 0)
+  claim result.has_dropped() == (@dropped.by_width > 0 or @dropped.by_group > 0 or @dropped.cut > 0)
 
   Outcome { finished: @finished(), unfinished: @live, merged: @merged, dropped: @dropped }
 }
@@ -341,8 +356,7 @@ fn Beam.into_outcome(take self) -> Outcome<S> {
   spec results = @results()
   spec copied = @finished()
   Beam { live, merged, dropped, set_aside, .. } = take self
-  var moved = List<Sequence<S>>()
-  for (_, found) in take set_aside.into_list() { moved.push(found) }
+  moved = into_results(set_aside)
   prove identical(moved, results)
   finished = by_rank(moved)
 

@@ -126,7 +126,7 @@ test "once expand has failed, it isn't called again" {
   expect asked == ["pond", "mill"]
 }
 
-test "finished sequences take no room, and no limit applies to them" {
+test "finished sequences take no room, and the beam's limits don't apply to them" {
   var beam = from_home(1, 1)
   beam.advance(_ => [ending_at("moor", 7), to("mill", 1), ending_at("market", 9)])
   beam.advance(_ => [ending_at("meadow", 7)])

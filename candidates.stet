@@ -108,6 +108,32 @@ fn keep_finished<S: State>(
   merged
 }
 
+// Chooses the results afresh, from those so far and the sequences that have just finished. Returns
+// how many were merged and how many were cut, whether old or new.
+fn keep_within<S: State>(
+  limits: ResultLimits,
+  edit set_aside: Map<S.Identity, Sequence<S>>,
+  edit best_at: Size,
+  take finished: List<Sequence<S>>,
+) -> (Size, Size) {
+  var all = into_results(replace(edit set_aside, Map()))
+  all.append(finished)
+  Shortlist { kept, merged, cut } = shortlist(all, limits)
+  best_at = kept.find_max_by(found => found.score) else 0
+  for found in take kept {
+    key = found.state.key()
+    set_aside.put(key, found)
+  }
+
+  (merged, cut)
+}
+
+fn into_results<S: State>(take set_aside: Map<S.Identity, Sequence<S>>) -> List<Sequence<S>> {
+  var moved = List<Sequence<S>>()
+  for (_, found) in take set_aside.into_list() { moved.push(found) }
+  moved
+}
+
 fn all_built<S: State>(
   live: [Sequence<S>],
   take survivors: List<Candidate<S>>,

@@ -18,9 +18,12 @@ pub data Dropped {
   by_width: Size = 0,
   // The beam had room, but the candidate's group was full.
   by_group: Size = 0,
+  // It had finished, and the results or its group's share of them were full. This is the one kind
+  // that the beam's own limits don't cause.
+  cut: Size = 0,
 }
 
-pub fn Dropped.total(self) -> Int { @by_width + @by_group }
+pub fn Dropped.total(self) -> Int { @by_width + @by_group + @cut }
 
 // What selection needs to know about a candidate of any kind.
 internal trait Contender: Owned + Copy {
