@@ -1,6 +1,8 @@
 // Compares the package with a slow model of the spec, and with trying every sequence.
 
-import beam { Beam, Dropped, Extension, Limit, Limits, Outcome, Sequence, State, Step }
+import beam {
+  Beam, Dropped, Extension, Limit, Limits, Outcome, ResultLimits, Sequence, State, Step,
+}
 import random
 
 // These are all small, so that keys, groups and scores often coincide.
@@ -28,19 +30,38 @@ fn Route.with_step(self, extension: Extension<Token>) -> Route {
   Route { token: extension.state, steps: @steps + [step] }
 }
 
-data Model { live: List<Route>, finished: List<Route>, merged: Int, dropped: Dropped }
+// `finished` is in the order in which the keys first finished.
+data Model {
+  result_limits: ResultLimits?,
+  live: List<Route>,
+  finished: List<Route>,
+  merged: Int,
+  dropped: Dropped,
+}
 
-fn Model.new(start: Token) -> Model {
-  Model { live: [Route { token: start, steps: [] }], finished: [], merged: 0, dropped: Dropped {} }
+fn Model.new(start: Token, result_limits: ResultLimits?) -> Model {
+  Model {
+    result_limits,
+    live: [Route { token: start, steps: [] }],
+    finished: [],
+    merged: 0,
+    dropped: Dropped {},
+  }
 }
 
 fn Model.advance(edit self, extensions: [List<Extension<Token>>], limits: Limits) {
-  var waiting = List<Route>()
+  var waiting = List<Route>(), finishing = List<Route>()
   for parent, offered in extensions {
     for extension in offered {
       route = @live[parent].with_step(extension)
-      if extension.is_finished { @finish(route) } else { waiting.push(route) }
+      if extension.is_finished { finishing.push(route) } else { waiting.push(route) }
     }
+  }
+
+  if @result_limits is some(room) {
+    @finish_within(room, finishing)
+  } else {
+    for route in finishing { @finish(route) }
   }
 
   @live = []
@@ -64,6 +85,28 @@ fn Model.finish(edit self, route: Route) {
   if route.score() > @finished[at].score() { @finished[at] = route }
 }
 
+fn Model.finish_within(edit self, room: ResultLimits, finishing: List<Route>) {
+  routes = @finished + finishing
+  var ids = List<Int>(), kept = List<Route>()
+  for route in routes { ids.push_unique(route.token.id) }
+  for route in best_first(in_order_of(ids, routes)) {
+    if kept.any(rival => rival.token.id == route.token.id) {
+      @merged += 1
+    } else if kept.size >= room.total
+        or kept.count(rival => rival.token.family == route.token.family) >= room.per_group {
+      @dropped.cut += 1
+    } else {
+      kept.push(route)
+    }
+  }
+
+  @finished = in_order_of(ids, kept)
+}
+
+fn in_order_of(ids: [Int], routes: [Route]) -> List<Route> {
+  ids.flat_map(id => routes.filter(route => route.token.id == id))
+}
+
 // Takes each score in turn, from the highest, so routes that tie stay in their order.
 fn best_first(routes: [Route]) -> List<Route> {
   var by_score = Map<Int, List<Route>>()
@@ -75,7 +118,7 @@ fn best_first(routes: [Route]) -> List<Route> {
 }
 
 fn expect_same(sequences: [Sequence<Token>], routes: [Route]) {
-  expect sequences.map(found => Route { token: found.state, steps: found.steps() }) == routes
+  expect as_routes(sequences) == routes
   expect sequences.map(found => found.score) == routes.map(route => route.score())
 }
 
@@ -94,29 +137,68 @@ fn expect_beam_agrees(real: Beam<Token>, model: Model) {
 // `parent` picks one of the live sequences.
 data Offer { parent: u8, id: Id, family: Family, points: Points, ending: Ending }
 
+// Generated limits for the results.
+data Quota { total: Room, per_group: Room }
+
+fn Quota.limits(self) -> ResultLimits? { ResultLimits { total: @total, per_group: @per_group } }
+
+fn extensions_from(round: [Offer], parents: Limit) -> List<List<Extension<Token>>> {
+  var extensions = List.filled(parents, List<Extension<Token>>())
+  for label, offer in round {
+    extensions[Int(offer.parent) % parents].push(Extension {
+      label,
+      score: offer.points,
+      state: Token { id: offer.id, family: offer.family },
+      is_finished: offer.ending == 0,
+    })
+  }
+
+  extensions
+}
+
 test "a beam agrees with the model after every step" (
   rounds: List<[Offer; 12]>,
   width: Room,
   per_group: Room,
+  quota: Quota,
 ) {
   start = Token { id: 0, family: 0 }
   limits = Limits { width, per_group }
-  var real = Beam.new(start, limits), model = Model.new(start)
-  for round in rounds {
-    if model.live.is_empty() { break }
-    var extensions = List.filled(model.live.size, List<Extension<Token>>())
-    for label, offer in round {
-      extensions[Int(offer.parent) % model.live.size].push(Extension {
-        label,
-        score: offer.points,
-        state: Token { id: offer.id, family: offer.family },
-        is_finished: offer.ending == 0,
-      })
+  for result_limits in [none, quota.limits()] {
+    var real = Beam.new(start, limits, result_limits), model = Model.new(start, result_limits)
+    for round in rounds {
+      if model.live.is_empty() { break }
+      extensions = extensions_from(round, model.live.size)
+      real.advance_with(extensions)
+      model.advance(extensions, limits)
+      expect_beam_agrees(real, model)
     }
+  }
+}
 
-    real.advance_with(extensions)
-    model.advance(extensions, limits)
-    expect_beam_agrees(real, model)
+fn as_routes(sequences: [Sequence<Token>]) -> List<Route> {
+  sequences.map(found => Route { token: found.state, steps: found.steps() })
+}
+
+test "limits on the results never change what's live, and change nothing until they cut" (
+  rounds: List<[Offer; 12]>,
+  width: Room,
+  per_group: Room,
+  quota: Quota,
+) {
+  start = Token { id: 0, family: 0 }
+  limits = Limits { width, per_group }
+  var limited = Beam.new(start, limits, quota.limits()), plain = Beam.new(start, limits)
+  for round in rounds {
+    if plain.live.is_empty() { break }
+    extensions = extensions_from(round, plain.live.size)
+    limited.advance_with(extensions)
+    plain.advance_with(extensions)
+    expect as_routes(limited.live) == as_routes(plain.live)
+    expect Dropped { ..limited.dropped, cut: 0 } == plain.dropped
+    if limited.dropped.cut > 0 { continue }
+    expect as_routes(limited.finished()) == as_routes(plain.finished())
+    expect limited.merged == plain.merged
   }
 }
 
@@ -128,6 +210,7 @@ data Shape {
   branches: Size,
   keys: Limit,
   groups: Limit,
+  result_limits: ResultLimits? = none,
 }
 
 // There are only seven scores, so ties are everywhere. `scale` spreads them over an Int's bytes,
@@ -145,7 +228,8 @@ fn random_extensions(edit rng: random.Rng, shape: Shape, scale: Int) -> List<Ext
 fn compare_steps(shape: Shape, scale: Int, seed: u64) -> Model {
   start = Token { id: 0, family: 0 }
   limits = Limits { width: shape.width, per_group: shape.per_group }
-  var rng = random.new(seed), real = Beam.new(start, limits), model = Model.new(start)
+  var rng = random.new(seed), real = Beam.new(start, limits, shape.result_limits)
+  var model = Model.new(start, shape.result_limits)
   for _ in 0..4 {
     extensions = model.live.map(_ => random_extensions(edit rng, shape, scale))
     real.advance_with(extensions)
@@ -170,6 +254,13 @@ test "steps of thousands of candidates agree with the model" {
   expect model.merged > 0 and model.dropped.by_width > 0 and model.dropped.by_group > 0
 }
 
+test "so do steps that cut hundreds of results" {
+  result_limits = ResultLimits { total: 100, per_group: 7 }
+  shape = Shape { width: 150, per_group: 20, branches: 40, keys: 400, groups: 17, result_limits }
+  model = compare_steps(shape, scale: each(1, (1 << 58) + 1), seed: 1)
+  expect model.finished.size == 100 and model.dropped.cut > 500
+}
+
 type Few = Int where 1 <= it <= 40
 
 test "so do steps of any shape in between" (
@@ -178,9 +269,14 @@ test "so do steps of any shape in between" (
   branches: Few,
   keys: Few,
   groups: Few,
+  total: Few,
+  share: Few,
   seed: u64,
 ) {
-  _ = compare_steps(Shape { width, per_group, branches, keys: keys * keys, groups }, 1, seed)
+  shape = Shape { width, per_group, branches, keys: keys * keys, groups }
+  _ = compare_steps(shape, 1, seed)
+  result_limits = ResultLimits { total, per_group: share }
+  _ = compare_steps(Shape { ..shape, result_limits }, 1, seed)
 }
 
 // An edge depends only on the id that it leaves, so tokens with one id are interchangeable.
@@ -240,21 +336,24 @@ test "a search expands the states that the model does, and ends where it does" (
   width: Room,
   per_group: Room,
   max_steps: StepLimit,
+  quota: Quota,
 ) {
   start = Token { id: edges[0].from, family: 0 }
   limits = Limits { width, per_group }
-  var model = Model.new(start), expected = List<Token>()
-  for _ in 0..max_steps {
-    expected.extend(model.live.map(route => route.token))
-    model.advance(model.live.map(route => edges_from(route.token, edges)), limits)
+  for result_limits in [none, quota.limits()] {
+    var model = Model.new(start, result_limits), expected = List<Token>()
+    for _ in 0..max_steps {
+      expected.extend(model.live.map(route => route.token))
+      model.advance(model.live.map(route => edges_from(route.token, edges)), limits)
+    }
+
+    var asked = List<Token>()
+    outcome = beam.search(start, limits, max_steps, token => {
+      asked.push(token)
+      edges_from(token, edges)
+    }, result_limits)
+
+    expect asked == expected
+    expect_agrees(outcome, model)
   }
-
-  var asked = List<Token>()
-  outcome = beam.search(start, limits, max_steps, token => {
-    asked.push(token)
-    edges_from(token, edges)
-  })
-
-  expect asked == expected
-  expect_agrees(outcome, model)
 }
