@@ -1,6 +1,7 @@
-// Runs a wide search, a bushy one and a long one, checks their results and prints their times.
+// Runs a wide search, a bushy one, a long one and two in which 1.6 million sequences finish. It
+// checks their results and prints their times.
 
-import beam { Extension, Limits, State }
+import beam { Beam, Dropped, Extension, Limits, ResultLimits, State }
 
 const modulus = 1_000_000_007
 
@@ -49,8 +50,38 @@ fn run(name: Str, width: beam.Limit, branches: Size, steps: Size) {
   }
 }
 
+// Eight new keys of one group finish, with scores that count up across the steps.
+fn harvest(step: Int) -> List<Extension<Spot>> {
+  List.filled_by(9, label => {
+    score = if label == 0 { 0 } else { 8 * (step - 1) + label }
+    Extension { label, score, state: Spot { id: 16 * score }, is_finished: label > 0 }
+  })
+}
+
+data TooSlow { name: Text }
+
+// Reads the best result after each step. That takes about a second in all, and would take many
+// minutes if each read went through the results.
+fn run_watching_best(name: Str, result_limits: ResultLimits?, kept: Size, cut: Size) {
+  started = Clock.monotonic()
+  var searched = Beam.new(Spot { id: 0 }, Limits { width: 8, per_group: 8 }, result_limits)
+  for step in 1..=200_000 {
+    searched.advance(_ => harvest(step))
+    if searched.best()?.score != 8 * step { fail WrongResult { name } }
+    if Clock.monotonic() - started > 30s { fail TooSlow { name } }
+  }
+
+  Console.print("{name}: cut {searched.dropped.cut} in {Clock.monotonic() - started}")
+  scores = searched.finished().map(found => found.score)
+  if scores != List.filled_by(kept, at => 1_600_000 - at) or searched.dropped != (Dropped { cut }) {
+    fail WrongResult { name }
+  }
+}
+
 fn main() {
   run("wide", 100_000, 10, 20)
   run("bushy", 16, 50_000, 20)
   run("long", 8, 16, 1_000_000)
+  run_watching_best("limited", ResultLimits { total: 10, per_group: 10 }, kept: 10, cut: 1_599_990)
+  run_watching_best("unlimited", none, kept: 1_600_000, cut: 0)
 }

@@ -1,7 +1,7 @@
 // Checks that a search only holds what it still needs. Each test handles many times more data than
 // its memory limit, so it's stopped if the package keeps or copies what it shouldn't.
 
-import beam { Beam, Extension, Limits, State }
+import beam { Beam, Extension, Limits, ResultLimits, State }
 import sim
 import tasks
 
@@ -85,6 +85,46 @@ test "the memory limit does stop a search that keeps its dead branches" {
   ) fails tasks.StopReport { reason: :memory, .. }
 }
 
+const few_results = ResultLimits { total: 2, per_group: 1 }
+
+// Each step finishes with four new keys, of which two cut the last step's results.
+fn bear(node: Node) -> List<Extension<Node>> {
+  id = 4 * node.depth
+  score = 2 * node.depth
+  fruit = [
+    heavy(node, id + 1, 1, score),
+    heavy(node, id + 2, 1, score),  // Its group's share is full.
+    heavy(node, id + 3, 2, score),
+    heavy(node, id + 4, 3, score),  // The results are full.
+  ]
+
+  [Extension { ..heavy(node, 0, 0, 0), label: "" }].list()
+    + fruit.map(extension => Extension { ..extension, is_finished: true })
+}
+
+test "a search frees the results that it cuts" {
+  outcome =
+    tasks.isolated(limits: memory_limit, () => beam.search(root, limits, steps, bear, few_results))
+  expect outcome.finished.map(found => found.size) == [steps, steps]
+  expect outcome.dropped.cut == 4 * steps - 2
+}
+
+test "nothing is left of a key that's cut" {
+  outcome = tasks.isolated(
+    limits: memory_limit,
+    () => beam.search(root, limits, 500, node => {
+      List.filled_by(201, at => Extension {
+        label: "",
+        score: 0,
+        state: Node { ..root, id: 201 * node.depth + at, depth: node.depth + 1 },
+        is_finished: at > 0,
+      })
+    }, few_results),
+  )
+
+  expect outcome.dropped.cut == 99_999
+}
+
 // Returns a beam with one sequence, whose labels are all large.
 fn chain_of(size: Size) -> Beam<Node> {
   var searched = Beam.new(root, Limits { width: 500, per_group: 500 })
@@ -115,6 +155,12 @@ test "extending a long sequence allocates no more than extending a short one" {
     == sim.bytes_allocated(() => fan_out(edit short))
 }
 
+test "reading the best of many results copies just that one" {
+  var searched = Beam.new(root, limits)
+  for _ in 0..20 { searched.advance(bear) }
+  expect sim.bytes_allocated(() => { _ = searched.best() }) < 2 * payload_size
+}
+
 test "a step doesn't copy the states and labels that it keeps" {
   var searched = Beam.new(root, limits)
   var lists: List<List<Extension<Node>>> = [
@@ -132,7 +178,12 @@ data Offer { id: Few, family: Few, score: Few, is_finished: Bool }
 
 // Returns how much a search allocates, apart from its extensions, if each of their states and
 // labels holds `size` bytes. Each call of `expand` is given the next list of offers.
-fn allocated_by_search(offers: [[Offer; 4]], size: Size, max_steps: Size) -> Int {
+fn allocated_by_search(
+  offers: [[Offer; 4]],
+  size: Size,
+  max_steps: Size,
+  result_limits: ResultLimits?,
+) -> Int {
   var lists = offers.map(offered => offered.map(offer => Extension {
     label: "x".repeat(size),
     score: offer.score,
@@ -141,7 +192,7 @@ fn allocated_by_search(offers: [[Offer; 4]], size: Size, max_steps: Size) -> Int
   }))
 
   sim.bytes_allocated(() => {
-    _ = beam.search(root, limits, max_steps, _ => lists.pop() else [])
+    _ = beam.search(root, limits, max_steps, _ => lists.pop() else [], result_limits)
   })
 }
 
@@ -149,8 +200,10 @@ test "what a search allocates doesn't depend on the size of its states and label
   offers: [[Offer; 4]; 9],
   max_steps: Few,
 ) {
-  expect allocated_by_search(offers, payload_size, max_steps)
-    == allocated_by_search(offers, 1, max_steps)
+  for result_limits in [none, some(few_results)] {
+    expect allocated_by_search(offers, payload_size, max_steps, result_limits)
+      == allocated_by_search(offers, 1, max_steps, result_limits)
+  }
 }
 
 test "reading a sequence copies each of its labels once" {
