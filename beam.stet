@@ -2,13 +2,12 @@
 
 pub module
 
-part candidates, routes, proofs/real_results, proofs/best_results
+part candidates, finalists, routes, proofs/real_results, proofs/best_results, proofs/limited_results
 
 import ./count { add_count }
-import ./finalists { Shortlist, shortlist }
 import ./selection {
-  Candidate, Selection, best_first, count_in, is_crowded_out, is_matched, rank_of, select,
-  verdict_on,
+  Candidate, Contender, Selection, best_first, count_in, is_ranked_without_duplicates,
+  is_crowded_out, is_matched, rank_of, select, verdict_on,
 }
 import ./sequence { starting_at }
 import ./state
@@ -18,7 +17,6 @@ pub type Sequence<S: State> = sequence.Sequence<S>
 pub type Step<Label: Owned> = sequence.Step<Label>
 pub type Limit = selection.Limit
 pub type Limits = selection.Limits
-pub type ResultLimits = finalists.ResultLimits
 pub type Dropped = selection.Dropped
 
 // One way to go on from a state.
@@ -71,6 +69,8 @@ pub fn search<S: State, E>(
       and is_within(limits, result.unfinished)
   }
 
+  claim if succeeds { obeys(result_limits, result.finished, result.dropped) }
+
   // Each result is a real route, and one that's unfinished has had all its steps.
   claim if succeeds {
     every found in result.unfinished {
@@ -103,6 +103,7 @@ pub fn search<S: State, E>(
   var beam = Beam.new(start, limits, result_limits)
   proof is_real_by(beam.live[0], origin, Route<S> { moves: [] }, expand)
   for taken in 0..max_steps {
+    invariant beam.result_limits == result_limits
     invariant every found in beam.live {
       found.size == taken and is_real(found, origin, false, expand)
     }
@@ -149,13 +150,14 @@ pub type Beam<S: State> {
   claim is_within(@limits, @live)
   claim is_ranked_and_distinct(@live)
   claim is_keyed(@set_aside)
+  claim obeys(@result_limits, @set_aside.values(), @dropped)
   claim is_best_at(@best_at, @set_aside.values())
 
 // Returns a beam whose only sequence is at `start`, with no steps and a score of 0. Without
 // `result_limits`, it keeps a result for every key that finishes.
 pub fn Beam.new(take start: S, limits: Limits, result_limits: ResultLimits? = none) -> Beam<S> {
   claim result.limits == limits and result.results().is_empty() and result.dropped.total() == 0
-  claim result.merged == 0
+  claim result.merged == 0 and result.result_limits == result_limits
   claim result.live is [only] and only.size == 0 and identical(only.state, old start)
 
   Beam {
@@ -175,7 +177,7 @@ pub fn Beam.advance<S: State, E>(edit self, expand: fn(S) -> List<Extension<S>> 
     fails ScoreOverflow | E {
   claim fails == any parent in old @live { fails_at(parent, expand) }
   claim if fails { identical(self, old self) }
-  claim @limits == old @limits
+  claim @limits == old @limits and @result_limits == old @result_limits
 
   // Each new sequence is an old one, followed by one of the extensions that `expand` gives for it.
   claim if succeeds {
@@ -208,6 +210,7 @@ pub fn Beam.advance_with(edit self, take extensions: List<List<Extension<S>>>) f
 
   claim if fails { identical(self, old self) }
   claim @limits == old @limits and @dropped.total() >= (old @dropped).total()
+  claim @result_limits == old @result_limits and @dropped.cut >= old @dropped.cut
 
   // Each live sequence is an old one, followed by one of the extensions that it was given.
   claim if succeeds {
@@ -234,16 +237,18 @@ pub fn Beam.advance_with(edit self, take extensions: List<List<Extension<S>>>) f
     }
   }
 
-  // A finished sequence, old or new, only gives way to one with its key that's at least as good.
+  // A finished sequence, old or new, only gives way to one with its key that's at least as good. Or
+  // else it's cut, for want of room among those that are as good, and then that's reported.
   claim every earlier in (old self).results() {
-    has_match(@results(), earlier.state, earlier.score)
+    is_kept_or_cut(@results(), @result_limits, @cuts_since(old self), earlier.state, earlier.score)
   }
 
   claim if succeeds {
     every parent, offered in old extensions {
       every extension in offered {
         if extension.is_finished {
-          has_match(@results(), extension.state, (old @live)[parent].score + extension.score)
+          score = (old @live)[parent].score + extension.score
+          is_kept_or_cut(@results(), @result_limits, @cuts_since(old self), extension.state, score)
         }
       }
     }
@@ -269,16 +274,25 @@ pub fn Beam.advance_with(edit self, take extensions: List<List<Extension<S>>>) f
       and @dropped.by_group == old @dropped.by_group + verdict.by_group
   }
 
-  // A candidate that finishes either adds a result, or is merged with one.
+  // A candidate that finishes adds one to the results, the merges or the cuts.
   spec finishers = as_listed(old @live, old extensions, true)
 
   claim if succeeds {
-    @merged + @results().size
+    @merged + @results().size + @cuts_since(old self)
       == old @merged + (old self).results().size + verdict.merged + finishers.size
   }
 
-  // Keys stay in the order in which they first finished, and a tie doesn't replace a result.
-  claim if succeeds {
+  // With limits on the results, exactly which are kept, in what order, and how many are cut.
+  claim if succeeds and @result_limits is some(limits) {
+    any finished: [Sequence<S>] {
+      are_built_from(finished, old @live, finishers)
+        and is_shortlist(@results(), @cuts_since(old self), (old self).results() + finished, limits)
+    }
+  }
+
+  // Unless there's a cut, those limits make no difference. Keys stay in the order in which they
+  // first finished, and a tie doesn't replace a result.
+  claim if succeeds and @cuts_since(old self) == 0 {
     identical(@set_aside.keys(), with_new_keys(old @set_aside.keys(), finishers))
       and has_only_gained(old @set_aside, @set_aside, old @live, finishers)
   }
@@ -287,7 +301,7 @@ pub fn Beam.advance_with(edit self, take extensions: List<List<Extension<S>>>) f
   (continuing, finishing) = candidates_from(@live, extensions)
 
   (merged_results, cut) = if @result_limits is some(limits) {
-    keep_within(limits, edit @set_aside, edit @best_at, all_built(@live, finishing))
+    keep_within(limits, edit @set_aside, edit @best_at, @live, finishing)
   } else {
     (keep_finished(edit @set_aside, edit @best_at, @live, finishing), 0)
   }
@@ -337,6 +351,7 @@ pub fn Beam.best(self) -> Sequence<S>? {
   claim identical(result, @finished().first())
 
   if @set_aside.is_empty() { return none }
+  proof best_ranks_first(@finished(), @results(), @best_at)
   @set_aside.value_at(@best_at)
 }
 
@@ -370,9 +385,32 @@ fn Beam.into_outcome(take self) -> Outcome<S> {
 // The finished sequences, in the order in which their keys first finished.
 pub spec fn Beam.results(self) -> [Sequence<S>] { @set_aside.values() }
 
+pub spec fn Beam.cuts_since(self, earlier: Beam<S>) -> Int { @dropped.cut - earlier.dropped.cut }
+
 pub spec fn is_within<S: State>(limits: Limits, sequences: [Sequence<S>]) -> Bool {
   sequences.size <= limits.width
     and every group: S.Group { size_of_group(group, sequences) <= limits.per_group }
+}
+
+// The results are within their limits. If they have none, then nothing has been cut.
+pub spec fn obeys<S: State>(
+  limits: ResultLimits?,
+  results: [Sequence<S>],
+  dropped: Dropped,
+) -> Bool {
+  if limits is some(given) { is_within(room_of(given), results) } else { dropped.cut == 0 }
+}
+
+// A result matches a finished sequence, unless there were cuts and the results have no room for it.
+pub spec fn is_kept_or_cut<S: State>(
+  results: [Sequence<S>],
+  limits: ResultLimits?,
+  cuts: Int,
+  reached: S,
+  score: Int,
+) -> Bool {
+  has_match(results, reached, score)
+    or (cuts > 0 and limits is some(given) and has_no_room(results, room_of(given), reached, score))
 }
 
 spec fn size_of_group<S: State>(group: S.Group, sequences: [Sequence<S>]) -> Int {

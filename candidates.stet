@@ -108,27 +108,83 @@ fn keep_finished<S: State>(
   merged
 }
 
-// Chooses the results afresh, from those so far and the sequences that have just finished. Returns
+// Chooses the results afresh, from those so far and the candidates that finish. Returns
 // how many were merged and how many were cut, whether old or new.
 fn keep_within<S: State>(
   limits: ResultLimits,
   edit set_aside: Map<S.Identity, Sequence<S>>,
   edit best_at: Size,
-  take finished: List<Sequence<S>>,
+  live: [Sequence<S>],
+  take finishing: List<Candidate<S>>,
 ) -> (Size, Size) {
+  proved require is_keyed(set_aside)
+  proved require every candidate in finishing { has_parent_in(live, candidate) }
+  claim is_keyed(set_aside) and is_best_at(best_at, set_aside.values())
+  claim is_within(room_of(limits), set_aside.values())
+  claim result.0 + result.1 + set_aside.size == old set_aside.size + old finishing.size
+  claim every earlier in old set_aside.values() {
+    is_kept_or_cut(set_aside.values(), limits, result.1, earlier.state, earlier.score)
+  }
+
+  claim every candidate in old finishing {
+    is_kept_or_cut(set_aside.values(), limits, result.1, candidate.state, candidate.score)
+  }
+
+  claim every found in set_aside.values() {
+    (any earlier in old set_aside.values() { identical(found, earlier) })
+      or any candidate in old finishing { is_built_from(found, live, candidate) }
+  }
+
+  claim any finished: [Sequence<S>] {
+    are_built_from(finished, live, old finishing)
+      and is_shortlist(set_aside.values(), result.1, old set_aside.values() + finished, limits)
+  }
+
+  claim if result.1 == 0 {
+    identical(set_aside.keys(), with_new_keys(old set_aside.keys(), old finishing))
+      and has_only_gained(old set_aside, set_aside, live, old finishing)
+  }
+
   var all = into_results(replace(edit set_aside, Map()))
+  finished = all_built(live, finishing)
+  spec newcomers = finished
   all.append(finished)
+  spec entered = all
+  prove identical(entered, old set_aside.values() + newcomers)
   Shortlist { kept, merged, cut } = shortlist(all, limits)
   best_at = kept.find_max_by(found => found.score) else 0
-  for found in take kept {
-    key = found.state.key()
-    set_aside.put(key, found)
+  set_aside = by_key(kept)
+  prove every at, candidate in old finishing {
+    found = entered[old set_aside.size + at]
+    identical(found.state, candidate.state) and found.score == candidate.score
+  }
+
+  proof if cut == 0 {
+    keys_keep_their_order(old set_aside, set_aside, live, old finishing, newcomers)
+    ties_replace_nothing(old set_aside, set_aside, live, old finishing, newcomers)
   }
 
   (merged, cut)
 }
 
+fn by_key<S: State>(take results: List<Sequence<S>>) -> Map<S.Identity, Sequence<S>> {
+  proved require results.all_distinct(found => found.state.key())
+  claim is_keyed(result) and identical(result.values(), old results)
+
+  var set_aside = Map<S.Identity, Sequence<S>>()
+  for at, found in take results {
+    invariant is_keyed(set_aside) and identical(set_aside.values(), (old results)[..at])
+
+    key = found.state.key()
+    set_aside.put(key, found)
+  }
+
+  set_aside
+}
+
 fn into_results<S: State>(take set_aside: Map<S.Identity, Sequence<S>>) -> List<Sequence<S>> {
+  claim identical(result, old set_aside.values())
+
   var moved = List<Sequence<S>>()
   for (_, found) in take set_aside.into_list() { moved.push(found) }
   moved
@@ -280,14 +336,22 @@ spec fn has_only_gained<S: State>(
   live: [Sequence<S>],
   finishing: [Candidate<S>],
 ) -> Bool {
-  every key, kept in after {
-    identical(before.get(key), some(kept)) or any at, candidate in finishing {
-      is_built_from(kept, live, candidate)
-        and (if before.get(key) is some(rival) { rival.score < kept.score })
-        and every rival in finishing[..at] {
-          if rival.state.key() == key { rival.score < kept.score }
-        }
-    }
+  every key, kept in after { is_same_or_better(key, kept, before, live, finishing) }
+}
+
+spec fn is_same_or_better<S: State>(
+  key: S.Identity,
+  kept: Sequence<S>,
+  before: Map<S.Identity, Sequence<S>>,
+  live: [Sequence<S>],
+  finishing: [Candidate<S>],
+) -> Bool {
+  identical(before.get(key), some(kept)) or any at, candidate in finishing {
+    is_built_from(kept, live, candidate)
+      and (if before.get(key) is some(rival) { rival.score < kept.score })
+      and every rival in finishing[..at] {
+        if rival.state.key() == key { rival.score < kept.score }
+      }
   }
 }
 
@@ -325,4 +389,17 @@ proof fn reasons_are_kept<S: State>(
 
   // The group has as many members as it had.
   prove size_of_group(candidate.state.group(), live) == count_in(candidate.state.group(), survivors)
+}
+
+// A stable sort by score puts the first of the best results first.
+proof fn best_ranks_first<S: State>(ranked: [Sequence<S>], results: [Sequence<S>], best_at: Size) {
+  require keeps_ties(ranked, results, (a, b) => a.score > b.score), is_ranked_and_distinct(ranked)
+  require best_at < results.size, is_best_at(best_at, results)
+  claim identical(ranked.first(), some(results[best_at]))
+
+  prove any found in ranked { identical(found, results[best_at]) }
+  prove any found in results { identical(found, ranked[0]) }
+  prove every at in 1..ranked.size { not identical(ranked[at], results[best_at]) } by {
+    tied_items_kept_order(ranked, results, 0, at, (a, b) => a.score > b.score)
+  }
 }

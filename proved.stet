@@ -5,7 +5,7 @@
 // package's claims again.
 must only panic explicitly
 
-import ./beam { Beam, Extension, Limits, Outcome, State, has_match }
+import ./beam { Beam, Extension, Limits, Outcome, ResultLimits, State, has_match }
 import ./count
 
 // Generic code is proved for the types that it's given. This one's key and group are unrelated, and
@@ -36,11 +36,17 @@ fn advance_by_hand(edit searched: Beam<Sample>, moves: Moves) {
   searched.advance_with(searched.live.map(parent => moves_from(moves, parent.state)))
 }
 
-fn search_by_hand(start: Sample, limits: Limits, max_steps: Size, moves: Moves) -> Outcome<Sample> {
+fn search_by_hand(
+  start: Sample,
+  limits: Limits,
+  max_steps: Size,
+  moves: Moves,
+  result_limits: ResultLimits?,
+) -> Outcome<Sample> {
   claim never panics except [count.add_count]
   claim terminates
 
-  var searched = Beam.new(start, limits)
+  var searched = Beam.new(start, limits, result_limits)
   for _ in 0..max_steps {
     if searched.live.is_empty() { break }
     advance_by_hand(edit searched, moves)
@@ -50,12 +56,18 @@ fn search_by_hand(start: Sample, limits: Limits, max_steps: Size, moves: Moves) 
 }
 
 // This has search's own claims proved for any moves.
-pub fn search_any(start: Sample, limits: Limits, max_steps: Size, moves: Moves) -> Outcome<Sample> {
+pub fn search_any(
+  start: Sample,
+  limits: Limits,
+  max_steps: Size,
+  moves: Moves,
+  result_limits: ResultLimits?,
+) -> Outcome<Sample> {
   claim same as search_by_hand
   claim never panics except [count.add_count]
   claim terminates
 
-  beam.search(start, limits, max_steps, sample => moves_from(moves, sample))
+  beam.search(start, limits, max_steps, sample => moves_from(moves, sample), result_limits)
 }
 
 pub fn advance_any(edit searched: Beam<Sample>, moves: Moves) {

@@ -82,6 +82,7 @@ internal fn select<C: Contender>(take candidates: List<C>, limits: Limits) -> Se
 
   claim identical(result.survivors, verdict.survivors) and result.merged == verdict.merged
   claim result.dropped.by_width == verdict.by_width and result.dropped.by_group == verdict.by_group
+  claim result.dropped.cut == 0
 
   spec given = candidates
   candidates.sort_by_int(candidate => rank_of(candidate.total()))
@@ -93,7 +94,7 @@ internal fn select<C: Contender>(take candidates: List<C>, limits: Limits) -> Se
   var survivors = List<C>(), merged: Size = 0, dropped = Dropped {}
   var keys = Set<C.Identity>(), group_sizes = Map<C.Group, Int>()
   for at, candidate in take candidates {
-    invariant survivors.size <= limits.width
+    invariant survivors.size <= limits.width and dropped.cut == 0
     invariant survivors.size + merged + dropped.total() == at
     invariant every key: C.Identity {
       keys.has(key) == any survivor in survivors { survivor.key() == key }
@@ -197,6 +198,8 @@ internal spec fn best_first<C: Contender>(candidates: [C]) -> [C] {
 
 // What becomes of the candidates if they're taken one at a time, in this order.
 internal spec fn verdict_on<C: Contender>(ranked: [C], limits: Limits) -> Verdict<C> {
+  claim result.survivors.size <= ranked.size and result.by_width >= 0 and result.by_group >= 0
+
   last = ranked.last() else return Verdict { survivors: [], merged: 0, by_width: 0, by_group: 0 }
   before = verdict_on(ranked[..ranked.size - 1], limits)
   if before.survivors.any(survivor => survivor.key() == last.key()) {
