@@ -5,8 +5,9 @@
 // package's claims again.
 must only panic explicitly
 
-import ./beam { Beam, Extension, Limits, Outcome, ResultLimits, State, has_match }
+import ./beam { Beam, Extension, Limits, Outcome, ResultLimits, Sequence, State, has_match }
 import ./count
+import ./sequence
 
 // Generic code is proved for the types that it's given. This one's key and group are unrelated, and
 // neither says all that there is to say about it.
@@ -92,6 +93,19 @@ pub fn advance_any(edit searched: Beam<Sample>, moves: Moves) {
     }
   }
 
+  // The same goes for the results, whether a sequence finished in this step or an earlier one.
+  claim if succeeds {
+    (every earlier in (old searched).results() {
+      not is_wronged(searched.results(), earlier.state, earlier.score)
+    })
+      and every parent in old searched.live {
+        every extension in moves[parent.state] {
+          not (extension.is_finished
+            and is_wronged(searched.results(), extension.state, parent.score + extension.score))
+        }
+      }
+  }
+
   // If the outcome says that nothing was dropped, then nothing was, in this step or an earlier one.
   claim if succeeds and not searched.outcome().has_dropped() {
     not (old searched).outcome().has_dropped() and every parent in old searched.live {
@@ -106,6 +120,64 @@ pub fn advance_any(edit searched: Beam<Sample>, moves: Moves) {
   }
 
   searched.advance(sample => moves_from(moves, sample))
+}
+
+// A worse member of its group is a result, and nothing with its key and at least its score is.
+spec fn is_wronged(results: [Sequence<Sample>], reached: Sample, score: Int) -> Bool {
+  (any kept in results { kept.state.family == reached.family and kept.score < score })
+    and not has_match(results, reached, score)
+}
+
+// Takes the same step in a beam that may limit its results, and in one that doesn't.
+pub fn advance_both(
+  edit limited: Beam<Sample>,
+  edit plain: Beam<Sample>,
+  extensions: List<List<Extension<Sample>>>,
+) {
+  proved require are_twins(limited, plain) and extensions.size == plain.live.size
+  claim are_twins(limited, plain)
+
+  plain.advance_with(extensions)
+  limited.advance_with(extensions)
+  prove every at in 0..plain.live.size { identical(limited.live[at], plain.live[at]) } by {
+    sequence.is_its_history(limited.live[at], plain.live[at])
+  }
+
+  proof if limited.dropped.cut == 0 {
+    beam.uncut_results_agree(old limited, limited, old plain, plain, extensions)
+  }
+}
+
+// That's how two new beams start, so it holds after any number of steps.
+pub fn new_both(
+  start: Sample,
+  limits: Limits,
+  result_limits: ResultLimits,
+) -> (Beam<Sample>, Beam<Sample>) {
+  claim are_twins(result.0, result.1)
+
+  (Beam.new(start, limits, result_limits), Beam.new(start, limits))
+}
+
+// They have the same live sequences, and until something is cut, the same results and counts.
+pub spec fn are_twins(limited: Beam<Sample>, plain: Beam<Sample>) -> Bool {
+  plain.result_limits is none
+    and limited.limits == plain.limits
+    and identical(limited.live, plain.live)
+    and limited.dropped.by_width == plain.dropped.by_width
+    and limited.dropped.by_group == plain.dropped.by_group
+    and if limited.dropped.cut == 0 {
+      identical(limited.results(), plain.results()) and limited.merged == plain.merged
+    }
+}
+
+// The results never exceed the limits that were given for them.
+pub proof fn results_fit(searched: Beam<Sample>) {
+  claim if searched.result_limits is some(limits) {
+    searched.finished().size <= limits.total and every family: Int {
+      searched.finished().count(found => found.state.family == family) <= limits.per_group
+    }
+  }
 }
 
 // Reads a beam's results, by way of each of the calls that do that.

@@ -71,3 +71,25 @@ spec fn steps_up_to<Label: Owned>(last: Frozen<Link<Label>>?) -> [Step<Label>] {
   link = last else return []
   steps_up_to(link.earlier) + [link.step]
 }
+
+// There's no more to a sequence than its state and its steps.
+internal proof fn is_its_history<S: State>(one: Sequence<S>, other: Sequence<S>) {
+  claim if identical(one.state, other.state) and identical(one.history(), other.history()) {
+    identical(one, other)
+  }
+
+  links_agree(one.last, other.last)
+}
+
+proof fn links_agree<Label: Owned>(one: Frozen<Link<Label>>?, other: Frozen<Link<Label>>?) {
+  decreases steps_up_to(one).size
+  claim if identical(steps_up_to(one), steps_up_to(other)) { identical(one, other) }
+
+  if one is some(a) and other is some(b) and identical(steps_up_to(one), steps_up_to(other)) {
+    size = steps_up_to(a.earlier).size
+    prove identical(steps_up_to(a.earlier), steps_up_to(one)[..size])
+    prove identical(steps_up_to(b.earlier), steps_up_to(other)[..size])
+    prove identical(a.step, steps_up_to(one)[size]) and identical(b.step, steps_up_to(other)[size])
+    links_agree(a.earlier, b.earlier)
+  }
+}

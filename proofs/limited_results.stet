@@ -339,3 +339,86 @@ proof fn tie_replaces_nothing<S: State>(
       and all[place].state.key() == kept.state.key()
   }
 }
+
+// What `advance_with` claims of a step that cuts nothing leaves only one choice of results.
+internal proof fn uncut_results_agree<S: State>(
+  one_before: Beam<S>,
+  one: Beam<S>,
+  other_before: Beam<S>,
+  other: Beam<S>,
+  extensions: [List<Extension<S>>],
+) {
+  require identical(one_before.results(), other_before.results()),
+    identical(one_before.live, other_before.live)
+  require is_uncut_step(one_before, one, extensions), is_uncut_step(other_before, other, extensions)
+  require every found in one.results() { has_match(other.results(), found.state, found.score) }
+  require every found in other.results() { has_match(one.results(), found.state, found.score) }
+  claim identical(one.results(), other.results())
+
+  keys_are_of_values(one_before.set_aside)
+  keys_are_of_values(other_before.set_aside)
+  prove every key: S.Identity {
+    identical(one_before.set_aside.get(key), other_before.set_aside.get(key))
+  }
+
+  keys_are_of_values(one.set_aside)
+  keys_are_of_values(other.set_aside)
+  finishing = as_listed(one_before.live, extensions, true)
+  finishers_have_parents(one_before.live, extensions)
+  prove every at in 0..one.results().size { identical(one.results()[at], other.results()[at]) } by {
+    prove one.set_aside.keys()[at] == other.set_aside.keys()[at]
+    winners_agree(
+      one.results()[at],
+      other.results()[at],
+      one_before.set_aside,
+      one_before.live,
+      finishing,
+    )
+  }
+}
+
+internal spec fn is_uncut_step<S: State>(
+  before: Beam<S>,
+  after: Beam<S>,
+  extensions: [List<Extension<S>>],
+) -> Bool {
+  finishing = as_listed(before.live, extensions, true)
+  identical(after.set_aside.keys(), with_new_keys(before.set_aside.keys(), finishing))
+    and has_only_gained(before.set_aside, after.set_aside, before.live, finishing)
+}
+
+proof fn winners_agree<S: State>(
+  one: Sequence<S>,
+  other: Sequence<S>,
+  before: Map<S.Identity, Sequence<S>>,
+  live: [Sequence<S>],
+  finishing: [Candidate<S>],
+) {
+  require every candidate in finishing { has_parent_in(live, candidate) }
+  require one.state.key() == other.state.key(), one.score == other.score
+  require is_same_or_better(one.state.key(), one, before, live, finishing)
+  require is_same_or_better(other.state.key(), other, before, live, finishing)
+  claim identical(one, other)
+
+  sequence.is_its_history(one, other)
+}
+
+proof fn finishers_have_parents<S: State>(live: [Sequence<S>], extensions: [List<Extension<S>>]) {
+  claim every candidate in as_listed(live, extensions, true) { has_parent_in(live, candidate) }
+
+  if Size.of(extensions.size - 1) is some(parent) and parent < live.size {
+    finishers_have_parents(live, extensions[..parent])
+    children_have_parent(live, parent, extensions[parent])
+  }
+}
+
+proof fn children_have_parent<S: State>(
+  live: [Sequence<S>],
+  parent: Size,
+  offered: [Extension<S>],
+) {
+  require parent < live.size
+  claim every child in children_of(parent, live[parent].score, offered, true) {
+    has_parent_in(live, child)
+  }
+}
