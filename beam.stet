@@ -313,7 +313,7 @@ pub fn Beam.advance_with(edit self, take extensions: List<List<Extension<S>>>) f
   spec kept = survivors
   @live = all_built(@live, survivors)
 
-  // The package's own types don't need this step, but a user's may (test/user_types.sh).
+  // The package's own types don't need this step, but a user's may (slow/user_types.sh).
   proof groups_are_kept(@live, kept, @limits)
 
   // The same goes for this one.

@@ -30,6 +30,13 @@ pub fn numbers_left(value: Int) -> Int {
   beam.search(Number { value }, Limits { width: 12, per_group: 8 }, 30, moves).unfinished.size
 }
 
+pub fn results_kept(value: Int) -> Int {
+  claim if succeeds { result <= 5 }
+
+  few = beam.ResultLimits { total: 5, per_group: 2 }
+  beam.search(Number { value }, Limits { width: 12, per_group: 8 }, 30, moves, few).finished.size
+}
+
 // A state of a recursive type has infinitely many values, which not every definition can allow for.
 type Tree = leaf | branch(List<Tree>)
 
