@@ -101,9 +101,10 @@ pub fn search<S: State, E>(
 
   spec origin = start
   var beam = Beam.new(start, limits, result_limits)
+
+  // The start is where the route with no moves leads.
   proof is_real_by(beam.live[0], origin, Route<S> { moves: [] }, expand)
   for taken in 0..max_steps {
-    invariant beam.result_limits == result_limits
     invariant every found in beam.live {
       found.size == taken and is_real(found, origin, false, expand)
     }

@@ -149,15 +149,9 @@ fn keep_within<S: State>(
   finished = all_built(live, finishing)
   spec newcomers = finished
   all.append(finished)
-  spec entered = all
-  prove identical(entered, old set_aside.values() + newcomers)
   Shortlist { kept, merged, cut } = shortlist(all, limits)
   best_at = kept.find_max_by(found => found.score) else 0
   set_aside = by_key(kept)
-  prove every at, candidate in old finishing {
-    found = entered[old set_aside.size + at]
-    identical(found.state, candidate.state) and found.score == candidate.score
-  }
 
   proof if cut == 0 {
     keys_keep_their_order(old set_aside, set_aside, live, old finishing, newcomers)
@@ -172,9 +166,7 @@ fn by_key<S: State>(take results: List<Sequence<S>>) -> Map<S.Identity, Sequence
   claim is_keyed(result) and identical(result.values(), old results)
 
   var set_aside = Map<S.Identity, Sequence<S>>()
-  for at, found in take results {
-    invariant is_keyed(set_aside) and identical(set_aside.values(), (old results)[..at])
-
+  for found in take results {
     key = found.state.key()
     set_aside.put(key, found)
   }
@@ -396,10 +388,4 @@ proof fn best_ranks_first<S: State>(ranked: [Sequence<S>], results: [Sequence<S>
   require keeps_ties(ranked, results, (a, b) => a.score > b.score), is_ranked_and_distinct(ranked)
   require best_at < results.size, is_best_at(best_at, results)
   claim identical(ranked.first(), some(results[best_at]))
-
-  prove any found in ranked { identical(found, results[best_at]) }
-  prove any found in results { identical(found, ranked[0]) }
-  prove every at in 1..ranked.size { not identical(ranked[at], results[best_at]) } by {
-    tied_items_kept_order(ranked, results, 0, at, (a, b) => a.score > b.score)
-  }
 }

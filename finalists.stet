@@ -68,7 +68,6 @@ fn finalists_from<S: State>(take finished: List<Sequence<S>>) -> List<Finalist<S
   spec given = finished
   var finalists = List<Finalist<S>>(), firsts = Map<S.Identity, Size>()
   for at, sequence in take finished {
-    invariant identical(finalists, finalists_of(given)[..at])
     invariant every earlier in 0..at { firsts.has(given[earlier].state.key()) }
     invariant every key, first in firsts { first == first_with(key, given) }
 

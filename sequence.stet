@@ -86,10 +86,6 @@ proof fn links_agree<Label: Owned>(one: Frozen<Link<Label>>?, other: Frozen<Link
   claim if identical(steps_up_to(one), steps_up_to(other)) { identical(one, other) }
 
   if one is some(a) and other is some(b) and identical(steps_up_to(one), steps_up_to(other)) {
-    size = steps_up_to(a.earlier).size
-    prove identical(steps_up_to(a.earlier), steps_up_to(one)[..size])
-    prove identical(steps_up_to(b.earlier), steps_up_to(other)[..size])
-    prove identical(a.step, steps_up_to(one)[size]) and identical(b.step, steps_up_to(other)[size])
     links_agree(a.earlier, b.earlier)
   }
 }

@@ -19,21 +19,6 @@ spec fn are_sequences_of<S: State>(kept: [Sequence<S>], survivors: [Finalist<S>]
 proof fn members_are_kept<S: State>(ordered: [Finalist<S>], survivors: [Finalist<S>]) {
   require is_permutation(ordered, survivors)
   claim are_sequences_of(sequences_of(ordered), survivors)
-
-  kept = sequences_of(ordered)
-  permutation_size(ordered, survivors)
-  permutation_has_same_items(ordered, survivors)
-  prove every at, survivor in ordered { identical(kept[at], survivor.sequence) }
-  prove every group: S.Group { size_of_group(group, kept) == count_in(group, survivors) } by {
-    shares_are_kept(kept, ordered, group)
-    permutation_sum(ordered, survivors, survivor => if survivor.group() == group { 1 } else { 0 })
-  }
-}
-
-proof fn shares_are_kept<S: State>(kept: [Sequence<S>], finalists: [Finalist<S>], group: S.Group) {
-  require kept.size == finalists.size
-  require every at in 0..kept.size { identical(kept[at], finalists[at].sequence) }
-  claim size_of_group(group, kept) == count_in(group, finalists)
 }
 
 // Survivors have different keys, so no two tie when they're sorted by their first finish.
@@ -48,7 +33,6 @@ proof fn keys_are_in_order<S: State>(
   claim is_in_key_order(sequences_of(ordered), finished)
 
   permutation_distinct(ordered, survivors, survivor => survivor.key())
-  prove every survivor in ordered { is_finalist_in(finished, survivor) }
 }
 
 spec fn is_finalist_in<S: State>(finished: [Sequence<S>], finalist: Finalist<S>) -> Bool {
@@ -65,11 +49,6 @@ proof fn all_are_entered<S: State>(entered: [Finalist<S>], finished: [Sequence<S
   claim every given in finished {
     any finalist in entered { identical(finalist.sequence, given) }
   }
-
-  listed = finalists_of(finished)
-  permutation_has_same_items(entered, listed)
-  prove every finalist in listed { is_finalist_in(finished, finalist) }
-  prove every at, given in finished { identical(listed[at].sequence, given) }
 }
 
 // Reordering the survivors doesn't change why each of the other finalists was lost.
@@ -87,8 +66,6 @@ proof fn cuts_are_explained<S: State>(
   claim if is_crowded_out(finalist, survivors, room) {
     has_no_room(kept, room, finalist.sequence.state, finalist.sequence.score)
   }
-
-  prove size_of_group(finalist.group(), kept) == count_in(finalist.group(), survivors)
 }
 
 // Of the candidates with its key and its score, it's the first.
@@ -98,13 +75,6 @@ spec fn is_first_of_equals<C: Contender>(chosen: C, candidates: [C]) -> Bool {
       candidates[before].key() != chosen.key() or candidates[before].total() != chosen.total()
     }
   }
-}
-
-// Suggests the position that `is_first_of_equals` asks for.
-proof fn is_first_at<C: Contender>(candidates: [C], at: Int) {
-  require 0 <= at < candidates.size
-  require every before in 0..at { candidates[before].key() != candidates[at].key() }
-  claim is_first_of_equals(candidates[at], candidates)
 }
 
 // Until something is dropped, the survivors are the first candidates with each key.
@@ -122,21 +92,7 @@ proof fn firsts_survive<C: Contender>(ranked: [C], size: Size, room: Limits) {
     }
   }
 
-  if size > 0 {
-    last = ranked[size - 1]
-    prove identical(ranked[..size][..size - 1], ranked[..size - 1])
-    firsts_survive(ranked, size - 1, room)
-    before = verdict_on(ranked[..size - 1], room).survivors
-    after = verdict_on(ranked[..size], room).survivors
-    if before.any(survivor => survivor.key() == last.key()) {
-      prove identical(after, before)
-    } else {
-      prove identical(after, before + [last])
-      prove identical(after[before.size], last)
-        and every at, survivor in before { identical(after[at], survivor) }
-      is_first_at(ranked, size - 1)
-    }
-  }
+  if size > 0 { firsts_survive(ranked, size - 1, room) }
 }
 
 proof fn earliest_survive<S: State>(
@@ -203,20 +159,6 @@ proof fn was_first_before_sort<C: Contender>(
   claim is_first_of_equals(chosen, original)
 
   prove any rival in original { identical(rival, chosen) }
-
-  if original.find_where(rival => rival.key() == chosen.key() and rival.total() == chosen.total())
-      is some(first) {
-    prove any rival in sorted { identical(rival, original[first]) }
-    prove every j in 0..sorted.size, i in 0..j {
-      if identical(sorted[i], chosen) and identical(sorted[j], original[first]) {
-        identical(chosen, original[first])
-      }
-    } by {
-      tied_items_kept_order(sorted, original, i, j, before)
-    }
-
-    prove identical(chosen, original[first])
-  }
 }
 
 // If every key has a result, then ordering them by their first finish just adds the new ones.
@@ -239,9 +181,7 @@ proof fn keys_keep_their_order<S: State>(
   all = before.values() + finished
   keys_are_of_values(before)
   keys_are_of_values(after)
-  prove lists_keys_of(before.keys(), all, before.size)
   new_keys_are_listed(before.keys(), finishing, all)
-  prove lists_keys_of(after.keys(), all, all.size)
   listed_keys_agree(after.keys(), with_new_keys(before.keys(), finishing), all)
 }
 
@@ -278,9 +218,10 @@ proof fn listed_keys_agree<S: State>(one: [S.Identity], other: [S.Identity], all
   require lists_keys_of(one, all, all.size), lists_keys_of(other, all, all.size)
   claim identical(one, other)
 
-  prove every key in one { other.has(key) }
-  prove every key in other { one.has(key) }
+  // They have the same members.
+  prove (every key in one { other.has(key) }) and every key in other { one.has(key) }
 
+  // And both are sorted by where those first turn up.
   same_members_sorted(one, other, (a, b) => first_with(a, all) < first_with(b, all))
 }
 
@@ -300,11 +241,6 @@ proof fn ties_replace_nothing<S: State>(
 
   require every found in after.values() { is_earliest(found, before.values() + finished) }
   claim has_only_gained(before, after, live, finishing)
-
-  all = before.values() + finished
-  prove every given in all, found in after.values() {
-    if given.state.key() == found.state.key() { given.score <= found.score }
-  }
 
   prove every key, kept in after { is_same_or_better(key, kept, before, live, finishing) } by {
     tie_replaces_nothing(kept, before, live, finishing, finished)
@@ -328,7 +264,6 @@ proof fn tie_replaces_nothing<S: State>(
   claim is_same_or_better(kept.state.key(), kept, before, live, finishing)
 
   all = before.values() + finished
-  prove every at, earlier in before.values() { identical(all[at], earlier) }
   prove every at, candidate in finishing {
     identical(all[before.size + at].state, candidate.state)
       and all[before.size + at].score == candidate.score

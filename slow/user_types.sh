@@ -1,6 +1,6 @@
 #!/bin/sh
 # A user's claims are proved through the package's, afresh for the user's own types. This checks that
-# they can be, for each of many kinds of state, key, group and label. It takes about two minutes,
+# they can be, for each of many kinds of state, key, group and label. It takes over a minute,
 # so the gate leaves it out. After changing a proof, run it from the package's folder.
 set -eu
 
