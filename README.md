@@ -43,24 +43,40 @@ demo/main.stet writes sentences, and shows what a limit per group changes. Build
 ## Calls
 | Call | What it does |
 |-|-|
-| `search(start, limits, max_steps, expand)` | Takes steps until nothing can go on or `max_steps` are taken, and returns an Outcome. |
-| `Beam.new(start, limits)` | Starts a search that you take forward yourself, as when you have your own rule for stopping. |
+| `search(start, limits, max_steps, expand, result_limits)` | Takes steps until nothing can go on or `max_steps` are taken, and returns an Outcome. `result_limits` is optional. |
+| `Beam.new(start, limits, result_limits)` | Starts a search that you take forward yourself, as when you have your own rule for stopping. `result_limits` is optional. |
 | `beam.advance(expand)` | Takes one step, for which it calls `expand` once for each live sequence, best first. |
 | `beam.advance_with(lists)` | The same, given one list of extensions for each of `beam.live`, so that you can score them in a batch. The wrong number of lists is a panic. |
 | `beam.live`, `beam.finished()`, `beam.outcome()` | What's in the beam, what has finished, and the Outcome so far. |
+| `beam.best()` | A copy of the first of `beam.finished()`, or none if nothing has finished. Its time doesn't depend on the number of results. |
 
-An **Outcome** has `finished` and `unfinished` (what was left in the beam), each best first. It counts what was `merged`, and what was dropped because the beam was full (`dropped.by_width`) or else its group was (`dropped.by_group`). Each result is a **Sequence**, with a `state`, a `score`, a `size`, `steps()` and `labels()`.
+An **Outcome** has `finished` and `unfinished` (what was left in the beam), each best first. It counts what was `merged`, and what was dropped because the beam was full (`dropped.by_width`) or else its group was (`dropped.by_group`), or was cut from the results (`dropped.cut`). Each result is a **Sequence**, with a `state`, a `score`, a `size`, `steps()` and `labels()`.
 
 ## How it chooses
 A step goes through the unfinished candidates from best to worst. One is merged if a survivor has its key, dropped if the beam or its group is full, and otherwise survives.
 
 - **Scores are Ints, and higher is better.** Negate a cost, and scale a log-probability as the demo does. Leave out a forbidden move, and don't give it a huge penalty, since a sum that doesn't fit fails with `ScoreOverflow`. `expand` may fail too. A step that fails changes nothing.
 - **The key has to cover all that affects what can follow.** If it does, and nothing was dropped, the results are the best that there are in that many steps.
-- **Finished sequences are merged by key too,** so there's one result for each. To get several ways to one goal, put what tells them apart in the key. They take no room in the beam, and no limit applies to them.
+- **Finished sequences are merged by key too,** so there's one result for each. To get several ways to one goal, put what tells them apart in the key. They take no room in the beam, and are unlimited unless you give them limits of their own.
 - **Unfinished states are only merged within a step.** A search can come back to a state, and `max_steps` is what ends a cycle.
 - **For a plain beam search,** set `per_group` to the width. With fewer groups than `width / per_group`, the beam stays partly empty.
 
-A step holds all its candidates at once, and takes about 50 to 250 ns for each if states are small. Sequences share their common prefixes, so extending one doesn't copy its steps, and a branch that dies is freed. `beam.finished()` and `beam.outcome()` copy and sort all that has finished, so if that's thousands of sequences, don't call them after every step.
+A step holds all its candidates at once, and takes about 50 to 250 ns for each if states are small. Sequences share their common prefixes, so extending one doesn't copy its steps, and a branch that dies is freed. `beam.finished()` and `beam.outcome()` copy and sort all that has finished, so if that's thousands of sequences, don't call them after every step. A stopping rule can call `beam.best()` instead.
+
+## Limiting the results
+Results pile up for as long as new keys finish, and one group can fill the top of them. To keep at most 12, and 3 of any group, pass `result_limits: beam.ResultLimits { total: 12, per_group: 3 }` to `search` or `Beam.new`. Each is at least 1. They're independent of the beam's limits, and never affect what's live or which states are expanded.
+
+Each step then goes through the results so far and its candidates that finish, from best to worst. One is merged if one that's already kept in that pass has its key, **cut** if the results or its group's share of them are full, and otherwise kept. A tie goes to the key that first finished, and then to the earlier sequence. What's cut is freed, and doesn't come back even if room opens up. A key that has no result after a step is forgotten, and counts as new if it finishes again.
+
+A cut is a drop, so it's in `dropped.total()` and makes `has_dropped()` true. To tell whether a wider beam might help, look at the counts:
+
+| Count | What was full | To avoid it, raise |
+|-|-|-|
+| `dropped.by_width` | The beam | The beam's `width` |
+| `dropped.by_group` | A group in the beam | The beam's `per_group` |
+| `dropped.cut` | The results, or a group's share of them | The `result_limits`. A wider beam gives the results no more room. |
+
+**What they cost.** Between steps, at most `total` results are held, with their steps. But every step sorts and goes through them all, even if nothing finishes. With small states that takes about 150 to 450 ns for each result and each candidate that finishes, so a step takes about 3 µs with 10 results, and 150 µs with 1,000. For no limit, leave them out rather than making them huge, since a step then doesn't go through the results.
 
 ## What's proved
 Of a beam and each of its steps, at any size:
@@ -68,13 +84,16 @@ Of a beam and each of its steps, at any size:
 - Within a group, a candidate is never dropped in favor of a worse one. An unfinished candidate is lost only if the beam or its group is full of ones that are at least as good, or one with its key and at least its score survives.
 - `advance_with`, which takes every step, keeps exactly the candidates that "How it chooses" says, and counts each merge and drop exactly. A tie goes to the better parent, and then to the extension that was listed first.
 - Each sequence's score is exactly the sum of its steps, and each that a step produces is an earlier one plus an extension that you gave for it.
-- Results come best first, with no key twice. A finished sequence gives way only to one with its key that's better, or as good and earlier. Results that tie are in the order in which their keys first finished.
+- Results come best first, with no key twice. A finished sequence gives way only to one with its key that's better, or as good and earlier, unless a step cuts something. Without result limits, none does. Results that tie are in the order in which their keys first finished.
+- With result limits, a step keeps exactly the results that "Limiting the results" says, and counts each merge and cut exactly. The results never exceed either limit. A finished sequence is lost only if the results or its group's share are full of ones that are at least as good, or one with its key and at least its score is kept.
+- A beam with result limits has the same live sequences as one without that's given the same extensions. Until something is cut, it has the same results and counts too.
+- `best()` is the first of `finished()`, and is none only if that's empty.
 - If a beam's outcome says that nothing was dropped, then every candidate was kept or merged.
 - `advance` calls `expand` once for each live sequence, best first, unless a failure cuts that short. It then takes just the step that `advance_with` would, given those lists.
 - A step fails exactly when `expand` fails or a score overflows, and it then leaves the beam as it was.
 
 Of a whole `search`:
-- It gives just the outcome or the failure that stepping a new beam would, so it keeps, merges, drops and ranks by the rules above.
+- It gives just the outcome or the failure that stepping a new beam would, so it keeps, merges, drops, cuts and ranks by the rules above.
 - Each result is a route that `expand` offers from the start, of at most `max_steps` steps. An unfinished one has exactly that many.
 - If nothing was dropped, and states with one key that are reached in the same number of steps can match each other's moves, then every route that finishes within `max_steps` has a result with its key and at least its score.
 - It only fails if a route leads to a state where `expand` fails or a score overflows.
@@ -82,14 +101,15 @@ Of a whole `search`:
 Of panics: searching, stepping and reading the results always end, and no index or sum in the package can fail. It panics only if `advance_with` gets the wrong number of lists, or if a count of merges, drops or steps passes 2^56. Both are checked at run time.
 
 ### Where the proofs stop
-- They are checked for sample types of state, with any scores and extensions (proved.stet). To have one checked for your own types, put a claim on your function that calls the package, as test/user.sh does. The prover then starts afresh, and slow/user_types.sh checks that it succeeds for twelve kinds of state.
+- They are checked for sample types of state, with any scores and extensions (proved.stet). To have one checked for your own types, put a claim on your function that calls the package, as test/user.sh does. The prover then starts afresh, and slow/user_types.sh checks that it succeeds for twelve kinds of state. That takes over a minute, so it's run by hand.
 - They take your `key`, `group` and `expand` as given, and say nothing of a call in which one of those panics or never ends, or in which memory runs out.
 - What they say of the routes that `expand` offers, of where it fails, and of one call being the same as another, is for an `expand` that edits nothing and uses no ports.
 
 ## What's only tested
-- **That a branch that dies is freed, and that prefixes are shared.** tests/memory.tests runs searches under a memory limit that's far below what they handle.
+- **That a branch that dies or is cut is freed, and that prefixes are shared.** tests/memory.tests runs searches under a memory limit that's far below what they handle.
 - **That a search moves the states and labels that you give it,** and never copies them (tests/memory.tests).
 - **That `search` makes the same calls of `expand` as stepping a beam would.** tests/model.tests compares it with a plain model, and with trying every sequence. It also compares steps of up to thousands of candidates with that model.
 - **That a `ScoreOverflow` holds the two scores that didn't add up** (beam.tests).
-- **That large searches work in a built program.** test/large.stet runs a width of 100,000, 50,000 extensions for each state, and a million steps. It prints its times, and nothing checks them.
+- **That large searches work in a built program.** test/large.stet runs a width of 100,000, 50,000 extensions for each state, and a million steps. It prints their times, and nothing checks those.
+- **That `best()` stays quick.** test/large.stet calls it after each of 200,000 steps in which 1.6 million sequences finish, with and without result limits. Each run takes under a second, and fails at 30.
 - **That the example above prints what it says,** from a project of its own (test/user.sh).
