@@ -7,7 +7,7 @@ part candidates, finalists, routes, proofs/real_results, proofs/best_results, pr
 import ./count { add_count }
 import ./selection {
   Candidate, Contender, Selection, best_first, count_in, is_ranked_without_duplicates,
-  is_crowded_out, is_matched, rank_of, select, verdict_on,
+  is_crowded_out, is_matched, is_represented, rank_of, select, verdict_on,
 }
 import ./sequence { starting_at }
 import ./state
@@ -28,9 +28,13 @@ pub data Extension<S: State> {
   state: S,
   // Whether the sequence ends here. If so it's set aside, and takes no room in the beam.
   is_finished: Bool = false,
+  // A guess at the score that's still to come after this step. It only helps to rank the sequence
+  // among this step's others, and is ignored if the sequence ends here.
+  estimate: Int = 0,
 }
 
-// A sequence's score plus that of one of its extensions doesn't fit in an Int.
+// A sequence's score plus that of one of its extensions doesn't fit in an Int. If it's an outlook
+// that doesn't, `sequence_score` includes the extension's score, and `step_score` is its estimate.
 pub data ScoreOverflow { sequence_score: Int, step_score: Int }
 
 ScoreOverflow is Shown {
@@ -42,15 +46,15 @@ ScoreOverflow is Shown {
 pub data Outcome<S: State> {
   // The best sequence that finished with each key, best first, apart from any that were cut.
   finished: List<Sequence<S>>,
-  // What was still in the beam when the steps ran out, best first.
+  // What was still in the beam when the steps ran out, best outlook first.
   unfinished: List<Sequence<S>>,
   // How many candidates gave way to one with the same key and at least their score.
   merged: Size,
   dropped: Dropped,
 }
 
-// Whether a limit cost any candidate its place. If not, and states with one key really are
-// interchangeable, the results are the best that there are in that many steps.
+// Whether a limit or an estimate cost any candidate its place. If not, and states with one key
+// really are interchangeable, the results are the best that there are in that many steps.
 pub fn Outcome.has_dropped(self) -> Bool { @dropped.total() > 0 }
 
 // Extends the best sequences from `start`, until none can go on or they have `max_steps` steps.
@@ -65,7 +69,7 @@ pub fn search<S: State, E>(
 ) -> Outcome<S> fails ScoreOverflow | E {
   claim if succeeds {
     is_ranked_and_distinct(result.finished)
-      and is_ranked_and_distinct(result.unfinished)
+      and is_ranked_by_outlook(result.unfinished)
       and is_within(limits, result.unfinished)
   }
 
@@ -90,7 +94,7 @@ pub fn search<S: State, E>(
       and matches_unfinished_routes(result.unfinished, old start, max_steps, expand)
   }
 
-  // It only fails if it gets to a state where `expand` does, or where a score overflows.
+  // It only fails if it gets to a state where `expand` does, or a score or an outlook overflows.
   claim if fails {
     any stuck: Sequence<S> {
       stuck.size < max_steps
@@ -138,7 +142,7 @@ pub fn search<S: State, E>(
 pub type Beam<S: State> {
   pub readonly limits: Limits,
   pub readonly result_limits: ResultLimits?,
-  // The sequences that the next step will extend, best first.
+  // The sequences that the next step will extend, best outlook first.
   pub readonly live: List<Sequence<S>>,
   // How many candidates gave way to one with the same key and at least their score.
   pub readonly merged: Size,
@@ -149,7 +153,7 @@ pub type Beam<S: State> {
   best_at: Size,
 }
   claim is_within(@limits, @live)
-  claim is_ranked_and_distinct(@live)
+  claim is_ranked_by_outlook(@live)
   claim is_keyed(@set_aside)
   claim obeys(@result_limits, @set_aside.values(), @dropped)
   claim is_best_at(@best_at, @set_aside.values())
@@ -159,7 +163,10 @@ pub type Beam<S: State> {
 pub fn Beam.new(take start: S, limits: Limits, result_limits: ResultLimits? = none) -> Beam<S> {
   claim result.limits == limits and result.results().is_empty() and result.dropped.total() == 0
   claim result.merged == 0 and result.result_limits == result_limits
-  claim result.live is [only] and only.size == 0 and identical(only.state, old start)
+  claim result.live is [only]
+    and only.size == 0
+    and only.outlook == 0
+    and identical(only.state, old start)
 
   Beam {
     limits,
@@ -224,16 +231,22 @@ pub fn Beam.advance_with(edit self, take extensions: List<List<Extension<S>>>) f
     }
   }
 
-  // A candidate is only lost if there's no room for it among those that are as good, and then
-  // that's reported.
+  // A candidate is only lost to those whose outlook is as good, which have its key or leave it no
+  // room. Unless it's merged, that's reported.
   claim if succeeds {
     every parent, offered in old extensions {
       every extension in offered {
         score = (old @live)[parent].score + extension.score
+        drops = @dropped.total() - (old @dropped).total()
         extension.is_finished
-          or has_match(@live, extension.state, score)
-          or (@dropped.total() > (old @dropped).total()
-            and has_no_room(@live, @limits, extension.state, score))
+          or is_kept_or_dropped(
+            @live,
+            @limits,
+            drops,
+            extension.state,
+            score,
+            score + extension.estimate,
+          )
       }
     }
   }
@@ -273,6 +286,7 @@ pub fn Beam.advance_with(edit self, take extensions: List<List<Extension<S>>>) f
   claim if succeeds {
     @dropped.by_width == old @dropped.by_width + verdict.by_width
       and @dropped.by_group == old @dropped.by_group + verdict.by_group
+      and @dropped.by_estimate == old @dropped.by_estimate + verdict.by_estimate
   }
 
   // A candidate that finishes adds one to the results, the merges or the cuts.
@@ -319,8 +333,14 @@ pub fn Beam.advance_with(edit self, take extensions: List<List<Extension<S>>>) f
 
   // The same goes for this one.
   prove every candidate in contenders {
-    has_match(@live, candidate.state, candidate.score)
-      or (dropped.total() > 0 and has_no_room(@live, @limits, candidate.state, candidate.score))
+    is_kept_or_dropped(
+      @live,
+      @limits,
+      dropped.total(),
+      candidate.state,
+      candidate.score,
+      candidate.outlook,
+    )
   } by {
     // Without the lemma, it would take a search that depends on the user's `key` and `group`.
     reasons_are_kept(@live, kept, @limits, candidate)
@@ -329,6 +349,7 @@ pub fn Beam.advance_with(edit self, take extensions: List<List<Extension<S>>>) f
   @merged = add_count(@merged, merged)
   @dropped.by_width = add_count(@dropped.by_width, dropped.by_width)
   @dropped.by_group = add_count(@dropped.by_group, dropped.by_group)
+  @dropped.by_estimate = add_count(@dropped.by_estimate, dropped.by_estimate)
 }
 
 // Returns the best sequence that has finished with each key, best first, apart from any that were
@@ -360,7 +381,11 @@ pub fn Beam.best(self) -> Sequence<S>? {
 pub fn Beam.outcome(self) -> Outcome<S> {
   claim identical(result.finished, @finished()) and identical(result.unfinished, @live)
   claim result.merged == @merged and result.dropped == @dropped
-  claim result.has_dropped() == (@dropped.by_width > 0 or @dropped.by_group > 0 or @dropped.cut > 0)
+  claim result.has_dropped()
+    == (@dropped.by_width > 0
+      or @dropped.by_group > 0
+      or @dropped.cut > 0
+      or @dropped.by_estimate > 0)
 
   Outcome { finished: @finished(), unfinished: @live, merged: @merged, dropped: @dropped }
 }
@@ -414,11 +439,25 @@ pub spec fn is_kept_or_cut<S: State>(
     or (cuts > 0 and limits is some(given) and has_no_room(results, room_of(given), reached, score))
 }
 
+// A live sequence has the key of an unfinished candidate, and at least its score and its outlook.
+// Or else there were drops, and its key or its room went to sequences with at least its outlook.
+pub spec fn is_kept_or_dropped<S: State>(
+  live: [Sequence<S>],
+  limits: Limits,
+  drops: Int,
+  reached: S,
+  score: Int,
+  outlook: Int,
+) -> Bool {
+  (has_rival(live, reached, outlook) and (has_match(live, reached, score) or drops > 0))
+    or (drops > 0 and is_outranked(live, limits, reached, outlook))
+}
+
 spec fn size_of_group<S: State>(group: S.Group, sequences: [Sequence<S>]) -> Int {
   sequences.count(member => member.state.group() == group)
 }
 
-// The best come first, and no two have the same key.
+// The best scores come first, and no two have the same key.
 pub spec fn is_ranked_and_distinct<S: State>(sequences: [Sequence<S>]) -> Bool {
   every j in 0..sequences.size {
     every i in 0..j {
@@ -428,22 +467,52 @@ pub spec fn is_ranked_and_distinct<S: State>(sequences: [Sequence<S>]) -> Bool {
   }
 }
 
+// The best outlooks come first, and no two have the same key.
+pub spec fn is_ranked_by_outlook<S: State>(live: [Sequence<S>]) -> Bool {
+  every j in 0..live.size {
+    every i in 0..j {
+      live[i].outlook >= live[j].outlook and live[i].state.key() != live[j].state.key()
+    }
+  }
+}
+
+// One of the sequences has this state's key, and at least this outlook.
+pub spec fn has_rival<S: State>(live: [Sequence<S>], reached: S, outlook: Int) -> Bool {
+  any kept in live {
+    kept.state.key() == reached.key() and kept.outlook >= outlook
+  }
+}
+
 // One of the sequences has this state's key, and at least this score.
 pub spec fn has_match<S: State>(sequences: [Sequence<S>], reached: S, score: Int) -> Bool {
   any kept in sequences { kept.state.key() == reached.key() and kept.score >= score }
 }
 
-// The beam, or this state's group, is full of sequences that have at least this score.
+// The results, or this state's share of them, are full of sequences that have at least this score.
 pub spec fn has_no_room<S: State>(
-  live: [Sequence<S>],
+  results: [Sequence<S>],
   limits: Limits,
   reached: S,
   score: Int,
 ) -> Bool {
   group = reached.group()
-  (live.size == limits.width and every kept in live { kept.score >= score })
-    or (size_of_group(group, live) == limits.per_group and every kept in live {
+  (results.size == limits.width and every kept in results { kept.score >= score })
+    or (size_of_group(group, results) == limits.per_group and every kept in results {
       if kept.state.group() == group { kept.score >= score }
+    })
+}
+
+// The beam, or this state's group, is full of sequences that have at least this outlook.
+pub spec fn is_outranked<S: State>(
+  live: [Sequence<S>],
+  limits: Limits,
+  reached: S,
+  outlook: Int,
+) -> Bool {
+  group = reached.group()
+  (live.size == limits.width and every kept in live { kept.outlook >= outlook })
+    or (size_of_group(group, live) == limits.per_group and every kept in live {
+      if kept.state.group() == group { kept.outlook >= outlook }
     })
 }
 
@@ -453,12 +522,20 @@ pub spec fn is_extended<S: State>(
   extension: Extension<S>,
 ) -> Bool {
   identical(child.state, extension.state)
+    and child.outlook == outlook_after(parent.score, extension)
     and identical(
       child.history(),
       parent.history() + [Step { label: extension.label, score: extension.score }],
     )
 }
 
-spec fn overflows<S: State>(parent: Sequence<S>, extension: Extension<S>) -> Bool {
-  not (Int.min_value() <= parent.score + extension.score <= Int.max_value())
+// Only this extension's estimate counts, and not even that if it finishes.
+spec fn outlook_after<S: State>(parent_score: Int, extension: Extension<S>) -> Int {
+  parent_score + extension.score + if extension.is_finished { 0 } else { extension.estimate }
 }
+
+spec fn overflows<S: State>(parent: Sequence<S>, extension: Extension<S>) -> Bool {
+  not fits(parent.score + extension.score) or not fits(outlook_after(parent.score, extension))
+}
+
+spec fn fits(sum: Int) -> Bool { Int.min_value() <= sum <= Int.max_value() }

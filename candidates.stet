@@ -50,14 +50,18 @@ fn candidates_from<S: State>(
       )
 
       step = Step { label: extension.label, score: extension.score }
-      score = sequence_score.checked_add(step.score)
-        else fail ScoreOverflow { sequence_score, step_score: step.score }
-      candidate = Candidate { parent, step, state: extension.state, score }
+      score = add_score(sequence_score, step.score)
+      outlook = if extension.is_finished { score } else { add_score(score, extension.estimate) }
+      candidate = Candidate { parent, step, state: extension.state, score, outlook }
       if extension.is_finished { finishing.push(candidate) } else { continuing.push(candidate) }
     }
   }
 
   (continuing, finishing)
+}
+
+fn add_score(sequence_score: Int, step_score: Int) -> Int fails ScoreOverflow {
+  sequence_score.checked_add(step_score) else fail ScoreOverflow { sequence_score, step_score }
 }
 
 // Keeps each candidate that beats what has finished with its key. Returns how many sequences were
@@ -199,7 +203,7 @@ fn all_built<S: State>(
 fn built<S: State>(live: [Sequence<S>], take candidate: Candidate<S>) -> Sequence<S> {
   proved require has_parent_in(live, candidate)
 
-  live[candidate.parent].followed_by(candidate.step, candidate.state)
+  live[candidate.parent].followed_by(candidate.step, candidate.state, candidate.outlook)
 }
 
 // The claims above are written in terms of these definitions.
@@ -231,12 +235,11 @@ spec fn children_of<S: State>(
   last = offered.last() else return []
   earlier = children_of(parent, parent_score, offered[..offered.size - 1], is_finished)
   score = parent_score + last.score
-  if last.is_finished != is_finished or not (Int.min_value() <= score <= Int.max_value()) {
-    return earlier
-  }
+  outlook = outlook_after(parent_score, last)
+  if last.is_finished != is_finished or not fits(score) or not fits(outlook) { return earlier }
 
   step = Step { label: last.label, score: last.score }
-  earlier + [Candidate { parent, step, state: last.state, score }]
+  earlier + [Candidate { parent, step, state: last.state, score, outlook }]
 }
 
 spec fn are_built_from<S: State>(
@@ -255,6 +258,7 @@ spec fn is_built_from<S: State>(
 ) -> Bool {
   candidate.parent < live.size
     and identical(sequence.state, candidate.state)
+    and sequence.outlook == candidate.outlook
     and identical(sequence.history(), live[candidate.parent].history() + [candidate.step])
 }
 
@@ -267,6 +271,7 @@ spec fn stands_for<S: State>(
   candidate.parent == parent
     and 0 <= parent < live.size
     and candidate.score == live[parent].score + extension.score
+    and candidate.outlook == outlook_after(live[parent].score, extension)
     and identical(candidate.state, extension.state)
     and identical(candidate.step, Step { label: extension.label, score: extension.score })
 }
@@ -370,13 +375,18 @@ proof fn reasons_are_kept<S: State>(
   candidate: Candidate<S>,
 ) {
   require live.size == survivors.size
+  require every at in 0..live.size { live[at].outlook == survivors[at].outlook }
   require every at in 0..live.size {
     identical(live[at].state, survivors[at].state) and live[at].score == survivors[at].score
   }
 
   claim if is_matched(candidate, survivors) { has_match(live, candidate.state, candidate.score) }
+  claim if is_represented(candidate, survivors) {
+    has_rival(live, candidate.state, candidate.outlook)
+  }
+
   claim if is_crowded_out(candidate, survivors, limits) {
-    has_no_room(live, limits, candidate.state, candidate.score)
+    is_outranked(live, limits, candidate.state, candidate.outlook)
   }
 
   // The group has as many members as it had.

@@ -17,6 +17,7 @@ pub Finalist<S: State> is Contender {
   fn key(self) -> S.Identity { @sequence.state.key() }
   fn group(self) -> S.Group { @sequence.state.group() }
   fn total(self) -> Int { @sequence.score }
+  fn prospect(self) -> Int { @sequence.score }
 }
 
 data Shortlist<S: State> { kept: List<Sequence<S>>, merged: Size, cut: Size }

@@ -5,7 +5,9 @@
 // package's claims again.
 must only panic explicitly
 
-import ./beam { Beam, Extension, Limits, Outcome, ResultLimits, Sequence, State, has_match }
+import ./beam {
+  Beam, Extension, Limits, Outcome, ResultLimits, Sequence, State, has_match, has_rival,
+}
 import ./count
 import ./sequence
 
@@ -76,18 +78,18 @@ pub fn advance_any(edit searched: Beam<Sample>, moves: Moves) {
   claim never panics except [count.add_count]
   claim terminates
 
-  // If a worse member of a candidate's group is in the beam, then so is the candidate, or one with
-  // its key that's at least as good.
+  // If a member of a candidate's group with a worse outlook is in the beam, then so is the
+  // candidate, or one with its key and at least its outlook.
   claim if succeeds {
     every parent in old searched.live {
       every extension in moves[parent.state] {
-        score = parent.score + extension.score
+        outlook = parent.score + extension.score + extension.estimate
         is_beaten_by_worse = any kept in searched.live {
-          kept.state.family == extension.state.family and kept.score < score
+          kept.state.family == extension.state.family and kept.outlook < outlook
         }
 
         if is_beaten_by_worse and not extension.is_finished {
-          has_match(searched.live, extension.state, score)
+          has_rival(searched.live, extension.state, outlook)
         }
       }
     }
@@ -166,6 +168,7 @@ pub spec fn are_twins(limited: Beam<Sample>, plain: Beam<Sample>) -> Bool {
     and identical(limited.live, plain.live)
     and limited.dropped.by_width == plain.dropped.by_width
     and limited.dropped.by_group == plain.dropped.by_group
+    and limited.dropped.by_estimate == plain.dropped.by_estimate
     and if limited.dropped.cut == 0 {
       identical(limited.results(), plain.results()) and limited.merged == plain.merged
     }

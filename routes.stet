@@ -66,7 +66,8 @@ spec fn is_child<S: State, E>(
   }
 }
 
-// `expand` fails at the sequence's state, or gives it an extension whose score overflows.
+// `expand` fails at the sequence's state, or gives it an extension whose score or outlook
+// overflows.
 spec fn fails_at<S: State, E>(
   parent: Sequence<S>,
   expand: fn(S) -> List<Extension<S>> fails E,

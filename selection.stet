@@ -12,18 +12,20 @@ pub data Limits {
   per_group: Limit,
 }
 
-// How many candidates found no room, and no survivor with their key, when their turn came.
+// How many candidates were lost when their turn came, with no survivor that had their key and at
+// least their score.
 pub data Dropped {
   // The beam was full.
   by_width: Size = 0,
   // The beam had room, but the candidate's group was full.
   by_group: Size = 0,
-  // It had finished, and the results or its group's share of them were full. This is the one kind
-  // that the beam's own limits don't cause.
+  // It had finished, and the results or its group's share of them were full.
   cut: Size = 0,
+  // A survivor had its key and a lower score, and went first because of a higher estimate.
+  by_estimate: Size = 0,
 }
 
-pub fn Dropped.total(self) -> Int { @by_width + @by_group + @cut }
+pub fn Dropped.total(self) -> Int { @by_width + @by_group + @cut + @by_estimate }
 
 // What selection needs to know about a candidate of any kind.
 internal trait Contender: Owned + Copy {
@@ -35,22 +37,32 @@ internal trait Contender: Owned + Copy {
 
   // The score of the whole sequence.
   total(self) -> Int uses nothing
+
+  // What it's ranked by, which is that score plus any estimate of what's still to come.
+  prospect(self) -> Int uses nothing
 }
 
 // A sequence that isn't built yet. Most are dropped, so it only has the position of its parent in
 // the beam. Its score includes the parent's.
-internal data Candidate<S: State> { parent: Size, step: Step<S.Label>, state: S, score: Int }
+internal data Candidate<S: State> {
+  parent: Size,
+  step: Step<S.Label>,
+  state: S,
+  score: Int,
+  outlook: Int,
+}
 
 pub Candidate<S: State> is Contender {
   fn key(self) -> S.Identity { @state.key() }
   fn group(self) -> S.Group { @state.group() }
   fn total(self) -> Int { @score }
+  fn prospect(self) -> Int { @outlook }
 }
 
 internal data Selection<C: Contender> { survivors: List<C>, merged: Size, dropped: Dropped }
 
-// Goes through the candidates from best to worst, and keeps each one that there's room for. Of two
-// that tie, the earlier one goes first.
+// Goes through the candidates from the best prospect to the worst, and keeps each one that there's
+// room for. Of two that tie, the earlier one goes first.
 //
 // Merging isn't a pass of its own, since one key may turn up in several groups. If the best of them
 // were then dropped from a full group, the others would have been lost for nothing.
@@ -64,15 +76,16 @@ internal fn select<C: Contender>(take candidates: List<C>, limits: Limits) -> Se
 
   claim result.survivors.size + result.merged + result.dropped.total() == old candidates.size
   claim every candidate in old candidates {
-    is_matched(candidate, result.survivors)
-      or (result.dropped.total() > 0 and is_crowded_out(candidate, result.survivors, limits))
+    is_accounted_for(candidate, result.survivors, result.dropped, limits)
   }
+
+  claim if result.dropped.by_estimate > 0 { has_unequal_estimates(old candidates) }
 
   // Whatever the limits are, nobody loses out to a worse member of their own group.
   claim every candidate in old candidates {
     every survivor in result.survivors {
-      if survivor.group() == candidate.group() and survivor.total() < candidate.total() {
-        is_matched(candidate, result.survivors)
+      if survivor.group() == candidate.group() and survivor.prospect() < candidate.prospect() {
+        is_represented(candidate, result.survivors)
       }
     }
   }
@@ -82,23 +95,25 @@ internal fn select<C: Contender>(take candidates: List<C>, limits: Limits) -> Se
 
   claim identical(result.survivors, verdict.survivors) and result.merged == verdict.merged
   claim result.dropped.by_width == verdict.by_width and result.dropped.by_group == verdict.by_group
-  claim result.dropped.cut == 0
+  claim result.dropped.by_estimate == verdict.by_estimate and result.dropped.cut == 0
 
   spec given = candidates
-  candidates.sort_by_int(candidate => rank_of(candidate.total()))
+  candidates.sort_by_int(candidate => rank_of(candidate.prospect()))
   spec ranked = candidates
   prove identical(ranked, best_first(given)) by {
-    stable_sorts_agree(ranked, best_first(given), given, (a, b) => a.total() > b.total())
+    stable_sorts_agree(ranked, best_first(given), given, (a, b) => a.prospect() > b.prospect())
   }
 
   var survivors = List<C>(), merged: Size = 0, dropped = Dropped {}
-  var keys = Set<C.Identity>(), group_sizes = Map<C.Group, Int>()
+  var scores = Map<C.Identity, Int>(), group_sizes = Map<C.Group, Int>()
   for at, candidate in take candidates {
     invariant survivors.size <= limits.width and dropped.cut == 0
     invariant survivors.size + merged + dropped.total() == at
     invariant every key: C.Identity {
-      keys.has(key) == any survivor in survivors { survivor.key() == key }
+      scores.has(key) == any survivor in survivors { survivor.key() == key }
     }
+
+    invariant every survivor in survivors { scores.get(survivor.key()) == survivor.total() }
 
     invariant every group: C.Group {
       (group_sizes.get(group) else 0) == count_in(group, survivors)
@@ -111,24 +126,25 @@ internal fn select<C: Contender>(take candidates: List<C>, limits: Limits) -> Se
     }
 
     invariant every survivor in survivors {
-      every later in ranked[at..] { survivor.total() >= later.total() }
+      every later in ranked[at..] { survivor.prospect() >= later.prospect() }
     }
 
     invariant every earlier in ranked[..at] {
-      is_matched(earlier, survivors)
-        or (dropped.total() > 0 and is_crowded_out(earlier, survivors, limits))
+      is_accounted_for(earlier, survivors, dropped, limits)
     }
 
+    invariant if dropped.by_estimate > 0 { has_unequal_estimates(ranked) }
     invariant identical(verdict_on(ranked[..at], limits), Verdict {
       survivors,
       merged,
       by_width: dropped.by_width,
       by_group: dropped.by_group,
+      by_estimate: dropped.by_estimate,
     })
 
     key = candidate.key()
-    if keys.has(key) {
-      merged += 1
+    if scores.get(key) is some(kept_score) {
+      if kept_score >= candidate.total() { merged += 1 } else { dropped.by_estimate += 1 }
     } else if survivors.size == limits.width {
       dropped.by_width += 1
     } else {
@@ -137,7 +153,7 @@ internal fn select<C: Contender>(take candidates: List<C>, limits: Limits) -> Se
         dropped.by_group += 1
       } else {
         group_size += 1
-        keys.put(key)
+        scores.put(key, candidate.total())
         survivors.push(candidate)
       }
     }
@@ -158,12 +174,33 @@ internal spec fn count_in<C: Contender>(group: C.Group, survivors: [C]) -> Int {
 internal spec fn is_ranked_without_duplicates<C: Contender>(survivors: [C]) -> Bool {
   every j in 0..survivors.size {
     every i in 0..j {
-      survivors[i].total() >= survivors[j].total() and survivors[i].key() != survivors[j].key()
+      survivors[i].prospect() >= survivors[j].prospect()
+        and survivors[i].key() != survivors[j].key()
     }
   }
 }
 
-// The candidate survived, or one with its key that's at least as good did.
+// The candidate survived or was merged. Or else there's a reason for its loss, and a drop is
+// counted.
+internal spec fn is_accounted_for<C: Contender>(
+  candidate: C,
+  survivors: [C],
+  dropped: Dropped,
+  limits: Limits,
+) -> Bool {
+  (is_represented(candidate, survivors)
+      and (is_matched(candidate, survivors) or dropped.by_estimate > 0))
+    or (dropped.total() > 0 and is_crowded_out(candidate, survivors, limits))
+}
+
+// The candidate survived, or one with its key and at least its prospect did.
+internal spec fn is_represented<C: Contender>(candidate: C, survivors: [C]) -> Bool {
+  any survivor in survivors {
+    survivor.key() == candidate.key() and survivor.prospect() >= candidate.prospect()
+  }
+}
+
+// The candidate survived, or one with its key and at least its score did.
 internal spec fn is_matched<C: Contender>(candidate: C, survivors: [C]) -> Bool {
   any survivor in survivors {
     survivor.key() == candidate.key() and survivor.total() >= candidate.total()
@@ -178,10 +215,17 @@ internal spec fn is_crowded_out<C: Contender>(
 ) -> Bool {
   group = candidate.group()
   (survivors.size == limits.width
-      and every survivor in survivors { survivor.total() >= candidate.total() })
+      and every survivor in survivors { survivor.prospect() >= candidate.prospect() })
     or (count_in(group, survivors) == limits.per_group and every survivor in survivors {
-      if survivor.group() == group { survivor.total() >= candidate.total() }
+      if survivor.group() == group { survivor.prospect() >= candidate.prospect() }
     })
+}
+
+// Two of the candidates have one key, and differ in what they expect is still to come.
+internal spec fn has_unequal_estimates<C: Contender>(candidates: [C]) -> Bool {
+  any one in candidates, other in candidates {
+    one.key() == other.key() and one.prospect() - one.total() != other.prospect() - other.total()
+  }
 }
 
 internal spec data Verdict<C: Contender> {
@@ -189,21 +233,26 @@ internal spec data Verdict<C: Contender> {
   merged: Int,
   by_width: Int,
   by_group: Int,
+  by_estimate: Int,
 }
 
 // Those that tie stay in their order. It avoids `rank_of`, so that a slip there would be noticed.
 internal spec fn best_first<C: Contender>(candidates: [C]) -> [C] {
-  candidates.sorted_by(candidate => -1 - candidate.total())
+  candidates.sorted_by(candidate => -1 - candidate.prospect())
 }
 
 // What becomes of the candidates if they're taken one at a time, in this order.
 internal spec fn verdict_on<C: Contender>(ranked: [C], limits: Limits) -> Verdict<C> {
   claim result.survivors.size <= ranked.size and result.by_width >= 0 and result.by_group >= 0
+  claim result.by_estimate >= 0
 
-  last = ranked.last() else return Verdict { survivors: [], merged: 0, by_width: 0, by_group: 0 }
+  last = ranked.last()
+    else return Verdict { survivors: [], merged: 0, by_width: 0, by_group: 0, by_estimate: 0 }
   before = verdict_on(ranked[..ranked.size - 1], limits)
-  if before.survivors.any(survivor => survivor.key() == last.key()) {
+  if is_matched(last, before.survivors) {
     Verdict { ..before, merged: before.merged + 1 }
+  } else if before.survivors.any(survivor => survivor.key() == last.key()) {
+    Verdict { ..before, by_estimate: before.by_estimate + 1 }
   } else if before.survivors.size >= limits.width {
     Verdict { ..before, by_width: before.by_width + 1 }
   } else if count_in(last.group(), before.survivors) >= limits.per_group {

@@ -19,6 +19,7 @@ fn select_among(
       step: Step { label, score },
       state: Token { id, family },
       score,
+      outlook: score,
     })
   }
 

@@ -12,6 +12,9 @@ type Link<Label: Owned> { earlier: Frozen<Link<Label>>?, step: Step<Label> }
 pub type Sequence<S: State> {
   pub readonly state: S,
   pub readonly score: Int,
+  // The score plus its last extension's estimate of what's still to come. For the start, and for a
+  // sequence that has finished, it's just the score.
+  pub readonly outlook: Int,
   // The number of steps.
   pub readonly size: Size,
   last: Frozen<Link<S.Label>>?,
@@ -48,20 +51,26 @@ pub fn Sequence.labels(self) -> List<S.Label> {
 
 internal fn starting_at<S: State>(take state: S) -> Sequence<S> {
   claim identical(result.state, old state) and result.score == 0 and result.size == 0
+  claim result.outlook == 0
 
-  Sequence { state, score: 0, size: 0, last: none }
+  Sequence { state, score: 0, outlook: 0, size: 0, last: none }
 }
 
 // Returns a sequence that has one more step.
-internal fn Sequence.followed_by(self, take step: Step<S.Label>, take state: S) -> Sequence<S> {
+internal fn Sequence.followed_by(
+  self,
+  take step: Step<S.Label>,
+  take state: S,
+  outlook: Int,
+) -> Sequence<S> {
   proved require Int.min_value() <= @score + step.score <= Int.max_value()
   claim identical(result.history(), @history() + [old step])
-  claim identical(result.state, old state)
+  claim identical(result.state, old state) and result.outlook == outlook
   claim result.score == @score + old step.score and result.size == @size + 1
 
   score = @score + step.score
   size = add_count(@size, 1)
-  Sequence { state, score, size, last: Frozen.of(Link { earlier: @last, step }) }
+  Sequence { state, score, outlook, size, last: Frozen.of(Link { earlier: @last, step }) }
 }
 
 // The steps from first to last, for claims.
@@ -72,10 +81,10 @@ spec fn steps_up_to<Label: Owned>(last: Frozen<Link<Label>>?) -> [Step<Label>] {
   steps_up_to(link.earlier) + [link.step]
 }
 
-// There's no more to a sequence than its state and its steps.
+// There's no more to a sequence than its state, its steps and its outlook.
 internal proof fn is_its_history<S: State>(one: Sequence<S>, other: Sequence<S>) {
   claim if identical(one.state, other.state) and identical(one.history(), other.history()) {
-    identical(one, other)
+    identical(one, other) == (one.outlook == other.outlook)
   }
 
   links_agree(one.last, other.last)

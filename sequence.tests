@@ -7,7 +7,7 @@ Place is State {
 }
 
 fn go(from: Sequence<Place>, name: Str, score: Int) -> Sequence<Place> {
-  from.followed_by(Step { label: "to {name}", score }, Place { name })
+  from.followed_by(Step { label: "to {name}", score }, Place { name }, outlook: from.score + score)
 }
 
 test "a new sequence has no steps" {

@@ -123,7 +123,7 @@ proof fn was_earliest<S: State>(chosen: Finalist<S>, finished: [Sequence<S>]) {
 
   listed = finalists_of(finished)
   entered = oldest_key_first(listed)
-  was_first_before_sort(chosen, best_first(entered), entered, (a, b) => a.total() > b.total())
+  was_first_before_sort(chosen, best_first(entered), entered, (a, b) => a.prospect() > b.prospect())
   prove any finalist in listed { identical(finalist, chosen) }
   prove every rival in listed {
     if rival.key() == chosen.key() { rival.first_at == chosen.first_at }

@@ -1,0 +1,125 @@
+// Examples of finding routes, with estimates of what's left.
+
+import beam {
+  Beam, Dropped, Extension, Limit, Limits, Outcome, ResultLimits, ScoreOverflow, Sequence, State,
+}
+
+data Place { name: Text, family: Text = "X" }
+
+Place is State {
+  Label = Text
+  fn key(self) -> Text { @name }
+  fn group(self) -> Text { @family }
+}
+
+const start = Place { name: "S" }
+const highest = Int.max_value()
+const lowest = Int.min_value()
+
+// "a -3 (-5)" leads to key a, with a score of -3 and an estimate of -5. "G! -1" finishes, and
+// "d/Y 0" is in group Y.
+fn extension_from(offer: Str) -> Extension<Place> {
+  words = offer.words().list()
+  (name, family) = words[0].trim_suffix("!").cut('/')
+  Extension {
+    label: name,
+    score: words[1].to_int() else panic("a bad score"),
+    state: Place { name, family: family else "X" },
+    is_finished: words[0].ends_with("!"),
+    estimate: (words.get(2) else "0").trim_prefix("(").trim_suffix(")").to_int()
+      else panic("a bad estimate"),
+  }
+}
+
+fn offering(offers: Str) -> List<Extension<Place>> { offers.split(',').map(extension_from) }
+
+// In the roads "S: a -1, b -3; a: G! -10", S has two extensions, a has one and b has none.
+fn roads_from(place: Place, roads: Str) -> List<Extension<Place>> {
+  for entry in roads.split(';') {
+    if entry.trim().strip_prefix("{place.name}:") is some(offers) { return offering(offers) }
+  }
+
+  []
+}
+
+fn step(edit searched: Beam<Place>, roads: Str) {
+  searched.advance(place => roads_from(place, roads))
+}
+
+fn wide(width: Limit) -> Limits { Limits { width, per_group: width } }
+
+fn search_roads(roads: Str, width: Limit) -> Outcome<Place> {
+  beam.search(start, wide(width), 10, place => roads_from(place, roads))
+}
+
+// Each sequence's key, its score and its outlook.
+fn described(sequences: [Sequence<Place>]) -> Text {
+  sequences.map(found => "{found.state.name} {found.score} [{found.outlook}]").join(", ")
+}
+
+test "an estimate steers the beam, and stays out of the score" {
+  roads = "S: a -1 (-10), b -3 (-2); a: G! -10; b: G! -2"
+  var searched = Beam.new(start, wide(1))
+  expect described(searched.live) == "S 0 [0]"
+  step(edit searched, roads)
+  expect described(searched.live) == "b -3 [-5]" and searched.dropped == Dropped { by_width: 1 }
+
+  finished = search_roads(roads, 1).finished
+  expect described(finished) == "G -5 [-5]"
+  expect finished[0].steps().map(taken => taken.score) == [-3, -2]
+  expect described(search_roads("S: a -1, b -3; a: G! -10; b: G! -2", 1).finished) == "G -11 [-11]"
+}
+
+test "what's live is ranked and expanded by outlook, and the results are ranked by score" {
+  var searched = Beam.new(start, Limits { width: 3, per_group: 2 }), asked = List<Text>()
+  step(edit searched, "S: a -1 (-9), b -5 (-1), c -2 (-4), d/Y -4 (-20), F! -7 (100), H! -6 (-100)")
+  expect described(searched.live) == "b -5 [-6], c -2 [-6], d -4 [-24]"
+  expect described(searched.outcome().unfinished) == described(searched.live)
+  expect searched.dropped == Dropped { by_group: 1 }
+  expect described(searched.finished()) == "H -6 [-6], F -7 [-7]"
+  expect searched.best()?.state.name == "H"
+
+  searched.advance(place => {
+    asked.push(place.name)
+    []
+  })
+
+  expect asked == ["b", "c", "d"]
+}
+
+test "a candidate that gives way to a lower score with its key is dropped by estimate" {
+  var searched = Beam.new(start, wide(each(3, 1)))
+  step(edit searched, "S: a -5, a -2 (-9), a -5 (-1)")
+  expect described(searched.live) == "a -5 [-5]"
+  expect searched.merged == 1 and searched.dropped == Dropped { by_estimate: 1 }
+  expect searched.dropped.total() == 1 and searched.outcome().has_dropped()
+}
+
+test "an earlier step's estimate doesn't count, except that a tie goes to the better parent" {
+  var searched = Beam.new(start, wide(3))
+  step(edit searched, "S: a 0 (-100), b -1 (100)")
+  step(edit searched, "a: c -1, d 0; b: e 0")
+  expect described(searched.live) == "d 0 [0], e -1 [-1], c -1 [-1]"
+}
+
+test "results are merged and cut by score, whatever their estimates" {
+  var searched = Beam.new(start, wide(1), ResultLimits { total: 1, per_group: 1 })
+  step(edit searched, "S: F! 2 (100), G! 1 (100), G! 3 (-100)")
+  expect described(searched.finished()) == "G 3 [3]"
+  expect searched.merged == 1 and searched.dropped == Dropped { cut: 1 }
+}
+
+test "an outlook that overflows fails the step, even if its candidate would have been lost" {
+  var searched = Beam.new(start, wide(1))
+  step(edit searched, "S: a -1")
+  expect step(edit searched, "a: b 0, G! 0, b -2 ({lowest})") fails ScoreOverflow {
+    sequence_score: -3,
+    step_score: -9223372036854775808,
+  }
+
+  expect described(searched.live) == "a -1 [-1]" and searched.finished().is_empty()
+}
+
+test "an estimate can't make up for a score that overflows" {
+  expect search_roads("S: a {highest}; a: b 1 (-5)", 1) fails ScoreOverflow { step_score: 1, .. }
+}
