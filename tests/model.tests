@@ -20,14 +20,16 @@ Token is State {
   fn group(self) -> Int { @family }
 }
 
-// The model's sequence, which has its own copy of each step.
-data Route { token: Token, steps: List<Step<Int>> }
+// The model's sequence, which has its own copy of each step. `estimate` is that of the last one.
+data Route { token: Token, steps: List<Step<Int>>, estimate: Int = 0 }
 
 fn Route.score(self) -> Int { @steps.sum(step => step.score) }
+fn Route.outlook(self) -> Int { @score() + @estimate }
 
 fn Route.with_step(self, extension: Extension<Token>) -> Route {
   step = Step { label: extension.label, score: extension.score }
-  Route { token: extension.state, steps: @steps + [step] }
+  estimate = if extension.is_finished { 0 } else { extension.estimate }
+  Route { token: extension.state, steps: @steps + [step], estimate }
 }
 
 // `finished` is in the order in which the keys first finished.
@@ -65,9 +67,9 @@ fn Model.advance(edit self, extensions: [List<Extension<Token>>], limits: Limits
   }
 
   @live = []
-  for route in best_first(waiting) {
-    if @live.any(kept => kept.token.id == route.token.id) {
-      @merged += 1
+  for route in highest_first(waiting, next => next.outlook()) {
+    if @live.first_where(kept => kept.token.id == route.token.id) is some(rival) {
+      if rival.score() >= route.score() { @merged += 1 } else { @dropped.by_estimate += 1 }
     } else if @live.size >= limits.width {
       @dropped.by_width += 1
     } else if @live.count(kept => kept.token.family == route.token.family) >= limits.per_group {
@@ -107,13 +109,15 @@ fn in_order_of(ids: [Int], routes: [Route]) -> List<Route> {
   ids.flat_map(id => routes.filter(route => route.token.id == id))
 }
 
-// Takes each score in turn, from the highest, so routes that tie stay in their order.
-fn best_first(routes: [Route]) -> List<Route> {
-  var by_score = Map<Int, List<Route>>()
-  for route in routes { by_score.get_or_insert(route.score(), []).push(route) }
+fn best_first(routes: [Route]) -> List<Route> { highest_first(routes, route => route.score()) }
+
+// Takes each value in turn, from the highest, so routes that tie stay in their order.
+fn highest_first(routes: [Route], value_of: fn(Route) -> Int) -> List<Route> {
+  var by_value = Map<Int, List<Route>>()
+  for route in routes { by_value.get_or_insert(value_of(route), []).push(route) }
 
   var ranked = List<Route>()
-  while by_score.keys().max() is some(best) { ranked.append(by_score.swap_remove(best) else []) }
+  while by_value.keys().max() is some(best) { ranked.append(by_value.swap_remove(best) else []) }
   ranked
 }
 
@@ -130,19 +134,25 @@ fn expect_agrees(outcome: Outcome<Token>, model: Model) {
 
 fn expect_beam_agrees(real: Beam<Token>, model: Model) {
   expect_agrees(real.outcome(), model)
-  expect real.best().map(found => Route { token: found.state, steps: found.steps() })
-    == best_first(model.finished).first()
+  expect real.best().map(as_route) == best_first(model.finished).first()
 }
 
 // `parent` picks one of the live sequences.
-data Offer { parent: u8, id: Id, family: Family, points: Points, ending: Ending }
+data Offer { parent: u8, id: Id, family: Family, points: Points, ending: Ending, estimate: Points }
+
+// Which of the remedies for finding routes a search uses.
+data Remedies { has_estimates: Bool = false }
 
 // Generated limits for the results.
 data Quota { total: Room, per_group: Room }
 
 fn Quota.limits(self) -> ResultLimits? { ResultLimits { total: @total, per_group: @per_group } }
 
-fn extensions_from(round: [Offer], parents: Limit) -> List<List<Extension<Token>>> {
+fn extensions_from(
+  round: [Offer],
+  parents: Limit,
+  remedies: Remedies,
+) -> List<List<Extension<Token>>> {
   var extensions = List.filled(parents, List<Extension<Token>>())
   for label, offer in round {
     extensions[Int(offer.parent) % parents].push(Extension {
@@ -150,6 +160,7 @@ fn extensions_from(round: [Offer], parents: Limit) -> List<List<Extension<Token>
       score: offer.points,
       state: Token { id: offer.id, family: offer.family },
       is_finished: offer.ending == 0,
+      estimate: if remedies.has_estimates { offer.estimate } else { 0 },
     })
   }
 
@@ -161,6 +172,7 @@ test "a beam agrees with the model after every step" (
   width: Room,
   per_group: Room,
   quota: Quota,
+  remedies: Remedies,
 ) {
   start = Token { id: 0, family: 0 }
   limits = Limits { width, per_group }
@@ -168,7 +180,7 @@ test "a beam agrees with the model after every step" (
     var real = Beam.new(start, limits, result_limits), model = Model.new(start, result_limits)
     for round in rounds {
       if model.live.is_empty() { break }
-      extensions = extensions_from(round, model.live.size)
+      extensions = extensions_from(round, model.live.size, remedies)
       real.advance_with(extensions)
       model.advance(extensions, limits)
       expect_beam_agrees(real, model)
@@ -176,22 +188,25 @@ test "a beam agrees with the model after every step" (
   }
 }
 
-fn as_routes(sequences: [Sequence<Token>]) -> List<Route> {
-  sequences.map(found => Route { token: found.state, steps: found.steps() })
+fn as_route(found: Sequence<Token>) -> Route {
+  Route { token: found.state, steps: found.steps(), estimate: found.outlook - found.score }
 }
+
+fn as_routes(sequences: [Sequence<Token>]) -> List<Route> { sequences.map(as_route) }
 
 test "limits on the results never change what's live, and change nothing until they cut" (
   rounds: List<[Offer; 12]>,
   width: Room,
   per_group: Room,
   quota: Quota,
+  remedies: Remedies,
 ) {
   start = Token { id: 0, family: 0 }
   limits = Limits { width, per_group }
   var limited = Beam.new(start, limits, quota.limits()), plain = Beam.new(start, limits)
   for round in rounds {
     if plain.live.is_empty() { break }
-    extensions = extensions_from(round, plain.live.size)
+    extensions = extensions_from(round, plain.live.size, remedies)
     limited.advance_with(extensions)
     plain.advance_with(extensions)
     expect as_routes(limited.live) == as_routes(plain.live)
@@ -211,6 +226,7 @@ data Shape {
   keys: Limit,
   groups: Limit,
   result_limits: ResultLimits? = none,
+  remedies: Remedies = Remedies {},
 }
 
 // There are only seven scores, so ties are everywhere. `scale` spreads them over an Int's bytes,
@@ -221,6 +237,7 @@ fn random_extensions(edit rng: random.Rng, shape: Shape, scale: Int) -> List<Ext
     score: rng.between(-3, 3) * scale,
     state: Token { id: rng.below(shape.keys), family: rng.below(shape.groups) },
     is_finished: rng.below(8) == 0,
+    estimate: if shape.remedies.has_estimates { rng.between(-3, 3) * scale } else { 0 },
   })
 }
 
@@ -261,6 +278,14 @@ test "so do steps that cut hundreds of results" {
   expect model.finished.size == 100 and model.dropped.cut > 500
 }
 
+test "so do such steps with estimates" {
+  remedies = Remedies { has_estimates: true }
+  shape = Shape { width: 150, per_group: 10, branches: 40, keys: 400, groups: 17, remedies }
+  model = compare_steps(shape, scale: each(1, (1 << 58) + 1), seed: 1)
+  expect model.merged > 0 and model.dropped.by_estimate > 0
+  expect model.dropped.by_width > 0 and model.dropped.by_group > 0
+}
+
 type Few = Int where 1 <= it <= 40
 
 test "so do steps of any shape in between" (
@@ -271,18 +296,19 @@ test "so do steps of any shape in between" (
   groups: Few,
   total: Few,
   share: Few,
+  remedies: Remedies,
   seed: u64,
 ) {
-  shape = Shape { width, per_group, branches, keys: keys * keys, groups }
+  shape = Shape { width, per_group, branches, keys: keys * keys, groups, remedies }
   _ = compare_steps(shape, 1, seed)
   result_limits = ResultLimits { total, per_group: share }
   _ = compare_steps(Shape { ..shape, result_limits }, 1, seed)
 }
 
 // An edge depends only on the id that it leaves, so tokens with one id are interchangeable.
-data Edge { from: Id, to: Id, family: Family, points: Points, ending: Ending }
+data Edge { from: Id, to: Id, family: Family, points: Points, ending: Ending, estimate: Points }
 
-fn edges_from(token: Token, edges: [Edge]) -> List<Extension<Token>> {
+fn edges_from(token: Token, edges: [Edge], remedies: Remedies) -> List<Extension<Token>> {
   var extensions = List<Extension<Token>>()
   for label, edge in edges {
     if edge.from != token.id { continue }
@@ -291,6 +317,7 @@ fn edges_from(token: Token, edges: [Edge]) -> List<Extension<Token>> {
       score: edge.points,
       state: Token { id: edge.to, family: edge.family },
       is_finished: edge.ending == 0,
+      estimate: if remedies.has_estimates { edge.estimate } else { 0 },
     })
   }
 
@@ -299,7 +326,7 @@ fn edges_from(token: Token, edges: [Edge]) -> List<Extension<Token>> {
 
 fn every_finished_route(route: Route, edges: [Edge], steps_left: Int) -> List<Route> {
   if steps_left == 0 { return [] }
-  edges_from(route.token, edges).flat_map(extension => {
+  edges_from(route.token, edges, Remedies {}).flat_map(extension => {
     next = route.with_step(extension)
     if extension.is_finished { [next] } else { every_finished_route(next, edges, steps_left - 1) }
   })
@@ -309,17 +336,20 @@ test "each result is a real route, and if nothing was dropped, none was missed" 
   edges: [Edge; 12],
   width: Room,
   per_group: Room,
+  remedies: Remedies,
 ) {
   start = Token { id: edges[0].from, family: 0 }
   routes = every_finished_route(Route { token: start, steps: [] }, edges, 3)
   for limits in [Limits { width, per_group }, Limits { width: 6, per_group: 6 }] {
-    outcome = beam.search(start, limits, 3, token => edges_from(token, edges))
-    for found in outcome.finished {
-      expect routes.has(Route { token: found.state, steps: found.steps() })
+    outcome = beam.search(start, limits, 3, token => edges_from(token, edges, remedies))
+    for found in outcome.finished { expect routes.has(as_route(found)) }
+
+    // There are only six keys, so only an estimate can cause a drop.
+    if limits.width == 6 {
+      expect outcome.dropped.total() == outcome.dropped.by_estimate
+      expect remedies.has_estimates or not outcome.has_dropped()
     }
 
-    // There are only six keys.
-    if limits.width == 6 { expect not outcome.has_dropped() }
     if outcome.has_dropped() { continue }
     for route in routes {
       expect outcome.finished.any(
@@ -337,6 +367,7 @@ test "a search expands the states that the model does, and ends where it does" (
   per_group: Room,
   max_steps: StepLimit,
   quota: Quota,
+  remedies: Remedies,
 ) {
   start = Token { id: edges[0].from, family: 0 }
   limits = Limits { width, per_group }
@@ -344,13 +375,13 @@ test "a search expands the states that the model does, and ends where it does" (
     var model = Model.new(start, result_limits), expected = List<Token>()
     for _ in 0..max_steps {
       expected.extend(model.live.map(route => route.token))
-      model.advance(model.live.map(route => edges_from(route.token, edges)), limits)
+      model.advance(model.live.map(route => edges_from(route.token, edges, remedies)), limits)
     }
 
     var asked = List<Token>()
     outcome = beam.search(start, limits, max_steps, token => {
       asked.push(token)
-      edges_from(token, edges)
+      edges_from(token, edges, remedies)
     }, result_limits)
 
     expect asked == expected
