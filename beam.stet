@@ -2,7 +2,8 @@
 
 pub module
 
-part candidates, finalists, routes, proofs/real_results, proofs/best_results, proofs/limited_results
+part candidates, finalists, memory, routes
+part proofs/real_results, proofs/best_results, proofs/limited_results
 
 import ./count { add_count }
 import ./selection {
@@ -51,6 +52,8 @@ pub data Outcome<S: State> {
   // How many candidates gave way to one with the same key and at least their score.
   merged: Size,
   dropped: Dropped,
+  // How many candidates were taken out because their key had been live with at least their score.
+  repeats: Size = 0,
 }
 
 // Whether a limit or an estimate cost any candidate its place. If not, and states with one key
@@ -59,13 +62,15 @@ pub fn Outcome.has_dropped(self) -> Bool { @dropped.total() > 0 }
 
 // Extends the best sequences from `start`, until none can go on or they have `max_steps` steps.
 // `expand` lists the ways to go on from a state, and a failure of its own ends the search.
-// Without `result_limits`, there's a result for every key that finishes.
+// Without `result_limits`, there's a result for every key that finishes. With `remembers`, a key
+// is only live again if its score is higher than it ever was.
 pub fn search<S: State, E>(
   take start: S,
   limits: Limits,
   max_steps: Size,
   expand: fn(S) -> List<Extension<S>> fails E,
   result_limits: ResultLimits? = none,
+  remembers: Bool = false,
 ) -> Outcome<S> fails ScoreOverflow | E {
   claim if succeeds {
     is_ranked_and_distinct(result.finished)
@@ -89,7 +94,10 @@ pub fn search<S: State, E>(
   }
 
   // If nothing was dropped, no route of up to `max_steps` steps beats the result with its key.
-  claim if succeeds and not result.has_dropped() and keys_suffice(old start, max_steps, expand) {
+  claim if succeeds
+      and not remembers
+      and not result.has_dropped()
+      and keys_suffice(old start, max_steps, expand) {
     matches_finished_routes(result.finished, old start, max_steps, expand)
       and matches_unfinished_routes(result.unfinished, old start, max_steps, expand)
   }
@@ -104,7 +112,7 @@ pub fn search<S: State, E>(
   }
 
   spec origin = start
-  var beam = Beam.new(start, limits, result_limits)
+  var beam = Beam.new(start, limits, result_limits, remembers)
 
   // The start is where the route with no moves leads.
   proof is_real_by(beam.live[0], origin, Route<S> { moves: [] }, expand)
@@ -117,7 +125,9 @@ pub fn search<S: State, E>(
       found.size <= taken and is_real(found, origin, true, expand)
     }
 
-    invariant if beam.dropped.total() == 0 and keys_suffice(origin, max_steps, expand) {
+    invariant if not remembers
+        and beam.dropped.total() == 0
+        and keys_suffice(origin, max_steps, expand) {
       matches_finished_routes(beam.results(), origin, taken, expand)
         and matches_unfinished_routes(beam.live, origin, taken, expand)
     }
@@ -130,7 +140,9 @@ pub fn search<S: State, E>(
     spec before = beam
     beam.advance(expand)
     proof children_are_real(before.live, origin, expand)
-    proof if beam.dropped.total() == 0 and keys_suffice(origin, max_steps, expand) {
+    proof if not remembers
+        and beam.dropped.total() == 0
+        and keys_suffice(origin, max_steps, expand) {
       matches_one_step_further(before, beam, origin, taken, max_steps, expand)
     }
   }
@@ -142,11 +154,16 @@ pub fn search<S: State, E>(
 pub type Beam<S: State> {
   pub readonly limits: Limits,
   pub readonly result_limits: ResultLimits?,
+  pub readonly remembers: Bool,
   // The sequences that the next step will extend, best outlook first.
   pub readonly live: List<Sequence<S>>,
   // How many candidates gave way to one with the same key and at least their score.
   pub readonly merged: Size,
   pub readonly dropped: Dropped,
+  // How many candidates were taken out because their key had been live with at least their score.
+  pub readonly repeats: Size,
+  // If it remembers, the highest score with which each key has been live.
+  memory: Map<S.Identity, Int>,
   // The results, in the order in which their keys first finished.
   set_aside: Map<S.Identity, Sequence<S>>,
   // The position in `set_aside` of the one that ranks first, or 0 if it's empty.
@@ -157,23 +174,45 @@ pub type Beam<S: State> {
   claim is_keyed(@set_aside)
   claim obeys(@result_limits, @set_aside.values(), @dropped)
   claim is_best_at(@best_at, @set_aside.values())
+  claim if @remembers {
+    are_memorized(@live, @memory)
+  } else {
+    @memory.is_empty() and @repeats == 0
+  }
 
 // Returns a beam whose only sequence is at `start`, with no steps and a score of 0. Without
-// `result_limits`, it keeps a result for every key that finishes.
-pub fn Beam.new(take start: S, limits: Limits, result_limits: ResultLimits? = none) -> Beam<S> {
+// `result_limits`, it keeps a result for every key that finishes. With `remembers`, a key is only
+// live again if its score is higher than it ever was.
+pub fn Beam.new(
+  take start: S,
+  limits: Limits,
+  result_limits: ResultLimits? = none,
+  remembers: Bool = false,
+) -> Beam<S> {
   claim result.limits == limits and result.results().is_empty() and result.dropped.total() == 0
   claim result.merged == 0 and result.result_limits == result_limits
+  claim result.repeats == 0 and result.remembers == remembers
   claim result.live is [only]
     and only.size == 0
     and only.outlook == 0
     and identical(only.state, old start)
 
+  // If it remembers, then the start is all that it does.
+  claim if remembers {
+    has_learned(Map<S.Identity, Int>(), result.memory, result.live)
+  }
+
+  var memory = Map<S.Identity, Int>()
+  if remembers { memory.put(start.key(), 0) }
   Beam {
     limits,
     result_limits,
+    remembers,
     live: [starting_at(start)],
     merged: 0,
     dropped: Dropped {},
+    repeats: 0,
+    memory,
     set_aside: Map(),
     best_at: 0,
   }
@@ -186,6 +225,7 @@ pub fn Beam.advance<S: State, E>(edit self, expand: fn(S) -> List<Extension<S>> 
   claim fails == any parent in old @live { fails_at(parent, expand) }
   claim if fails { identical(self, old self) }
   claim @limits == old @limits and @result_limits == old @result_limits
+  claim @remembers == old @remembers and if succeeds { @has_remembered_since(old self) }
 
   // Each new sequence is an old one, followed by one of the extensions that `expand` gives for it.
   claim if succeeds {
@@ -199,7 +239,7 @@ pub fn Beam.advance<S: State, E>(edit self, expand: fn(S) -> List<Extension<S>> 
       or any parent in old @live { is_child(found, parent, true, expand) }
   }
 
-  // Unless it reports a drop, each of those extensions is kept or merged.
+  // Unless it reports a drop, each of those extensions is kept, merged or a repeat.
   claim @dropped.total() >= (old @dropped).total()
   claim if succeeds and @dropped.total() == (old @dropped).total() {
     has_lost_nothing(old self, self, expand)
@@ -219,6 +259,7 @@ pub fn Beam.advance_with(edit self, take extensions: List<List<Extension<S>>>) f
   claim if fails { identical(self, old self) }
   claim @limits == old @limits and @dropped.total() >= (old @dropped).total()
   claim @result_limits == old @result_limits and @dropped.cut >= old @dropped.cut
+  claim @remembers == old @remembers and if succeeds { @has_remembered_since(old self) }
 
   // Each live sequence is an old one, followed by one of the extensions that it was given.
   claim if succeeds {
@@ -231,14 +272,15 @@ pub fn Beam.advance_with(edit self, take extensions: List<List<Extension<S>>>) f
     }
   }
 
-  // A candidate is only lost to those whose outlook is as good, which have its key or leave it no
-  // room. Unless it's merged, that's reported.
+  // A candidate that isn't a repeat is only lost to those whose outlook is as good, which have its
+  // key or leave it no room. Unless it's merged, that's reported.
   claim if succeeds {
     every parent, offered in old extensions {
       every extension in offered {
         score = (old @live)[parent].score + extension.score
         drops = @dropped.total() - (old @dropped).total()
         extension.is_finished
+          or (old self).has_had(extension.state, score)
           or is_kept_or_dropped(
             @live,
             @limits,
@@ -280,8 +322,11 @@ pub fn Beam.advance_with(edit self, take extensions: List<List<Extension<S>>>) f
 
   // Exactly which candidates survive, in what order, and how the others are counted. Of two that
   // tie, the one with the better parent goes first, and then the one that was listed first.
-  spec verdict = verdict_on(best_first(as_listed(old @live, old extensions, false)), old @limits)
+  spec unfinished = as_listed(old @live, old extensions, false)
+  spec entrants = fresh_among(unfinished, old @memory)
+  spec verdict = verdict_on(best_first(entrants), old @limits)
 
+  claim if succeeds { @repeats == old @repeats + unfinished.size - entrants.size }
   claim if succeeds { are_built_from(@live, old @live, verdict.survivors) }
   claim if succeeds {
     @dropped.by_width == old @dropped.by_width + verdict.by_width
@@ -323,8 +368,9 @@ pub fn Beam.advance_with(edit self, take extensions: List<List<Extension<S>>>) f
 
   @merged = add_count(@merged, merged_results)
   @dropped.cut = add_count(@dropped.cut, cut)
-  spec contenders = continuing
-  Selection { survivors, merged, dropped } = select(continuing, @limits)
+  (fresh, repeats) = without_repeats(@memory, continuing)
+  spec contenders = fresh
+  Selection { survivors, merged, dropped } = select(fresh, @limits)
   spec kept = survivors
   @live = all_built(@live, survivors)
 
@@ -346,6 +392,8 @@ pub fn Beam.advance_with(edit self, take extensions: List<List<Extension<S>>>) f
     reasons_are_kept(@live, kept, @limits, candidate)
   }
 
+  if @remembers { memorize(edit @memory, @live) }
+  @repeats = add_count(@repeats, repeats)
   @merged = add_count(@merged, merged)
   @dropped.by_width = add_count(@dropped.by_width, dropped.by_width)
   @dropped.by_group = add_count(@dropped.by_group, dropped.by_group)
@@ -380,14 +428,20 @@ pub fn Beam.best(self) -> Sequence<S>? {
 // Returns the results so far. The beam can still be advanced.
 pub fn Beam.outcome(self) -> Outcome<S> {
   claim identical(result.finished, @finished()) and identical(result.unfinished, @live)
-  claim result.merged == @merged and result.dropped == @dropped
+  claim result.merged == @merged and result.dropped == @dropped and result.repeats == @repeats
   claim result.has_dropped()
     == (@dropped.by_width > 0
       or @dropped.by_group > 0
       or @dropped.cut > 0
       or @dropped.by_estimate > 0)
 
-  Outcome { finished: @finished(), unfinished: @live, merged: @merged, dropped: @dropped }
+  Outcome {
+    finished: @finished(),
+    unfinished: @live,
+    merged: @merged,
+    dropped: @dropped,
+    repeats: @repeats,
+  }
 }
 
 // The same, but it moves the states where `outcome` has to copy them.
@@ -396,14 +450,14 @@ fn Beam.into_outcome(take self) -> Outcome<S> {
 
   spec results = @results()
   spec copied = @finished()
-  Beam { live, merged, dropped, set_aside, .. } = take self
+  Beam { live, merged, dropped, repeats, set_aside, .. } = take self
   moved = into_results(set_aside)
   prove identical(moved, results)
   finished = by_rank(moved)
 
   // Without this step the proof needs a long search, which each user's would repeat.
   proof stable_sorts_agree(finished, copied, results, (a, b) => a.score > b.score)
-  Outcome { finished, unfinished: live, merged, dropped }
+  Outcome { finished, unfinished: live, merged, dropped, repeats }
 }
 
 // The claims above are written in terms of these definitions.
@@ -412,6 +466,15 @@ fn Beam.into_outcome(take self) -> Outcome<S> {
 pub spec fn Beam.results(self) -> [Sequence<S>] { @set_aside.values() }
 
 pub spec fn Beam.cuts_since(self, earlier: Beam<S>) -> Int { @dropped.cut - earlier.dropped.cut }
+
+// The beam remembers that this state's key has been live with at least this score.
+pub spec fn Beam.has_had(self, reached: S, score: Int) -> Bool { recalls(@memory, reached, score) }
+
+// A step has let no repeat live, and has added the live sequences and nothing else to any memory.
+pub spec fn Beam.has_remembered_since(self, earlier: Beam<S>) -> Bool {
+  (every kept in @live { not earlier.has_had(kept.state, kept.score) })
+    and if @remembers { has_learned(earlier.memory, @memory, @live) }
+}
 
 pub spec fn is_within<S: State>(limits: Limits, sequences: [Sequence<S>]) -> Bool {
   sequences.size <= limits.width

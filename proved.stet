@@ -45,11 +45,12 @@ fn search_by_hand(
   max_steps: Size,
   moves: Moves,
   result_limits: ResultLimits?,
+  remembers: Bool,
 ) -> Outcome<Sample> {
   claim never panics except [count.add_count]
   claim terminates
 
-  var searched = Beam.new(start, limits, result_limits)
+  var searched = Beam.new(start, limits, result_limits, remembers)
   for _ in 0..max_steps {
     if searched.live.is_empty() { break }
     advance_by_hand(edit searched, moves)
@@ -65,12 +66,20 @@ pub fn search_any(
   max_steps: Size,
   moves: Moves,
   result_limits: ResultLimits?,
+  remembers: Bool,
 ) -> Outcome<Sample> {
   claim same as search_by_hand
   claim never panics except [count.add_count]
   claim terminates
 
-  beam.search(start, limits, max_steps, sample => moves_from(moves, sample), result_limits)
+  beam.search(
+    start,
+    limits,
+    max_steps,
+    sample => moves_from(moves, sample),
+    result_limits,
+    remembers,
+  )
 }
 
 pub fn advance_any(edit searched: Beam<Sample>, moves: Moves) {
@@ -79,7 +88,7 @@ pub fn advance_any(edit searched: Beam<Sample>, moves: Moves) {
   claim terminates
 
   // If a member of a candidate's group with a worse outlook is in the beam, then so is the
-  // candidate, or one with its key and at least its outlook.
+  // candidate, or one with its key and at least its outlook, unless the candidate is a repeat.
   claim if succeeds {
     every parent in old searched.live {
       every extension in moves[parent.state] {
@@ -90,6 +99,7 @@ pub fn advance_any(edit searched: Beam<Sample>, moves: Moves) {
 
         if is_beaten_by_worse and not extension.is_finished {
           has_rival(searched.live, extension.state, outlook)
+            or (old searched).has_had(extension.state, parent.score + extension.score)
         }
       }
     }
@@ -112,11 +122,13 @@ pub fn advance_any(edit searched: Beam<Sample>, moves: Moves) {
   claim if succeeds and not searched.outcome().has_dropped() {
     not (old searched).outcome().has_dropped() and every parent in old searched.live {
       every extension in moves[parent.state] {
-        has_match(
-          if extension.is_finished { searched.finished() } else { searched.live },
-          extension.state,
-          parent.score + extension.score,
-        )
+        score = parent.score + extension.score
+        if extension.is_finished {
+          has_match(searched.finished(), extension.state, score)
+        } else {
+          has_match(searched.live, extension.state, score)
+            or (searched.remembers and (old searched).has_had(extension.state, score))
+        }
       }
     }
   }

@@ -151,7 +151,8 @@ spec fn matches_unfinished_routes<S: State, E>(
   }
 }
 
-// Each result from before a step, and each extension of what was live, has a match after it.
+// Each result from before a step, and each extension of what was live, has a match after it. An
+// extension that's a repeat had one before.
 spec fn has_lost_nothing<S: State, E>(
   before: Beam<S>,
   after: Beam<S>,
@@ -164,7 +165,7 @@ spec fn has_lost_nothing<S: State, E>(
         if extension.is_finished {
           has_match(after.results(), extension.state, score)
         } else {
-          has_match(after.live, extension.state, score)
+          has_match(after.live, extension.state, score) or before.has_had(extension.state, score)
         }
       }
     }

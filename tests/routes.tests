@@ -1,4 +1,5 @@
-// Examples of finding routes, with estimates of what's left.
+// Examples of finding routes, with estimates of what's left and a memory of where the beam has
+// been.
 
 import beam {
   Beam, Dropped, Extension, Limit, Limits, Outcome, ResultLimits, ScoreOverflow, Sequence, State,
@@ -48,8 +49,8 @@ fn step(edit searched: Beam<Place>, roads: Str) {
 
 fn wide(width: Limit) -> Limits { Limits { width, per_group: width } }
 
-fn search_roads(roads: Str, width: Limit) -> Outcome<Place> {
-  beam.search(start, wide(width), 10, place => roads_from(place, roads))
+fn search_roads(roads: Str, width: Limit, remembers: Bool = false) -> Outcome<Place> {
+  beam.search(start, wide(width), 10, place => roads_from(place, roads), remembers: remembers)
 }
 
 // Each sequence's key, its score and its outlook.
@@ -122,4 +123,109 @@ test "an outlook that overflows fails the step, even if its candidate would have
 
 test "an estimate can't make up for a score that overflows" {
   expect search_roads("S: a {highest}; a: b 1 (-5)", 1) fails ScoreOverflow { step_score: 1, .. }
+}
+
+fn remembering(width: Limit) -> Beam<Place> { Beam.new(start, wide(width), remembers: true) }
+
+test "remembering gets the beam out of a cycle" {
+  roads = "S: a -1; a: S -1, b -5; b: G! -1, a 0"
+  var searched = remembering(1)
+  for _ in 0..3 { step(edit searched, roads) }
+  expect searched.live.is_empty() and searched.repeats == 2 and searched.outcome().repeats == 2
+
+  outcome = search_roads(roads, 1, remembers: true)
+  expect described(outcome.finished) == "G -7 [-7]"
+  expect outcome.repeats == 2 and outcome.merged == 0 and not outcome.has_dropped()
+
+  forgetful = search_roads(roads, 1)
+  expect forgetful.finished.is_empty() and forgetful.repeats == 0
+  expect forgetful.dropped == Dropped { by_width: 5 }
+}
+
+test "a key can come again if it was dropped, if it scores higher or if it finishes" {
+  roads = "S: a -5, b -1, c -9; b: a -1; a: c -10; c: a/Y 13, a! 0"
+  var searched = remembering(2)
+  step(edit searched, roads)
+  expect described(searched.live) == "b -1 [-1], a -5 [-5]"
+  step(edit searched, roads)
+  expect described(searched.live) == "a -2 [-2], c -15 [-15]"
+  step(edit searched, roads)
+  expect described(searched.live) == "c -12 [-12]"
+  expect described(searched.finished()) == "a -15 [-15]"
+  expect searched.repeats == 1 and searched.merged == 0
+  expect searched.dropped == Dropped { by_width: 1 }
+}
+
+test "a step that fails remembers nothing, and a repeat's outlook can fail one" {
+  var searched = remembering(2)
+  expect searched.advance_with([offering("a 1, b 1 ({highest})")]) fails ScoreOverflow { .. }
+  expect described(searched.live) == "S 0 [0]"
+
+  searched.advance_with([offering("a 1, G! 1 ({highest})")])
+  expect described(searched.live) == "a 1 [1]" and described(searched.finished()) == "G 1 [1]"
+  expect searched.repeats == 0
+
+  expect searched.advance_with([offering("S -2 ({lowest}), c 0")]) fails ScoreOverflow { .. }
+  searched.advance_with([offering("S -1 ({lowest}), c 0")])
+  expect described(searched.live) == "c 1 [1]" and searched.repeats == 1
+}
+
+test "estimates play no part in what's a repeat, and repeats don't merge" {
+  outcome = search_roads("S: a 1 (-9), b 0 (9); a: b 0 (-9); b: a 0 (9), a 0 (9)", 2, true)
+  expect outcome.repeats == 4 and outcome.merged == 0 and not outcome.has_dropped()
+}
+
+test "a key that only finished isn't remembered" {
+  var searched = remembering(1)
+  step(edit searched, "S: a! 5, b 0")
+  step(edit searched, "b: a 0")
+  expect described(searched.live) == "a 0 [0]" and searched.repeats == 0
+}
+
+test "only the limit on steps ends a cycle that gains" {
+  outcome = search_roads("S: S 1", 1, remembers: true)
+  expect described(outcome.unfinished) == "S 10 [10]" and outcome.repeats == 0
+}
+
+data Cell { x: Int, y: Int }
+
+Cell is State {
+  Label = (Int, Int)
+  fn key(self) -> (Int, Int) { (@x, @y) }
+  fn group(self) -> Bool { true }
+}
+
+// A 30 by 30 grid, with two walls that a route has to wind around.
+fn is_open(x: Int, y: Int) -> Bool {
+  0 <= x < 30 and 0 <= y < 30 and not (x == 10 and y < 27) and not (x == 20 and y > 2)
+}
+
+fn moves_from(cell: Cell) -> List<Extension<Cell>> {
+  near = [(cell.x + 1, cell.y), (cell.x, cell.y + 1), (cell.x - 1, cell.y), (cell.x, cell.y - 1)]
+  near.filter(((x, y)) => is_open(x, y)).map(((x, y)) => Extension {
+    label: (x, y),
+    score: -(1 + (7 * x + 13 * y + x * y) % 9),
+    state: Cell { x, y },
+    is_finished: x == 29 and y == 29,
+    estimate: -3 * (58 - x - y),
+  })
+}
+
+fn cross_grid(width: Limit, remembers: Bool) -> Outcome<Cell> {
+  beam.search(Cell { x: 0, y: 0 }, wide(width), 300, moves_from, remembers: remembers)
+}
+
+test "a beam that remembers finds a route around the walls of a grid" {
+  outcome = cross_grid(50, remembers: true)
+  expect outcome.finished.map(found => (found.score, found.size)) == [(-465, 116)]
+  expect outcome.merged == 1_116 and outcome.repeats == 5_287
+  expect not outcome.has_dropped() and outcome.unfinished.is_empty()
+
+  narrow = cross_grid(10, remembers: true)
+  expect narrow.finished.map(found => found.score) == [-468]
+  expect narrow.dropped == Dropped { by_width: 254 }
+}
+
+test "one that doesn't remember finds none" {
+  expect cross_grid(each(10, 50), remembers: false).finished.is_empty()
 }
