@@ -1,5 +1,5 @@
-// Runs a wide search, a bushy one, a long one and two in which 1.6 million sequences finish. It
-// checks their results and prints their times.
+// Runs a wide search, a bushy one, a long one, two in which 1.6 million sequences finish and one
+// that remembers as many keys. It checks their results and prints their times.
 
 import beam { Beam, Dropped, Extension, Limits, ResultLimits, State }
 
@@ -78,10 +78,31 @@ fn run_watching_best(name: Str, result_limits: ResultLimits?, kept: Size, cut: S
   }
 }
 
+fn stay_at(id: Int) -> Extension<Spot> { Extension { label: 0, score: 0, state: Spot { id } } }
+
+// Each live sequence offers its own key and a new one. That takes under a second in all, and would
+// take many minutes if each step went through what's remembered.
+fn run_remembering(name: Str) {
+  started = Clock.monotonic()
+  var searched = Beam.new(Spot { id: 0 }, Limits { width: 8, per_group: 8 }, remembers: true)
+  searched.advance(_ => List.filled_by(8, at => stay_at(at + 1)))
+  for _ in 0..200_000 {
+    searched.advance(spot => [stay_at(spot.id), stay_at(spot.id + 8)])
+    if Clock.monotonic() - started > 30s { fail TooSlow { name } }
+  }
+
+  outcome = searched.outcome()
+  Console.print("{name}: {outcome.repeats} repeats in {Clock.monotonic() - started}")
+  if outcome.repeats != 1_600_000 or outcome.merged != 0 or outcome.has_dropped() {
+    fail WrongResult { name }
+  }
+}
+
 fn main() {
   run("wide", 100_000, 10, 20)
   run("bushy", 16, 50_000, 20)
   run("long", 8, 16, 1_000_000)
   run_watching_best("limited", ResultLimits { total: 10, per_group: 10 }, kept: 10, cut: 1_599_990)
   run_watching_best("unlimited", none, kept: 1_600_000, cut: 0)
+  run_remembering("remembering")
 }

@@ -61,6 +61,22 @@ test "a search frees the branches that die, and the states that it has left" {
   expect outcome.dropped.by_width >= steps
 }
 
+// Every branch has a key of its own and lives for one step, and the trunk keeps gaining.
+fn wander(node: Node) -> List<Extension<Node>> {
+  if node.id != 0 { return [heavy(node, node.id, 1, 0)] }  // It's a repeat.
+  [Extension { ..heavy(node, 0, 0, 1), label: "" }, heavy(node, node.depth + 1, 1, 0)]
+}
+
+test "so does one that remembers their keys" {
+  outcome = tasks.isolated(
+    limits: memory_limit,
+    () => beam.search(root, limits, steps, wander, remembers: true),
+  )
+
+  expect outcome.unfinished.map(found => found.state.id) == [0, steps]
+  expect outcome.repeats == steps - 1 and not outcome.has_dropped()
+}
+
 // Steps a beam by hand, and returns how many earlier beams it kept.
 fn step_by_hand(keeps_earlier: Bool) -> Int {
   var searched = Beam.new(root, limits), earlier = List<Beam<Node>>()
@@ -183,6 +199,7 @@ fn allocated_by_search(
   size: Size,
   max_steps: Size,
   result_limits: ResultLimits?,
+  remembers: Bool,
 ) -> Int {
   var lists = offers.map(offered => offered.map(offer => Extension {
     label: "x".repeat(size),
@@ -192,17 +209,18 @@ fn allocated_by_search(
   }))
 
   sim.bytes_allocated(() => {
-    _ = beam.search(root, limits, max_steps, _ => lists.pop() else [], result_limits)
+    _ = beam.search(root, limits, max_steps, _ => lists.pop() else [], result_limits, remembers)
   })
 }
 
 test "what a search allocates doesn't depend on the size of its states and labels" (
   offers: [[Offer; 4]; 9],
   max_steps: Few,
+  remembers: Bool,
 ) {
   for result_limits in [none, some(few_results)] {
-    expect allocated_by_search(offers, payload_size, max_steps, result_limits)
-      == allocated_by_search(offers, 1, max_steps, result_limits)
+    expect allocated_by_search(offers, payload_size, max_steps, result_limits, remembers)
+      == allocated_by_search(offers, 1, max_steps, result_limits, remembers)
   }
 }
 

@@ -32,18 +32,23 @@ fn Route.with_step(self, extension: Extension<Token>) -> Route {
   Route { token: extension.state, steps: @steps + [step], estimate }
 }
 
-// `finished` is in the order in which the keys first finished.
+// `finished` is in the order in which the keys first finished. `past` is all that was live before
+// the latest step.
 data Model {
   result_limits: ResultLimits?,
+  remembers: Bool,
+  past: List<Route> = [],
+  repeats: Int = 0,
   live: List<Route>,
   finished: List<Route>,
   merged: Int,
   dropped: Dropped,
 }
 
-fn Model.new(start: Token, result_limits: ResultLimits?) -> Model {
+fn Model.new(start: Token, result_limits: ResultLimits?, remembers: Bool) -> Model {
   Model {
     result_limits,
+    remembers,
     live: [Route { token: start, steps: [] }],
     finished: [],
     merged: 0,
@@ -53,10 +58,18 @@ fn Model.new(start: Token, result_limits: ResultLimits?) -> Model {
 
 fn Model.advance(edit self, extensions: [List<Extension<Token>>], limits: Limits) {
   var waiting = List<Route>(), finishing = List<Route>()
+  @past.extend(@live)
   for parent, offered in extensions {
     for extension in offered {
       route = @live[parent].with_step(extension)
-      if extension.is_finished { finishing.push(route) } else { waiting.push(route) }
+      if extension.is_finished {
+        finishing.push(route)
+      } else if @remembers
+          and @past.any(gone => gone.token.id == route.token.id and gone.score() >= route.score()) {
+        @repeats += 1
+      } else {
+        waiting.push(route)
+      }
     }
   }
 
@@ -130,6 +143,7 @@ fn expect_agrees(outcome: Outcome<Token>, model: Model) {
   expect_same(outcome.unfinished, model.live)
   expect_same(outcome.finished, best_first(model.finished))
   expect outcome.merged == model.merged and outcome.dropped == model.dropped
+  expect outcome.repeats == model.repeats
 }
 
 fn expect_beam_agrees(real: Beam<Token>, model: Model) {
@@ -141,7 +155,7 @@ fn expect_beam_agrees(real: Beam<Token>, model: Model) {
 data Offer { parent: u8, id: Id, family: Family, points: Points, ending: Ending, estimate: Points }
 
 // Which of the remedies for finding routes a search uses.
-data Remedies { has_estimates: Bool = false }
+data Remedies { has_estimates: Bool = false, remembers: Bool = false }
 
 // Generated limits for the results.
 data Quota { total: Room, per_group: Room }
@@ -177,7 +191,8 @@ test "a beam agrees with the model after every step" (
   start = Token { id: 0, family: 0 }
   limits = Limits { width, per_group }
   for result_limits in [none, quota.limits()] {
-    var real = Beam.new(start, limits, result_limits), model = Model.new(start, result_limits)
+    var real = Beam.new(start, limits, result_limits, remedies.remembers)
+    var model = Model.new(start, result_limits, remedies.remembers)
     for round in rounds {
       if model.live.is_empty() { break }
       extensions = extensions_from(round, model.live.size, remedies)
@@ -203,7 +218,8 @@ test "limits on the results never change what's live, and change nothing until t
 ) {
   start = Token { id: 0, family: 0 }
   limits = Limits { width, per_group }
-  var limited = Beam.new(start, limits, quota.limits()), plain = Beam.new(start, limits)
+  var limited = Beam.new(start, limits, quota.limits(), remedies.remembers)
+  var plain = Beam.new(start, limits, none, remedies.remembers)
   for round in rounds {
     if plain.live.is_empty() { break }
     extensions = extensions_from(round, plain.live.size, remedies)
@@ -211,6 +227,7 @@ test "limits on the results never change what's live, and change nothing until t
     plain.advance_with(extensions)
     expect as_routes(limited.live) == as_routes(plain.live)
     expect Dropped { ..limited.dropped, cut: 0 } == plain.dropped
+      and limited.repeats == plain.repeats
     if limited.dropped.cut > 0 { continue }
     expect as_routes(limited.finished()) == as_routes(plain.finished())
     expect limited.merged == plain.merged
@@ -245,8 +262,9 @@ fn random_extensions(edit rng: random.Rng, shape: Shape, scale: Int) -> List<Ext
 fn compare_steps(shape: Shape, scale: Int, seed: u64) -> Model {
   start = Token { id: 0, family: 0 }
   limits = Limits { width: shape.width, per_group: shape.per_group }
-  var rng = random.new(seed), real = Beam.new(start, limits, shape.result_limits)
-  var model = Model.new(start, shape.result_limits)
+  var rng = random.new(seed)
+  var real = Beam.new(start, limits, shape.result_limits, shape.remedies.remembers)
+  var model = Model.new(start, shape.result_limits, shape.remedies.remembers)
   for _ in 0..4 {
     extensions = model.live.map(_ => random_extensions(edit rng, shape, scale))
     real.advance_with(extensions)
@@ -278,11 +296,17 @@ test "so do steps that cut hundreds of results" {
   expect model.finished.size == 100 and model.dropped.cut > 500
 }
 
-test "so do such steps with estimates" {
-  remedies = Remedies { has_estimates: true }
+test "so do such steps with estimates, remembering or both" {
+  remedies = each(
+    Remedies { has_estimates: true },
+    Remedies { remembers: true },
+    Remedies { has_estimates: true, remembers: true },
+  )
+
   shape = Shape { width: 150, per_group: 10, branches: 40, keys: 400, groups: 17, remedies }
   model = compare_steps(shape, scale: each(1, (1 << 58) + 1), seed: 1)
-  expect model.merged > 0 and model.dropped.by_estimate > 0
+  expect model.merged > 0 and (model.repeats > 0) == remedies.remembers
+  expect (model.dropped.by_estimate > 0) == remedies.has_estimates
   expect model.dropped.by_width > 0 and model.dropped.by_group > 0
 }
 
@@ -341,7 +365,13 @@ test "each result is a real route, and if nothing was dropped, none was missed" 
   start = Token { id: edges[0].from, family: 0 }
   routes = every_finished_route(Route { token: start, steps: [] }, edges, 3)
   for limits in [Limits { width, per_group }, Limits { width: 6, per_group: 6 }] {
-    outcome = beam.search(start, limits, 3, token => edges_from(token, edges, remedies))
+    outcome = beam.search(
+      start,
+      limits,
+      3,
+      token => edges_from(token, edges, remedies),
+      remembers: remedies.remembers,
+    )
     for found in outcome.finished { expect routes.has(as_route(found)) }
 
     // There are only six keys, so only an estimate can cause a drop.
@@ -372,7 +402,7 @@ test "a search expands the states that the model does, and ends where it does" (
   start = Token { id: edges[0].from, family: 0 }
   limits = Limits { width, per_group }
   for result_limits in [none, quota.limits()] {
-    var model = Model.new(start, result_limits), expected = List<Token>()
+    var model = Model.new(start, result_limits, remedies.remembers), expected = List<Token>()
     for _ in 0..max_steps {
       expected.extend(model.live.map(route => route.token))
       model.advance(model.live.map(route => edges_from(route.token, edges, remedies)), limits)
@@ -382,7 +412,7 @@ test "a search expands the states that the model does, and ends where it does" (
     outcome = beam.search(start, limits, max_steps, token => {
       asked.push(token)
       edges_from(token, edges, remedies)
-    }, result_limits)
+    }, result_limits, remedies.remembers)
 
     expect asked == expected
     expect_agrees(outcome, model)
