@@ -30,6 +30,7 @@ fn candidates_from<S: State>(
   }
 
   var continuing = List<Candidate<S>>(), finishing = List<Candidate<S>>()
+  continuing.reserve(extensions.sum(offered => offered.size))
   spec given = extensions
   for parent, offered in take extensions {
     spec earlier_continuing = continuing
@@ -49,10 +50,16 @@ fn candidates_from<S: State>(
         earlier_finishing + children_of(parent, sequence_score, given[parent][..at], true),
       )
 
-      step = Step { label: extension.label, score: extension.score }
-      score = add_score(sequence_score, step.score)
+      score = add_score(sequence_score, extension.score)
       outlook = if extension.is_finished { score } else { add_score(score, extension.estimate) }
-      candidate = Candidate { parent, step, state: extension.state, score, outlook }
+      candidate = Candidate {
+        parent,
+        label: extension.label,
+        state: extension.state,
+        score,
+        outlook,
+      }
+
       if extension.is_finished { finishing.push(candidate) } else { continuing.push(candidate) }
     }
   }
@@ -203,15 +210,17 @@ fn all_built<S: State>(
 fn built<S: State>(live: [Sequence<S>], take candidate: Candidate<S>) -> Sequence<S> {
   proved require has_parent_in(live, candidate)
 
-  live[candidate.parent].followed_by(candidate.step, candidate.state, candidate.outlook)
+  parent = live[candidate.parent]
+  step = Step { label: candidate.label, score: candidate.score - parent.score }
+  parent.followed_by(step, candidate.state, candidate.outlook)
 }
 
 // The claims above are written in terms of these definitions.
 
-// The candidate's parent is one of the live sequences, and its score follows from that one's.
+// The candidate's parent is one of the live sequences, and one step can get from that one's score
+// to its own.
 spec fn has_parent_in<S: State>(live: [Sequence<S>], candidate: Candidate<S>) -> Bool {
-  candidate.parent < live.size
-    and candidate.score == live[candidate.parent].score + candidate.step.score
+  candidate.parent < live.size and fits(candidate.score - live[candidate.parent].score)
 }
 
 // The candidates that finish, or else those that don't, by parent and then as they were listed.
@@ -238,8 +247,7 @@ spec fn children_of<S: State>(
   outlook = outlook_after(parent_score, last)
   if last.is_finished != is_finished or not fits(score) or not fits(outlook) { return earlier }
 
-  step = Step { label: last.label, score: last.score }
-  earlier + [Candidate { parent, step, state: last.state, score, outlook }]
+  earlier + [Candidate { parent, label: last.label, state: last.state, score, outlook }]
 }
 
 spec fn are_built_from<S: State>(
@@ -256,10 +264,15 @@ spec fn is_built_from<S: State>(
   live: [Sequence<S>],
   candidate: Candidate<S>,
 ) -> Bool {
-  candidate.parent < live.size
+  parent = live.get(candidate.parent) else return false
+  step_score = candidate.score - parent.score
+  fits(step_score)
     and identical(sequence.state, candidate.state)
     and sequence.outlook == candidate.outlook
-    and identical(sequence.history(), live[candidate.parent].history() + [candidate.step])
+    and identical(
+      sequence.history(),
+      parent.history() + [Step { label: candidate.label, score: step_score }],
+    )
 }
 
 spec fn stands_for<S: State>(
@@ -273,7 +286,7 @@ spec fn stands_for<S: State>(
     and candidate.score == live[parent].score + extension.score
     and candidate.outlook == outlook_after(live[parent].score, extension)
     and identical(candidate.state, extension.state)
-    and identical(candidate.step, Step { label: extension.label, score: extension.score })
+    and identical(candidate.label, extension.label)
 }
 
 spec fn all_come_from<S: State>(

@@ -1,6 +1,5 @@
 // Decides which of a step's candidates survive it.
 
-import ./sequence { Step }
 import ./state { State }
 
 pub type Limit = Int where it >= 1
@@ -43,10 +42,11 @@ internal trait Contender: Owned + Copy {
 }
 
 // A sequence that isn't built yet. Most are dropped, so it only has the position of its parent in
-// the beam. Its score includes the parent's.
+// the beam. Its score includes the parent's. Its size shows in the time that a step takes, so it
+// leaves out the step's own score, which is the difference between those two.
 internal data Candidate<S: State> {
   parent: Size,
-  step: Step<S.Label>,
+  label: S.Label,
   state: S,
   score: Int,
   outlook: Int,
@@ -106,6 +106,9 @@ internal fn select<C: Contender>(take candidates: List<C>, limits: Limits) -> Se
 
   var survivors = List<C>(), merged: Size = 0, dropped = Dropped {}
   var scores = Map<C.Identity, Int>(), group_sizes = Map<C.Group, Int>()
+  most = min(candidates.size, limits.width)
+  survivors.reserve(most)
+  scores.reserve(most)
   for at, candidate in take candidates {
     invariant survivors.size <= limits.width and dropped.cut == 0
     invariant survivors.size + merged + dropped.total() == at

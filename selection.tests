@@ -16,7 +16,7 @@ fn select_among(
   for label, (id, family, score) in offers {
     candidates.push(Candidate {
       parent: 0,
-      step: Step { label, score },
+      label,
       state: Token { id, family },
       score,
       outlook: score,
@@ -27,7 +27,7 @@ fn select_among(
 }
 
 fn positions(selection: Selection<Candidate<Token>>) -> List<Int> {
-  selection.survivors.map(survivor => survivor.step.label)
+  selection.survivors.map(survivor => survivor.label)
 }
 
 test "the best survive, and a tie goes to the earlier one" {
