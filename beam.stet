@@ -470,6 +470,12 @@ pub spec fn Beam.cuts_since(self, earlier: Beam<S>) -> Int { @dropped.cut - earl
 // The beam remembers that this state's key has been live with at least this score.
 pub spec fn Beam.has_had(self, reached: S, score: Int) -> Bool { recalls(@memory, reached, score) }
 
+// Neither beam remembers, or both remember the same.
+pub spec fn Beam.remembers_as(self, other: Beam<S>) -> Bool {
+  @remembers == other.remembers
+    and every key: S.Identity { @memory.get(key) == other.memory.get(key) }
+}
+
 // A step has let no repeat live, and has added the live sequences and nothing else to any memory.
 pub spec fn Beam.has_remembered_since(self, earlier: Beam<S>) -> Bool {
   (every kept in @live { not earlier.has_had(kept.state, kept.score) })

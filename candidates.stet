@@ -30,7 +30,7 @@ fn candidates_from<S: State>(
   }
 
   var continuing = List<Candidate<S>>(), finishing = List<Candidate<S>>()
-  continuing.reserve(extensions.sum(offered => offered.size))
+  continuing.reserve(count_extensions(extensions))
   spec given = extensions
   for parent, offered in take extensions {
     spec earlier_continuing = continuing
@@ -65,6 +65,12 @@ fn candidates_from<S: State>(
   }
 
   (continuing, finishing)
+}
+
+fn count_extensions<S: State>(extensions: [List<Extension<S>>]) -> Size {
+  var total: Size = 0
+  for offered in extensions { total = add_count(total, offered.size) }
+  total
 }
 
 fn add_score(sequence_score: Int, step_score: Int) -> Int fails ScoreOverflow {

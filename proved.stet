@@ -151,6 +151,7 @@ pub fn advance_both(
   proved require are_twins(limited, plain) and extensions.size == plain.live.size
   claim are_twins(limited, plain)
 
+  proof beam.repeats_agree(limited, plain, extensions)
   plain.advance_with(extensions)
   limited.advance_with(extensions)
   prove every at in 0..plain.live.size { identical(limited.live[at], plain.live[at]) } by {
@@ -167,10 +168,11 @@ pub fn new_both(
   start: Sample,
   limits: Limits,
   result_limits: ResultLimits,
+  remembers: Bool,
 ) -> (Beam<Sample>, Beam<Sample>) {
   claim are_twins(result.0, result.1)
 
-  (Beam.new(start, limits, result_limits), Beam.new(start, limits))
+  (Beam.new(start, limits, result_limits, remembers), Beam.new(start, limits, none, remembers))
 }
 
 // They have the same live sequences, and until something is cut, the same results and counts.
@@ -178,6 +180,8 @@ pub spec fn are_twins(limited: Beam<Sample>, plain: Beam<Sample>) -> Bool {
   plain.result_limits is none
     and limited.limits == plain.limits
     and identical(limited.live, plain.live)
+    and limited.remembers_as(plain)
+    and limited.repeats == plain.repeats
     and limited.dropped.by_width == plain.dropped.by_width
     and limited.dropped.by_group == plain.dropped.by_group
     and limited.dropped.by_estimate == plain.dropped.by_estimate

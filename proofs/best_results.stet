@@ -15,7 +15,7 @@ proof fn matches_one_step_further<S: State, E>(
     parent.size == size and is_real(parent, start, false, expand)
   }
 
-  require has_lost_nothing(before, after, expand)
+  require not before.remembers, has_lost_nothing(before, after, expand)
   require matches_finished_routes(before.results(), start, size, expand)
   require matches_unfinished_routes(before.live, start, size, expand)
   claim matches_finished_routes(after.results(), start, size + 1, expand)
@@ -51,7 +51,7 @@ proof fn matches_move<S: State, E>(
     if kept.state.key() == from.key() { can_stand_in(kept.state, from, expand) }
   }
 
-  require has_lost_nothing(before, after, expand)
+  require not before.remembers, has_lost_nothing(before, after, expand)
   require has_match(before.live, from, score), offers(from, move, expand)
   claim has_match(
     if move.is_finished { after.results() } else { after.live },

@@ -275,6 +275,25 @@ proof fn tie_replaces_nothing<S: State>(
   }
 }
 
+// Beams that remember the same take out the same repeats.
+internal proof fn repeats_agree<S: State>(
+  one: Beam<S>,
+  other: Beam<S>,
+  extensions: [List<Extension<S>>],
+) {
+  require one.remembers_as(other)
+
+  spec unfinished = as_listed(one.live, extensions, false)
+
+  claim identical(fresh_among(unfinished, one.memory), fresh_among(unfinished, other.memory))
+
+  filter_same(
+    unfinished,
+    candidate => not recalls(one.memory, candidate.state, candidate.score),
+    candidate => not recalls(other.memory, candidate.state, candidate.score),
+  )
+}
+
 // What `advance_with` claims of a step that cuts nothing leaves only one choice of results.
 internal proof fn uncut_results_agree<S: State>(
   one_before: Beam<S>,
