@@ -142,6 +142,45 @@ spec fn is_wronged(results: [Sequence<Sample>], reached: Sample, score: Int) -> 
     and not has_match(results, reached, score)
 }
 
+// Takes any steps with a beam that remembers, and carries on after those that fail. Returns the
+// beam, and all that has been live in it, from the start onward.
+pub fn remember_any(
+  start: Sample,
+  limits: Limits,
+  result_limits: ResultLimits?,
+  rounds: [Moves],
+) -> (Beam<Sample>, List<Sequence<Sample>>) {
+  // No key is live again unless its score is higher than it ever was there before.
+  claim only_returns_higher(result.1)
+
+  // The beam remembers all that has been live, and nothing else.
+  claim remembers_just(result.0, result.1)
+
+  var searched = Beam.new(start, limits, result_limits, remembers: true)
+  var past = copy searched.live
+  for moves in rounds {
+    invariant searched.remembers and remembers_just(searched, past)
+    invariant only_returns_higher(past)
+
+    searched.advance(sample => moves_from(moves, sample)) catch _ { continue }
+    past.extend(searched.live)
+  }
+
+  (searched, past)
+}
+
+pub spec fn only_returns_higher(past: [Sequence<Sample>]) -> Bool {
+  every j in 0..past.size, i in 0..j {
+    if past[i].state.id == past[j].state.id { past[i].score < past[j].score }
+  }
+}
+
+pub spec fn remembers_just(searched: Beam<Sample>, past: [Sequence<Sample>]) -> Bool {
+  every reached: Sample, score: Int {
+    searched.has_had(reached, score) == has_match(past, reached, score)
+  }
+}
+
 // Takes the same step in a beam that may limit its results, and in one that doesn't.
 pub fn advance_both(
   edit limited: Beam<Sample>,
