@@ -3,7 +3,7 @@
 pub module
 
 part candidates, finalists, memory, routes
-part proofs/real_results, proofs/best_results, proofs/limited_results
+part proofs/real_results, proofs/best_results, proofs/remembered_results, proofs/limited_results
 
 import ./count { add_count }
 import ./selection {
@@ -102,6 +102,13 @@ pub fn search<S: State, E>(
       and matches_unfinished_routes(result.unfinished, old start, max_steps, expand)
   }
 
+  // If keys suffice at any step, that goes for the finished routes whether or not it remembers.
+  claim if succeeds
+      and not result.has_dropped()
+      and keys_always_suffice(old start, max_steps, expand) {
+    matches_finished_routes(result.finished, old start, max_steps, expand)
+  }
+
   // It only fails if it gets to a state where `expand` does, or a score or an outlook overflows.
   claim if fails {
     any stuck: Sequence<S> {
@@ -116,6 +123,7 @@ pub fn search<S: State, E>(
 
   // The start is where the route with no moves leads.
   proof is_real_by(beam.live[0], origin, Route<S> { moves: [] }, expand)
+  proof start_is_explored(beam, origin, max_steps, expand)
   for taken in 0..max_steps {
     invariant every found in beam.live {
       found.size == taken and is_real(found, origin, false, expand)
@@ -132,7 +140,10 @@ pub fn search<S: State, E>(
         and matches_unfinished_routes(beam.live, origin, taken, expand)
     }
 
+    invariant beam.remembers == remembers and has_explored(beam, origin, taken, max_steps, expand)
+
     if beam.live.is_empty() {
+      proof nothing_is_left_to_explore(beam, origin, taken, max_steps, expand)
       proof no_route_goes_further(beam.live, beam.results(), origin, taken, max_steps, expand)
       break
     }
@@ -140,6 +151,7 @@ pub fn search<S: State, E>(
     spec before = beam
     beam.advance(expand)
     proof children_are_real(before.live, origin, expand)
+    proof explores_one_step_further(before, beam, origin, taken, max_steps, expand)
     proof if not remembers
         and beam.dropped.total() == 0
         and keys_suffice(origin, max_steps, expand) {
@@ -147,6 +159,7 @@ pub fn search<S: State, E>(
     }
   }
 
+  proof explored_routes_are_matched(beam, origin, max_steps, expand)
   beam.into_outcome()
 }
 

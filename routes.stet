@@ -94,6 +94,24 @@ spec fn keys_suffice<S: State, E>(
   }
 }
 
+// The same goes for those that routes of different sizes lead to, as remembering needs. It's stated
+// for Routes, since the one behind a live sequence isn't known to fit in a list.
+spec fn keys_always_suffice<S: State, E>(
+  start: S,
+  max_steps: Int,
+  expand: fn(S) -> List<Extension<S>> fails E,
+) -> Bool {
+  every one: Route<S>, other: Route<S> {
+    if one.moves.size < max_steps
+        and other.moves.size < max_steps
+        and goes_on(start, one.moves, expand)
+        and goes_on(start, other.moves, expand)
+        and end_of(start, one.moves).key() == end_of(start, other.moves).key() {
+      can_stand_in(end_of(start, other.moves), end_of(start, one.moves), expand)
+    }
+  }
+}
+
 spec fn goes_on<S: State, E>(
   start: S,
   moves: [Extension<S>],

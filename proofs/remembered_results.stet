@@ -1,0 +1,310 @@
+// The proof that a search which remembers, and drops nothing, has matched every route that
+// finishes. A repeat loses nothing, since its key was expanded earlier with at least its score.
+
+part of beam
+
+// The route has a match among the results if it finishes, and otherwise in the beam's memory.
+spec fn covers<S: State>(searched: Beam<S>, start: S, moves: [Extension<S>]) -> Bool {
+  if finishes(moves) {
+    matches_route(searched.results(), start, moves)
+  } else {
+    searched.has_had(end_of(start, moves), moves.sum(move => move.score))
+  }
+}
+
+spec fn covers_routes<S: State, E>(
+  searched: Beam<S>,
+  start: S,
+  size: Int,
+  expand: fn(S) -> List<Extension<S>> fails E,
+) -> Bool {
+  every moves: [Extension<S>] {
+    if moves.size <= size and is_route(start, moves, expand) { covers(searched, start, moves) }
+  }
+}
+
+// The beam covers all of the route but its last move.
+spec fn has_come_near<S: State>(searched: Beam<S>, start: S, moves: [Extension<S>]) -> Bool {
+  moves.size > 0 and covers(searched, start, moves[..moves.size - 1])
+}
+
+// A route can only leave what's covered by way of a sequence that's still to be expanded.
+spec fn is_frontier_live<S: State, E>(
+  searched: Beam<S>,
+  start: S,
+  max_steps: Int,
+  expand: fn(S) -> List<Extension<S>> fails E,
+) -> Bool {
+  every moves: [Extension<S>] {
+    if moves.size <= max_steps
+        and is_route(start, moves, expand)
+        and has_come_near(searched, start, moves) {
+      covers(searched, start, moves) or matches_route(searched.live, start, moves[..moves.size - 1])
+    }
+  }
+}
+
+// What holds after `size` steps.
+spec fn has_explored<S: State, E>(
+  searched: Beam<S>,
+  start: S,
+  size: Int,
+  max_steps: Int,
+  expand: fn(S) -> List<Extension<S>> fails E,
+) -> Bool {
+  opaque
+
+  if searched.remembers
+      and searched.dropped.total() == 0
+      and keys_always_suffice(start, max_steps, expand) {
+    covers_routes(searched, start, size, expand)
+      and is_frontier_live(searched, start, max_steps, expand)
+  } else {
+    true
+  }
+}
+
+proof fn start_is_explored<S: State, E>(
+  searched: Beam<S>,
+  start: S,
+  max_steps: Size,
+  expand: fn(S) -> List<Extension<S>> fails E,
+) {
+  require searched.live is [only] and only.size == 0 and identical(only.state, start)
+  require if searched.remembers {
+    has_learned(Map<S.Identity, Int>(), searched.memory, searched.live)
+  }
+
+  claim has_explored(searched, start, 0, max_steps, expand)
+}
+
+proof fn explores_one_step_further<S: State, E>(
+  before: Beam<S>,
+  after: Beam<S>,
+  start: S,
+  size: Size,
+  max_steps: Size,
+  expand: fn(S) -> List<Extension<S>> fails E,
+) {
+  require size < max_steps, has_explored(before, start, size, max_steps, expand)
+  require every parent in before.live {
+    parent.size == size and is_real(parent, start, false, expand)
+  }
+
+  require after.remembers == before.remembers, after.has_remembered_since(before)
+  require if after.dropped.total() == 0 {
+    before.dropped.total() == 0 and has_lost_nothing(before, after, expand)
+  }
+
+  claim has_explored(after, start, size + 1, max_steps, expand)
+
+  if after.remembers
+      and after.dropped.total() == 0
+      and keys_always_suffice(start, max_steps, expand) {
+    prove covers_routes(before, start, size, expand)
+      and is_frontier_live(before, start, max_steps, expand)
+
+    prove every moves: [Extension<S>] {
+      if moves.size <= max_steps
+          and is_route(start, moves, expand)
+          and has_come_near(before, start, moves) {
+        covers(after, start, moves)
+      }
+    } by {
+      if covers(before, start, moves) {
+        stays_covered(before, after, start, moves, expand)
+      } else {
+        covers_last_move(before, after, start, moves, max_steps, expand)
+      }
+    }
+
+    prove every moves: [Extension<S>] {
+      if moves.size <= size + 1 and is_route(start, moves, expand) { covers(after, start, moves) }
+    } by {
+      if moves.is_empty() {
+        stays_covered(before, after, start, moves, expand)
+      } else {
+        prove has_come_near(before, start, moves)
+      }
+    }
+
+    prove every moves: [Extension<S>] {
+      if is_route(start, moves, expand) and has_come_near(after, start, moves) {
+        has_come_near(before, start, moves)
+          or matches_route(after.live, start, moves[..moves.size - 1])
+      }
+    } by {
+      newly_covered_is_live(before, after, start, moves[..moves.size - 1])
+    }
+
+    prove is_frontier_live(after, start, max_steps, expand)
+  }
+}
+
+proof fn stays_covered<S: State, E>(
+  before: Beam<S>,
+  after: Beam<S>,
+  start: S,
+  moves: [Extension<S>],
+  expand: fn(S) -> List<Extension<S>> fails E,
+) {
+  require after.remembers, after.has_remembered_since(before)
+  require has_lost_nothing(before, after, expand), covers(before, start, moves)
+  claim covers(after, start, moves)
+}
+
+proof fn newly_covered_is_live<S: State>(
+  before: Beam<S>,
+  after: Beam<S>,
+  start: S,
+  moves: [Extension<S>],
+) {
+  require after.remembers, after.has_remembered_since(before)
+  require not finishes(moves), covers(after, start, moves)
+  claim covers(before, start, moves) or matches_route(after.live, start, moves)
+}
+
+// A live sequence that matches the rest of the route can match its last move too.
+proof fn covers_last_move<S: State, E>(
+  before: Beam<S>,
+  after: Beam<S>,
+  start: S,
+  moves: [Extension<S>],
+  max_steps: Size,
+  expand: fn(S) -> List<Extension<S>> fails E,
+) {
+  require 0 < moves.size <= max_steps, is_route(start, moves, expand)
+  require keys_always_suffice(start, max_steps, expand)
+  require every parent in before.live {
+    parent.size < max_steps and is_real(parent, start, false, expand)
+  }
+
+  require after.remembers, after.has_remembered_since(before)
+  require has_lost_nothing(before, after, expand)
+  require matches_route(before.live, start, moves[..moves.size - 1])
+  claim covers(after, start, moves)
+
+  earlier = moves[..moves.size - 1]
+  from = end_of(start, earlier)
+  prove every kept in before.live {
+    if kept.state.key() == from.key() { can_stand_in(kept.state, from, expand) }
+  } by {
+    stands_in_at_any_step(kept, start, earlier, max_steps, expand)
+  }
+
+  covers_move(before, after, from, earlier.sum(move => move.score), moves[moves.size - 1], expand)
+}
+
+proof fn stands_in_at_any_step<S: State, E>(
+  kept: Sequence<S>,
+  start: S,
+  moves: [Extension<S>],
+  max_steps: Size,
+  expand: fn(S) -> List<Extension<S>> fails E,
+) {
+  require keys_always_suffice(start, max_steps, expand)
+  require kept.size < max_steps, is_real(kept, start, false, expand)
+  require moves.size < max_steps, goes_on(start, moves, expand)
+  require kept.state.key() == end_of(start, moves).key()
+  claim can_stand_in(kept.state, end_of(start, moves), expand)
+
+  prove every route: Route<S> {
+    if goes_on(start, route.moves, expand) and follows(kept, start, route.moves) {
+      can_stand_in(kept.state, end_of(start, moves), expand)
+    }
+  } by {
+    prove route.moves.size == kept.size
+    ends_stand_in(start, Route<S> { moves }, route, max_steps, expand)
+  }
+}
+
+proof fn ends_stand_in<S: State, E>(
+  start: S,
+  one: Route<S>,
+  other: Route<S>,
+  max_steps: Size,
+  expand: fn(S) -> List<Extension<S>> fails E,
+) {
+  require keys_always_suffice(start, max_steps, expand)
+  require one.moves.size < max_steps, goes_on(start, one.moves, expand)
+  require other.moves.size < max_steps, goes_on(start, other.moves, expand)
+  require end_of(start, one.moves).key() == end_of(start, other.moves).key()
+  claim can_stand_in(end_of(start, other.moves), end_of(start, one.moves), expand)
+}
+
+proof fn covers_move<S: State, E>(
+  before: Beam<S>,
+  after: Beam<S>,
+  from: S,
+  score: Int,
+  move: Extension<S>,
+  expand: fn(S) -> List<Extension<S>> fails E,
+) {
+  require every kept in before.live {
+    if kept.state.key() == from.key() { can_stand_in(kept.state, from, expand) }
+  }
+
+  require after.remembers, after.has_remembered_since(before)
+  require has_lost_nothing(before, after, expand)
+  require has_match(before.live, from, score), offers(from, move, expand)
+  claim if move.is_finished {
+    has_match(after.results(), move.state, score + move.score)
+  } else {
+    after.has_had(move.state, score + move.score)
+  }
+}
+
+// Once the beam is empty, no route can leave what's covered.
+proof fn nothing_is_left_to_explore<S: State, E>(
+  searched: Beam<S>,
+  start: S,
+  size: Size,
+  max_steps: Size,
+  expand: fn(S) -> List<Extension<S>> fails E,
+) {
+  require searched.live.is_empty(), has_explored(searched, start, size, max_steps, expand)
+  claim has_explored(searched, start, max_steps, max_steps, expand)
+
+  if covers_routes(searched, start, size, expand)
+      and is_frontier_live(searched, start, max_steps, expand) {
+    prove every moves: [Extension<S>] {
+      if moves.size <= max_steps and is_route(start, moves, expand) {
+        covers(searched, start, moves)
+      }
+    } by {
+      never_leaves_cover(searched, start, moves, max_steps, expand)
+    }
+  }
+}
+
+proof fn never_leaves_cover<S: State, E>(
+  searched: Beam<S>,
+  start: S,
+  moves: [Extension<S>],
+  max_steps: Size,
+  expand: fn(S) -> List<Extension<S>> fails E,
+) {
+  require searched.live.is_empty(), is_frontier_live(searched, start, max_steps, expand)
+  require covers_routes(searched, start, 0, expand)
+  require moves.size <= max_steps, is_route(start, moves, expand)
+  decreases moves.size
+  claim covers(searched, start, moves)
+
+  if not moves.is_empty() {
+    never_leaves_cover(searched, start, moves[..moves.size - 1], max_steps, expand)
+  }
+}
+
+proof fn explored_routes_are_matched<S: State, E>(
+  searched: Beam<S>,
+  start: S,
+  max_steps: Size,
+  expand: fn(S) -> List<Extension<S>> fails E,
+) {
+  require has_explored(searched, start, max_steps, max_steps, expand)
+  claim if searched.remembers
+      and searched.dropped.total() == 0
+      and keys_always_suffice(start, max_steps, expand) {
+    matches_finished_routes(searched.results(), start, max_steps, expand)
+  }
+}
