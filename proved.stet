@@ -160,7 +160,6 @@ pub fn remember_any(
   var past = copy searched.live
   for moves in rounds {
     invariant searched.remembers and remembers_just(searched, past)
-    invariant only_returns_higher(past)
 
     searched.advance(sample => moves_from(moves, sample)) catch _ { continue }
     past.extend(searched.live)

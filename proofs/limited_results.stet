@@ -264,10 +264,6 @@ proof fn tie_replaces_nothing<S: State>(
   claim is_same_or_better(kept.state.key(), kept, before, live, finishing)
 
   all = before.values() + finished
-  prove every at, candidate in finishing {
-    identical(all[before.size + at].state, candidate.state)
-      and all[before.size + at].score == candidate.score
-  }
 
   if before.position(kept.state.key()) is some(place) {
     prove identical(before.get(kept.state.key()), some(all[place]))

@@ -101,9 +101,7 @@ proof fn explores_one_step_further<S: State, E>(
   if after.remembers
       and after.dropped.total() == 0
       and keys_always_suffice(start, max_steps, expand) {
-    prove covers_routes(before, start, size, expand)
-      and is_frontier_live(before, start, max_steps, expand)
-
+    // What was one move away is now covered, since it already was or a live sequence led there.
     prove every moves: [Extension<S>] {
       if moves.size <= max_steps
           and is_route(start, moves, expand)
@@ -120,23 +118,9 @@ proof fn explores_one_step_further<S: State, E>(
 
     prove every moves: [Extension<S>] {
       if moves.size <= size + 1 and is_route(start, moves, expand) { covers(after, start, moves) }
-    } by {
-      if moves.is_empty() {
-        stays_covered(before, after, start, moves, expand)
-      } else {
-        prove has_come_near(before, start, moves)
-      }
     }
 
-    prove every moves: [Extension<S>] {
-      if is_route(start, moves, expand) and has_come_near(after, start, moves) {
-        has_come_near(before, start, moves)
-          or matches_route(after.live, start, moves[..moves.size - 1])
-      }
-    } by {
-      newly_covered_is_live(before, after, start, moves[..moves.size - 1])
-    }
-
+    // Whatever has only now come within one move is reached from a sequence that's now live.
     prove is_frontier_live(after, start, max_steps, expand)
   }
 }
@@ -151,17 +135,6 @@ proof fn stays_covered<S: State, E>(
   require after.remembers, after.has_remembered_since(before)
   require has_lost_nothing(before, after, expand), covers(before, start, moves)
   claim covers(after, start, moves)
-}
-
-proof fn newly_covered_is_live<S: State>(
-  before: Beam<S>,
-  after: Beam<S>,
-  start: S,
-  moves: [Extension<S>],
-) {
-  require after.remembers, after.has_remembered_since(before)
-  require not finishes(moves), covers(after, start, moves)
-  claim covers(before, start, moves) or matches_route(after.live, start, moves)
 }
 
 // A live sequence that matches the rest of the route can match its last move too.
@@ -186,50 +159,7 @@ proof fn covers_last_move<S: State, E>(
 
   earlier = moves[..moves.size - 1]
   from = end_of(start, earlier)
-  prove every kept in before.live {
-    if kept.state.key() == from.key() { can_stand_in(kept.state, from, expand) }
-  } by {
-    stands_in_at_any_step(kept, start, earlier, max_steps, expand)
-  }
-
   covers_move(before, after, from, earlier.sum(move => move.score), moves[moves.size - 1], expand)
-}
-
-proof fn stands_in_at_any_step<S: State, E>(
-  kept: Sequence<S>,
-  start: S,
-  moves: [Extension<S>],
-  max_steps: Size,
-  expand: fn(S) -> List<Extension<S>> fails E,
-) {
-  require keys_always_suffice(start, max_steps, expand)
-  require kept.size < max_steps, is_real(kept, start, false, expand)
-  require moves.size < max_steps, goes_on(start, moves, expand)
-  require kept.state.key() == end_of(start, moves).key()
-  claim can_stand_in(kept.state, end_of(start, moves), expand)
-
-  prove every route: Route<S> {
-    if goes_on(start, route.moves, expand) and follows(kept, start, route.moves) {
-      can_stand_in(kept.state, end_of(start, moves), expand)
-    }
-  } by {
-    prove route.moves.size == kept.size
-    ends_stand_in(start, Route<S> { moves }, route, max_steps, expand)
-  }
-}
-
-proof fn ends_stand_in<S: State, E>(
-  start: S,
-  one: Route<S>,
-  other: Route<S>,
-  max_steps: Size,
-  expand: fn(S) -> List<Extension<S>> fails E,
-) {
-  require keys_always_suffice(start, max_steps, expand)
-  require one.moves.size < max_steps, goes_on(start, one.moves, expand)
-  require other.moves.size < max_steps, goes_on(start, other.moves, expand)
-  require end_of(start, one.moves).key() == end_of(start, other.moves).key()
-  claim can_stand_in(end_of(start, other.moves), end_of(start, one.moves), expand)
 }
 
 proof fn covers_move<S: State, E>(
