@@ -43,25 +43,92 @@ demo/main.stet writes sentences, and shows what a limit per group changes. Build
 ## Calls
 | Call | What it does |
 |-|-|
-| `search(start, limits, max_steps, expand, result_limits)` | Takes steps until nothing can go on or `max_steps` are taken, and returns an Outcome. `result_limits` is optional. |
-| `Beam.new(start, limits, result_limits)` | Starts a search that you take forward yourself, as when you have your own rule for stopping. `result_limits` is optional. |
-| `beam.advance(expand)` | Takes one step, for which it calls `expand` once for each live sequence, best first. |
+| `search(start, limits, max_steps, expand, result_limits, remembers)` | Takes steps until nothing can go on or `max_steps` are taken, and returns an Outcome. The last two are optional. |
+| `Beam.new(start, limits, result_limits, remembers)` | Starts a search that you take forward yourself, as when you have your own rule for stopping. The last two are optional. |
+| `beam.advance(expand)` | Takes one step, for which it calls `expand` once for each live sequence, best outlook first. |
 | `beam.advance_with(lists)` | The same, given one list of extensions for each of `beam.live`, so that you can score them in a batch. The wrong number of lists is a panic. |
 | `beam.live`, `beam.finished()`, `beam.outcome()` | What's in the beam, what has finished, and the Outcome so far. |
 | `beam.best()` | A copy of the first of `beam.finished()`, or none if nothing has finished. Its time doesn't depend on the number of results. |
 
-An **Outcome** has `finished` and `unfinished` (what was left in the beam), each best first. It counts what was `merged`, and what was dropped because the beam was full (`dropped.by_width`) or else its group was (`dropped.by_group`), or was cut from the results (`dropped.cut`). Each result is a **Sequence**, with a `state`, a `score`, a `size`, `steps()` and `labels()`.
+An **Outcome** has `finished`, best score first, and `unfinished` (what was left in the beam), best outlook first. It counts what was `merged`, the `repeats`, and what was dropped because the beam was full (`dropped.by_width`) or else its group was (`dropped.by_group`), was dropped by estimate (`dropped.by_estimate`), or was cut from the results (`dropped.cut`). A Beam has those counts too. Each result is a **Sequence**, with a `state`, a `score`, an `outlook`, a `size`, `steps()` and `labels()`. The outlook is just the score, unless you give estimates ("Finding routes").
 
 ## How it chooses
-A step goes through the unfinished candidates from best to worst. One is merged if a survivor has its key, dropped if the beam or its group is full, and otherwise survives.
+If the beam remembers, a step first takes out the repeats. It then goes through the other unfinished candidates from best outlook to worst. If a survivor has its key, one is merged if that survivor has at least its score, and is otherwise dropped by estimate. If none has, it's dropped if the beam or its group is full, and otherwise survives.
 
 - **Scores are Ints, and higher is better.** Negate a cost, and scale a log-probability as the demo does. Leave out a forbidden move, and don't give it a huge penalty, since a sum that doesn't fit fails with `ScoreOverflow`. `expand` may fail too. A step that fails changes nothing.
 - **The key has to cover all that affects what can follow.** If it does, and nothing was dropped, the results are the best that there are in that many steps.
 - **Finished sequences are merged by key too,** so there's one result for each. To get several ways to one goal, put what tells them apart in the key. They take no room in the beam, and are unlimited unless you give them limits of their own.
-- **Unfinished states are only merged within a step.** A search can come back to a state, and `max_steps` is what ends a cycle.
+- **Unfinished states are only merged within a step.** Unless it remembers, a search can come back to a state, and `max_steps` is what ends a cycle.
 - **For a plain beam search,** set `per_group` to the width. With fewer groups than `width / per_group`, the beam stays partly empty.
 
 A step holds all its candidates at once, and takes about 50 to 250 ns for each if states are small. Sequences share their common prefixes, so extending one doesn't copy its steps, and a branch that dies is freed. `beam.finished()` and `beam.outcome()` copy and sort all that has finished, so if that's thousands of sequences, don't call them after every step. A stopping rule can call `beam.best()` instead.
+
+## Finding routes
+Left alone, a beam prefers what's cheap so far, however far that is from the goal, and keeps returning to states that it has had. There are two remedies, which work separately or together. This program uses both to cross a maze, and finds nothing without `remembers`:
+
+```stet
+import local/beam { Extension, Limits, State }
+
+const maze = [
+  "....#...",
+  ".##.#.#.",
+  "...##.#.",
+  "#.....#.",
+]
+
+data Cell { x: Int, y: Int }
+
+Cell is State {
+  Label = Text
+  fn key(self) -> (Int, Int) { (@x, @y) }
+  fn group(self) -> Bool { true }
+}
+
+fn is_open(cell: Cell) -> Bool { maze.get(cell.y) is some(row) and row.get(cell.x) == '.' }
+
+fn move(label: Str, x: Int, y: Int) -> Extension<Cell> {
+  to_go = (7 - x) + (3 - y)  // The moves to the far corner, if there were no walls.
+  Extension { label, score: -1, state: Cell { x, y }, is_finished: to_go == 0, estimate: -to_go }
+}
+
+fn moves(from: Cell) -> List<Extension<Cell>> {
+  Cell { x, y } = from
+  all = [move("E", x + 1, y), move("S", x, y + 1), move("W", x - 1, y), move("N", x, y - 1)]
+  all.filter(next => is_open(next.state))
+}
+
+fn main() {
+  start = Cell { x: 0, y: 0 }
+  limits = Limits { width: 3, per_group: 3 }
+  outcome = beam.search(start, limits, max_steps: 50, expand: moves, remembers: true)
+  for found in outcome.finished {
+    Console.print("{found.labels().join(" ")} costs {-found.score}")
+  }
+
+  if not outcome.has_dropped() { Console.print("No route is shorter.") }
+}
+```
+```text
+S S E E S E E E N N N E E S S S costs 16
+No route is shorter.
+```
+
+**Estimates.** An extension's `estimate` is your guess at the score that's still to come after it, and is 0 unless you give one. A candidate's **outlook** is its score plus that estimate. Earlier steps' estimates don't count, and the start's outlook is 0.
+- Outlooks only rank what's unfinished. An estimate never gets into a score, and a finishing extension's is ignored.
+- A bad estimate can cost you a good route, but only by a drop that's reported.
+- Give states with one key the same estimate. Otherwise a lower score can take the key from a higher one, which is then **dropped by estimate**. A wider beam doesn't prevent that.
+- An outlook that doesn't fit in an Int fails the step with `ScoreOverflow`, as a score does.
+
+**Remembering.** With `remembers: true`, a search or a beam keeps the highest score with which each key has been live, starting with the start's 0. An unfinished candidate is a **repeat** if its key was live before this step with at least its score, in any group.
+- Repeats take no room, and are neither merges nor drops.
+- A higher score competes as usual, so it's still `max_steps` that ends a cycle that gains.
+- Only survivors are remembered, so a key that was dropped can come again with any score. A candidate that finishes is never a repeat, and isn't remembered.
+
+**When remembering is wrong.** Don't use it if what can follow a state depends on the step at which it's reached, and the key leaves that out. Say that a door only opens at step 10. A sequence that waits beside it, or comes back to it then, is taken for a repeat of the one that got there early. The way through is lost, and no drop is reported. Put the step in the key, or as much of it as matters, or else don't remember.
+
+**What remembering costs.** The beam keeps a key and a score for every key that has ever been live, so its memory grows by up to `width` entries a step, and never shrinks. For Int keys that's 30 to 40 bytes each, or about 55 MB for 1.6 million. It keeps no states or steps, so a branch that dies is still freed. Copying a beam copies all that it remembers.
+
+Each unfinished candidate is looked up in a hash table, and each survivor is put in it, which together add about 100 ns with Int keys. A step doesn't go through what's remembered, apart from the rare one in which the table has to grow. The slowest such step took 16 ms on the way to 1.6 million keys.
 
 ## Limiting the results
 Results pile up for as long as new keys finish, and one group can fill the top of them. To keep at most 12, and 3 of any group, pass `result_limits: beam.ResultLimits { total: 12, per_group: 3 }` to `search` or `Beam.new`. Each is at least 1. They're independent of the beam's limits, and never affect what's live or which states are expanded.
@@ -81,24 +148,25 @@ A cut is a drop, so it's in `dropped.total()` and makes `has_dropped()` true. To
 ## What's proved
 Of a beam and each of its steps, at any size:
 - The beam never holds more than its width, more of a group than its limit, or two states with the same key.
-- Within a group, a candidate is never dropped in favor of a worse one. An unfinished candidate is lost only if the beam or its group is full of ones that are at least as good, or one with its key and at least its score survives.
-- `advance_with`, which takes every step, keeps exactly the candidates that "How it chooses" says, and counts each merge and drop exactly. A tie goes to the better parent, and then to the extension that was listed first.
-- Each sequence's score is exactly the sum of its steps, and each that a step produces is an earlier one plus an extension that you gave for it.
+- Within a group, no unfinished candidate is dropped in favor of one with a worse outlook. Unless it's a repeat, one is lost only if the beam or its group is full of ones with at least its outlook, or one with its key and at least its outlook survives.
+- When a beam remembers, no key is live again unless its score is higher than it ever was there before. It remembers the highest score of each key that has been live, and no other key. A beam that doesn't remember has no repeats.
+- `advance_with`, which takes every step, keeps exactly the candidates that "How it chooses" says, and counts each repeat, merge and drop exactly. A tie goes to the better parent, and then to the extension that was listed first.
+- Each sequence's score is exactly the sum of its steps, and each that a step produces is an earlier one plus an extension that you gave for it. So no estimate gets into a score. A live sequence's outlook is its score plus its last extension's estimate.
 - Results come best first, with no key twice. A finished sequence gives way only to one with its key that's better, or as good and earlier, unless a step cuts something. Without result limits, none does. Results that tie are in the order in which their keys first finished.
 - With result limits, a step keeps exactly the results that "Limiting the results" says, and counts each merge and cut exactly. The results never exceed either limit. A finished sequence is lost only if the results or its group's share are full of ones that are at least as good, or one with its key and at least its score is kept.
 - A beam with result limits has the same live sequences as one without that's given the same extensions. Until something is cut, it has the same results and counts too.
 - `best()` is the first of `finished()`, and is none only if that's empty.
-- If a beam's outcome says that nothing was dropped, then every candidate was kept or merged.
-- `advance` calls `expand` once for each live sequence, best first, unless a failure cuts that short. It then takes just the step that `advance_with` would, given those lists.
-- A step fails exactly when `expand` fails or a score overflows, and it then leaves the beam as it was.
+- If a beam's outcome says that nothing was dropped, then every candidate was kept, merged or a repeat.
+- `advance` calls `expand` once for each live sequence, best outlook first, unless a failure cuts that short. It then takes just the step that `advance_with` would, given those lists.
+- A step fails exactly when `expand` fails or a score or an unfinished candidate's outlook overflows. It then leaves the beam as it was, and so remembers nothing.
 
 Of a whole `search`:
-- It gives just the outcome or the failure that stepping a new beam would, so it keeps, merges, drops, cuts and ranks by the rules above.
+- It gives just the outcome or the failure that stepping a new beam would, so it keeps, merges, drops, cuts, remembers and ranks by the rules above.
 - Each result is a route that `expand` offers from the start, of at most `max_steps` steps. An unfinished one has exactly that many.
-- If nothing was dropped, and states with one key that are reached in the same number of steps can match each other's moves, then every route that finishes within `max_steps` has a result with its key and at least its score.
-- It only fails if a route leads to a state where `expand` fails or a score overflows.
+- If nothing was dropped, and states with one key can match each other's moves at whatever steps they're reached, then every route that finishes within `max_steps` has a result with its key and at least its score. That's so whatever the estimates are, and whether or not it remembers. If it doesn't, only states that are reached in the same number of steps have to match.
+- It only fails if a route leads to a state where `expand` fails, or a score or an outlook overflows.
 
-Of panics: searching, stepping and reading the results always end, and no index or sum in the package can fail. It panics only if `advance_with` gets the wrong number of lists, or if a count of merges, drops or steps passes 2^56. Both are checked at run time.
+Of panics: searching, stepping and reading the results always end, and no index or sum in the package can fail. It panics only if `advance_with` gets the wrong number of lists, or if a count of merges, drops, repeats or steps passes 2^56. Both are checked at run time.
 
 ### Where the proofs stop
 - They are checked for sample types of state, with any scores and extensions (proved.stet). To have one checked for your own types, put a claim on your function that calls the package, as test/user.sh does. The prover then starts afresh, and slow/user_types.sh checks that it succeeds for twelve kinds of state. That takes over a minute, so it's run by hand.
@@ -106,10 +174,11 @@ Of panics: searching, stepping and reading the results always end, and no index 
 - What they say of the routes that `expand` offers, of where it fails, and of one call being the same as another, is for an `expand` that edits nothing and uses no ports.
 
 ## What's only tested
-- **That a branch that dies or is cut is freed, and that prefixes are shared.** tests/memory.tests runs searches under a memory limit that's far below what they handle.
+- **That a branch that dies or is cut is freed, and that prefixes are shared.** tests/memory.tests runs searches, including one that remembers, under a memory limit that's far below what they handle.
 - **That a search moves the states and labels that you give it,** and never copies them (tests/memory.tests).
 - **That `search` makes the same calls of `expand` as stepping a beam would.** tests/model.tests compares it with a plain model, and with trying every sequence. It also compares steps of up to thousands of candidates with that model.
-- **That a `ScoreOverflow` holds the two scores that didn't add up** (beam.tests).
+- **That a `ScoreOverflow` holds the two numbers that didn't add up** (beam.tests and tests/routes.tests).
 - **That large searches work in a built program.** test/large.stet runs a width of 100,000, 50,000 extensions for each state, and a million steps. It prints their times, and nothing checks those.
 - **That `best()` stays quick.** test/large.stet calls it after each of 200,000 steps in which 1.6 million sequences finish, with and without result limits. Each run takes under a second, and fails at 30.
-- **That the example above prints what it says,** from a project of its own (test/user.sh).
+- **That steps stay quick however much is remembered.** test/large.stet takes 200,000 steps that remember 1.6 million keys. That takes under a second, and fails at 30.
+- **That the two examples above print what they say,** from a project of their own (test/user.sh).

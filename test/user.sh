@@ -7,20 +7,26 @@ package=$PWD
 work=$(mktemp -d)
 trap 'rm -rf "$work"' EXIT
 
+# Prints a block of the README, given its language and its position among those in that language.
 readme_block() {
-  sed -n "/^\`\`\`$1\$/,/^\`\`\`\$/p" "$package/README.md" | sed '1d;$d'
+  awk -v fence="\`\`\`$1" -v wanted="$2" '
+    /^```/ { is_inside = $0 == fence && ++seen == wanted; next }
+    is_inside
+  ' "$package/README.md"
 }
 
 stet new "$work/user" tool empty
 cd "$work/user"
 rm -f src/*.tests
-readme_block stet > src/main.stet
 stet add "$package" local/beam
 
-# The example can be released, and prints what the README says.
-stet release
-readme_block text > "$work/expected"
-out/main | diff "$work/expected" -
+# Each example can be released, and prints what the README says. The claims below build on the first.
+for example in 2 1; do
+  readme_block stet $example > src/main.stet
+  stet release
+  readme_block text $example > "$work/expected"
+  out/main | diff "$work/expected" -
+done
 
 cat >> src/main.stet <<'END'
 
