@@ -187,6 +187,21 @@ test "only the limit on steps ends a cycle that gains" {
   expect described(outcome.unfinished) == "S 10 [10]" and outcome.repeats == 0
 }
 
+// The README warns of this.
+test "remembering misses a door that opens later, if the key leaves out the step" {
+  remembers = each(false, true)
+  var searched = Beam.new(start, wide(2), remembers: remembers)
+  for roads in ["S: S -1", "S: G! -1"] { step(edit searched, roads) }
+  expect searched.finished().is_empty() == remembers and not searched.outcome().has_dropped()
+}
+
+test "the records can still be built without their new fields" {
+  extension = Extension { label: "a", score: 1, state: start, is_finished: false }
+  dropped = Dropped { by_width: 1, by_group: 2, cut: 3 }
+  outcome = Outcome<Place> { finished: [], unfinished: [], merged: 0, dropped }
+  expect extension.estimate == 0 and outcome.dropped.total() == 6 and outcome.repeats == 0
+}
+
 data Cell { x: Int, y: Int }
 
 Cell is State {
