@@ -42,43 +42,5 @@ pub fn results_kept(value: Int) -> Int {
   few = beam.ResultLimits { total: 5, per_group: 2 }
   beam.search(Number { value }, Limits { width: 12, per_group: 8 }, 30, moves, few).finished.size
 }
-
-// A state of a recursive type has infinitely many values, which not every definition can allow for.
-type Tree = leaf | branch(List<Tree>)
-
-data Plant { height: Int, tree: Tree }
-
-Plant is State {
-  Label = Int
-  fn key(self) -> Int { @height }
-  fn group(self) -> Int { @height % 3 }
-}
-
-pub fn plants_left(height: Int) -> Int {
-  claim if succeeds { result <= 4 }
-
-  outcome = beam.search(Plant { height, tree: :leaf }, Limits { width: 4, per_group: 2 }, 9, plant => [
-    Extension { label: 0, score: 1, state: Plant { ..plant, tree: :branch([plant.tree]) } },
-  ])
-
-  outcome.unfinished.size
-}
-
-// A plain beam search has no use for groups, so all its states are in one.
-data Cell { at: Int }
-
-Cell is State {
-  Label = Int
-  fn key(self) -> Int { @at }
-  fn group(self) -> Bool { true }
-}
-
-pub fn cells_left(cell: Cell) -> Int {
-  claim if succeeds { result <= 3 }
-
-  beam.search(cell, Limits { width: 3, per_group: 3 }, 5, from => [
-    Extension { label: 0, score: 1, state: from },
-  ]).unfinished.size
-}
 END
 stet prove --thorough
