@@ -1,7 +1,7 @@
 # Notes
 
 ## Open questions about the spec
-- **Is "a step's time mustn't grow with how much is remembered" meant on average?** It's taken to be. The keys are in a hash table, so a step never goes through them, except for the rare one in which the table has to grow. If every single step has a deadline, the table would have to grow a piece at a time.
+- **Does a result that was cut count toward `enough`?** It's taken to: the search counts each key that has finished, once, whether or not it still has a result. Counting only what's kept would let the limits on the results decide which states are expanded, against rule 13, and a `total` below `enough` would never stop a search. So with such limits, a search can stop with fewer results than `enough`, and then reports cuts.
 
 ## Rules that must always hold
 1. The beam never holds more than its width, or more of one group than the group's limit.
@@ -19,8 +19,10 @@
 13. Limits on the results never affect the live sequences, or which states are expanded.
 14. The best result is always the first of the ranked results, and the time to read it doesn't grow with their number.
 15. When the beam remembers, no key is live again unless its score is higher than it ever was there before.
-16. If I'm told that nothing was dropped, and states with one key are interchangeable at any step, the finished results are the best that there are in that many steps. That's so however bad my estimates are, and whether or not the beam remembers.
-17. A step's time doesn't grow with how much is remembered, and a search that uses neither estimates nor remembering isn't slowed by them.
+16. If I'm told that nothing was dropped, and states with one key are interchangeable at any step, the finished results are the best that there are in the steps that were taken. That's so however bad my estimates are, and whether or not the beam remembers.
+17. On average, a step's time doesn't grow with how much is remembered. A rare slow step is fine. A search that doesn't use estimates, remembering or `enough` isn't slowed by them.
+18. Given a number of results that's enough, a search stops after the first step by which that many different keys have finished. It takes that step in full, and expands nothing more.
+19. A search that stops early gives exactly the outcome that it would have given without `enough`, had its limit on steps been the number that it took.
 
 ## Other rules
 - A candidate merges only into one that's kept. Two states may have one key and different groups, so if the best candidate for a key is in a full group, the next best can take the key.
