@@ -2,7 +2,7 @@
 
 pub module
 
-part candidates, finalists, memory, routes
+part candidates, enough, finalists, memory, routes
 part proofs/real_results, proofs/best_results, proofs/remembered_results, proofs/limited_results
 
 import ./count { add_count }
@@ -47,7 +47,7 @@ ScoreOverflow is Shown {
 pub data Outcome<S: State> {
   // The best sequence that finished with each key, best first, apart from any that were cut.
   finished: List<Sequence<S>>,
-  // What was still in the beam when the steps ran out, best outlook first.
+  // What was still in the beam when the search stopped, best outlook first.
   unfinished: List<Sequence<S>>,
   // How many candidates gave way to one with the same key and at least their score.
   merged: Size,
@@ -57,13 +57,14 @@ pub data Outcome<S: State> {
 }
 
 // Whether a limit or an estimate cost any candidate its place. If not, and states with one key
-// really are interchangeable, the results are the best that there are in that many steps.
+// really are interchangeable, the results are the best that there are in the steps that were taken.
 pub fn Outcome.has_dropped(self) -> Bool { @dropped.total() > 0 }
 
 // Extends the best sequences from `start`, until none can go on or they have `max_steps` steps.
 // `expand` lists the ways to go on from a state, and a failure of its own ends the search.
 // Without `result_limits`, there's a result for every key that finishes. With `remembers`, a key
-// is only live again if its score is higher than it ever was.
+// is only live again if its score is higher than it ever was. With `enough`, it also stops after
+// the first step by which that many different keys have finished, even if some of them were cut.
 pub fn search<S: State, E>(
   take start: S,
   limits: Limits,
@@ -71,6 +72,7 @@ pub fn search<S: State, E>(
   expand: fn(S) -> List<Extension<S>> fails E,
   result_limits: ResultLimits? = none,
   remembers: Bool = false,
+  enough: Limit? = none,
 ) -> Outcome<S> fails ScoreOverflow | E {
   claim if succeeds {
     is_ranked_and_distinct(result.finished)
@@ -120,6 +122,7 @@ pub fn search<S: State, E>(
 
   spec origin = start
   var beam = Beam.new(start, limits, result_limits, remembers)
+  var tally = Tally<S> { enough, keys: Set() }
 
   // The start is where the route with no moves leads.
   proof is_real_by(beam.live[0], origin, Route<S> { moves: [] }, expand)
@@ -148,8 +151,10 @@ pub fn search<S: State, E>(
       break
     }
 
+    if tally.has_enough() { break }
+
     spec before = beam
-    beam.advance(expand)
+    beam.advance_noting(expand, edit tally)
     proof children_are_real(before.live, origin, expand)
     proof explores_one_step_further(before, beam, origin, taken, max_steps, expand)
     proof if not remembers

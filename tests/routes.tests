@@ -1,61 +1,18 @@
 // Examples of finding routes, with estimates of what's left and a memory of where the beam has
 // been.
 
-import beam {
-  Beam, Dropped, Extension, Limit, Limits, Outcome, ResultLimits, ScoreOverflow, Sequence, State,
-}
+import beam { Beam, Dropped, Extension, Limit, Limits, Outcome, ResultLimits, ScoreOverflow, State }
+import ./roads { Place, described, offering, roads_from, start, wide }
 
-data Place { name: Text, family: Text = "X" }
-
-Place is State {
-  Label = Text
-  fn key(self) -> Text { @name }
-  fn group(self) -> Text { @family }
-}
-
-const start = Place { name: "S" }
 const highest = Int.max_value()
 const lowest = Int.min_value()
-
-// "a -3 (-5)" leads to key a, with a score of -3 and an estimate of -5. "G! -1" finishes, and
-// "d/Y 0" is in group Y.
-fn extension_from(offer: Str) -> Extension<Place> {
-  words = offer.words().list()
-  (name, family) = words[0].trim_suffix("!").cut('/')
-  Extension {
-    label: name,
-    score: words[1].to_int() else panic("a bad score"),
-    state: Place { name, family: family else "X" },
-    is_finished: words[0].ends_with("!"),
-    estimate: (words.get(2) else "0").trim_prefix("(").trim_suffix(")").to_int()
-      else panic("a bad estimate"),
-  }
-}
-
-fn offering(offers: Str) -> List<Extension<Place>> { offers.split(',').map(extension_from) }
-
-// In the roads "S: a -1, b -3; a: G! -10", S has two extensions, a has one and b has none.
-fn roads_from(place: Place, roads: Str) -> List<Extension<Place>> {
-  for entry in roads.split(';') {
-    if entry.trim().strip_prefix("{place.name}:") is some(offers) { return offering(offers) }
-  }
-
-  []
-}
 
 fn step(edit searched: Beam<Place>, roads: Str) {
   searched.advance(place => roads_from(place, roads))
 }
 
-fn wide(width: Limit) -> Limits { Limits { width, per_group: width } }
-
 fn search_roads(roads: Str, width: Limit, remembers: Bool = false) -> Outcome<Place> {
   beam.search(start, wide(width), 10, place => roads_from(place, roads), remembers: remembers)
-}
-
-// Each sequence's key, its score and its outlook.
-fn described(sequences: [Sequence<Place>]) -> Text {
-  sequences.map(found => "{found.state.name} {found.score} [{found.outlook}]").join(", ")
 }
 
 test "an estimate steers the beam, and stays out of the score" {
