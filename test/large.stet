@@ -1,5 +1,6 @@
-// Runs a wide search, a bushy one, a long one, two in which 1.6 million sequences finish and one
-// that remembers as many keys. It checks their results and prints their times.
+// Runs a wide search, a bushy one, a long one, two in which 1.6 million sequences finish, one that
+// remembers as many keys and one that stops at 800,000 results. It checks their results and prints
+// their times.
 
 import beam { Beam, Dropped, Extension, Limits, ResultLimits, State }
 
@@ -98,6 +99,27 @@ fn run_remembering(name: Str) {
   }
 }
 
+// After the first step, each live sequence offers a new key that goes on and one that finishes.
+fn onward_and_out(spot: Spot) -> List<Extension<Spot>> {
+  if spot.id == 0 { return List.filled_by(8, at => stay_at(at + 1)) }
+  [stay_at(spot.id + 8), Extension { ..stay_at(-spot.id), is_finished: true }]
+}
+
+// That takes under a second, and would take many minutes if each step went through the results.
+fn run_until_enough(name: Str) {
+  started = Clock.monotonic()
+  outcome = beam.search(Spot { id: 0 }, Limits { width: 8, per_group: 8 }, 10_000_000, spot => {
+    if Clock.monotonic() - started > 30s { fail TooSlow { name } }
+    onward_and_out(spot)
+  }, enough: 800_000)
+
+  Console.print("{name}: {outcome.finished.size} results in {Clock.monotonic() - started}")
+  sizes = outcome.unfinished.map(found => found.size)
+  if outcome.finished.size != 800_000 or sizes != List.filled(8, 100_001) or outcome.has_dropped() {
+    fail WrongResult { name }
+  }
+}
+
 fn main() {
   run("wide", 100_000, 10, 20)
   run("bushy", 16, 50_000, 20)
@@ -105,4 +127,5 @@ fn main() {
   run_watching_best("limited", ResultLimits { total: 10, per_group: 10 }, kept: 10, cut: 1_599_990)
   run_watching_best("unlimited", none, kept: 1_600_000, cut: 0)
   run_remembering("remembering")
+  run_until_enough("enough")
 }

@@ -1,7 +1,7 @@
 // Checks that a search only holds what it still needs. Each test handles many times more data than
 // its memory limit, so it's stopped if the package keeps or copies what it shouldn't.
 
-import beam { Beam, Extension, Limits, ResultLimits, State }
+import beam { Beam, Extension, Limit, Limits, ResultLimits, State }
 import sim
 import tasks
 
@@ -125,6 +125,16 @@ test "a search frees the results that it cuts" {
   expect outcome.dropped.cut == 4 * steps - 2
 }
 
+test "so does one that counts them, until it has found enough" {
+  outcome = tasks.isolated(
+    limits: memory_limit,
+    () => beam.search(root, limits, 2 * steps, bear, few_results, enough: 4 * steps),
+  )
+
+  expect outcome.finished.map(found => found.size) == [steps, steps]
+  expect outcome.dropped.cut == 4 * steps - 2
+}
+
 test "nothing is left of a key that's cut" {
   outcome = tasks.isolated(
     limits: memory_limit,
@@ -200,6 +210,7 @@ fn allocated_by_search(
   max_steps: Size,
   result_limits: ResultLimits?,
   remembers: Bool,
+  enough: Limit?,
 ) -> Int {
   var lists = offers.map(offered => offered.map(offer => Extension {
     label: "x".repeat(size),
@@ -209,7 +220,15 @@ fn allocated_by_search(
   }))
 
   sim.bytes_allocated(() => {
-    _ = beam.search(root, limits, max_steps, _ => lists.pop() else [], result_limits, remembers)
+    _ = beam.search(
+      root,
+      limits,
+      max_steps,
+      _ => lists.pop() else [],
+      result_limits,
+      remembers,
+      enough,
+    )
   })
 }
 
@@ -218,9 +237,10 @@ test "what a search allocates doesn't depend on the size of its states and label
   max_steps: Few,
   remembers: Bool,
 ) {
+  enough: Limit? = each(none, some(3))
   for result_limits in [none, some(few_results)] {
-    expect allocated_by_search(offers, payload_size, max_steps, result_limits, remembers)
-      == allocated_by_search(offers, 1, max_steps, result_limits, remembers)
+    expect allocated_by_search(offers, payload_size, max_steps, result_limits, remembers, enough)
+      == allocated_by_search(offers, 1, max_steps, result_limits, remembers, enough)
   }
 }
 

@@ -33,11 +33,12 @@ fn Route.with_step(self, extension: Extension<Token>) -> Route {
 }
 
 // `finished` is in the order in which the keys first finished. `past` is all that was live before
-// the latest step.
+// the latest step, and `found` has each key that has ever finished.
 data Model {
   result_limits: ResultLimits?,
   remembers: Bool,
   past: List<Route> = [],
+  found: List<Int> = [],
   repeats: Int = 0,
   live: List<Route>,
   finished: List<Route>,
@@ -64,6 +65,7 @@ fn Model.advance(edit self, extensions: [List<Extension<Token>>], limits: Limits
       route = @live[parent].with_step(extension)
       if extension.is_finished {
         finishing.push(route)
+        @found.push_unique(route.token.id)
       } else if @remembers
           and @past.any(gone => gone.token.id == route.token.id and gone.score() >= route.score()) {
         @repeats += 1
@@ -398,7 +400,9 @@ test "a search expands the states that the model does, and ends where it does" (
   max_steps: StepLimit,
   quota: Quota,
   remedies: Remedies,
+  wanted: Room,
 ) {
+  enough = each(none, some(wanted))
   start = Token { id: edges[0].from, family: 0 }
   limits = Limits { width, per_group }
   for result_limits in [none, quota.limits()] {
@@ -406,15 +410,69 @@ test "a search expands the states that the model does, and ends where it does" (
     for _ in 0..max_steps {
       expected.extend(model.live.map(route => route.token))
       model.advance(model.live.map(route => edges_from(route.token, edges, remedies)), limits)
+      if enough is not none and model.found.size >= wanted { break }
     }
 
     var asked = List<Token>()
-    outcome = beam.search(start, limits, max_steps, token => {
-      asked.push(token)
-      edges_from(token, edges, remedies)
-    }, result_limits, remedies.remembers)
+    outcome = beam.search(
+      start,
+      limits,
+      max_steps,
+      token => {
+        asked.push(token)
+        edges_from(token, edges, remedies)
+      },
+      result_limits,
+      remedies.remembers,
+      enough,
+    )
 
     expect asked == expected
     expect_agrees(outcome, model)
+  }
+}
+
+// Unlike an Edge, half of these finish, and they're dense enough that most searches go on for long.
+data Fork { onward: Id, goal: Id, family: Family, points: Points, estimate: Points }
+
+fn forks_from(token: Token, forks: [[Fork; 2]; 6]) -> List<Extension<Token>> {
+  forks[token.id].flat_map(fork => {
+    Fork { onward, goal, family, points, estimate } = fork
+    [
+      Extension { label: 0, score: points, state: Token { id: onward, family }, estimate },
+      Extension { label: 1, score: points, state: Token { id: goal, family }, is_finished: true },
+    ]
+  })
+}
+
+type Enough = Int where 1 <= it <= 6
+
+test "stopping early is like running out of steps, at a step that result limits don't affect" (
+  forks: [[Fork; 2]; 6],
+  width: Room,
+  per_group: Room,
+  quota: Quota,
+  remembers: Bool,
+  enough: Enough,
+) {
+  start = Token { id: 0, family: 0 }
+  limits = Limits { width, per_group }
+
+  // The fewest steps that give enough results when there are no limits on those, or else all 8.
+  var taken: Size = 0
+  while taken < 8 {
+    outcome = beam.search(start, limits, taken, token => forks_from(token, forks), none, remembers)
+    if outcome.finished.size >= enough { break }
+    taken += 1
+  }
+
+  for room in [none, quota.limits()] {
+    early =
+      beam.search(start, limits, 8, token => forks_from(token, forks), room, remembers, enough)
+    short = beam.search(start, limits, taken, token => forks_from(token, forks), room, remembers)
+    expect as_routes(early.finished) == as_routes(short.finished)
+    expect as_routes(early.unfinished) == as_routes(short.unfinished)
+    expect early.merged == short.merged and early.repeats == short.repeats
+    expect early.dropped == short.dropped
   }
 }
