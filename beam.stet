@@ -82,33 +82,44 @@ pub fn search<S: State, E>(
 
   claim if succeeds { obeys(result_limits, result.finished, result.dropped) }
 
+  // It only stops short of `max_steps`, with sequences still live, if some number is enough.
+  claim if succeeds {
+    depth = depth_of(result, max_steps)
+    depth == max_steps or (enough is not none and 0 < depth < max_steps)
+  }
+
   // Each result is a real route, and one that's unfinished has had all its steps.
   claim if succeeds {
     every found in result.unfinished {
-      found.size == max_steps and is_real(found, old start, false, expand)
+      found.size == depth_of(result, max_steps) and is_real(found, old start, false, expand)
     }
   }
 
   claim if succeeds {
     every found in result.finished {
-      found.size <= max_steps and is_real(found, old start, true, expand)
+      found.size <= depth_of(result, max_steps) and is_real(found, old start, true, expand)
     }
   }
 
-  // If nothing was dropped, no route of up to `max_steps` steps beats the result with its key.
+  // If nothing was dropped, no route within that depth beats the result with its key.
   claim if succeeds
       and not remembers
       and not result.has_dropped()
       and keys_suffice(old start, max_steps, expand) {
-    matches_finished_routes(result.finished, old start, max_steps, expand)
-      and matches_unfinished_routes(result.unfinished, old start, max_steps, expand)
+    matches_finished_routes(result.finished, old start, depth_of(result, max_steps), expand)
+      and matches_unfinished_routes(
+        result.unfinished,
+        old start,
+        depth_of(result, max_steps),
+        expand,
+      )
   }
 
   // If keys suffice at any step, that goes for the finished routes whether or not it remembers.
   claim if succeeds
       and not result.has_dropped()
       and keys_always_suffice(old start, max_steps, expand) {
-    matches_finished_routes(result.finished, old start, max_steps, expand)
+    matches_finished_routes(result.finished, old start, depth_of(result, max_steps), expand)
   }
 
   // It only fails if it gets to a state where `expand` does, or a score or an outlook overflows.
@@ -127,6 +138,7 @@ pub fn search<S: State, E>(
   // The start is where the route with no moves leads.
   proof is_real_by(beam.live[0], origin, Route<S> { moves: [] }, expand)
   proof start_is_explored(beam, origin, max_steps, expand)
+  spec var depth = max_steps
   for taken in 0..max_steps {
     invariant every found in beam.live {
       found.size == taken and is_real(found, origin, false, expand)
@@ -144,6 +156,7 @@ pub fn search<S: State, E>(
     }
 
     invariant beam.remembers == remembers and has_explored(beam, origin, taken, max_steps, expand)
+    invariant tally.enough == enough and if taken == 0 { tally.keys.is_empty() }
 
     if beam.live.is_empty() {
       proof nothing_is_left_to_explore(beam, origin, taken, max_steps, expand)
@@ -151,7 +164,10 @@ pub fn search<S: State, E>(
       break
     }
 
-    if tally.has_enough() { break }
+    if tally.has_enough() {
+      spec depth = taken
+      break
+    }
 
     spec before = beam
     beam.advance_noting(expand, edit tally)
@@ -164,7 +180,7 @@ pub fn search<S: State, E>(
     }
   }
 
-  proof explored_routes_are_matched(beam, origin, max_steps, expand)
+  proof explored_routes_are_matched(beam, origin, depth, max_steps, expand)
   beam.into_outcome()
 }
 
@@ -465,6 +481,7 @@ pub fn Beam.outcome(self) -> Outcome<S> {
 // The same, but it moves the states where `outcome` has to copy them.
 fn Beam.into_outcome(take self) -> Outcome<S> {
   claim identical(result, (old self).outcome())
+  claim obeys(old @result_limits, result.finished, result.dropped)
 
   spec results = @results()
   spec copied = @finished()
@@ -479,6 +496,11 @@ fn Beam.into_outcome(take self) -> Outcome<S> {
 }
 
 // The claims above are written in terms of these definitions.
+
+// How far a search has looked. If nothing is left to go on, no further step would have mattered.
+pub spec fn depth_of<S: State>(outcome: Outcome<S>, max_steps: Size) -> Size {
+  outcome.unfinished.first()?.size else max_steps
+}
 
 // The finished sequences, in the order in which their keys first finished.
 pub spec fn Beam.results(self) -> [Sequence<S>] { @set_aside.values() }

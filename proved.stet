@@ -6,7 +6,7 @@
 must only panic explicitly
 
 import ./beam {
-  Beam, Extension, Limits, Outcome, ResultLimits, Sequence, State, has_match, has_rival,
+  Beam, Extension, Limit, Limits, Outcome, ResultLimits, Sequence, State, has_match, has_rival,
 }
 import ./count
 import ./sequence
@@ -46,14 +46,25 @@ fn search_by_hand(
   moves: Moves,
   result_limits: ResultLimits?,
   remembers: Bool,
+  enough: Limit?,
 ) -> Outcome<Sample> {
   claim never panics except [count.add_count]
   claim terminates
 
-  var searched = Beam.new(start, limits, result_limits, remembers)
+  var searched = Beam.new(start, limits, result_limits, remembers), found = Set<Int>()
   for _ in 0..max_steps {
     if searched.live.is_empty() { break }
-    advance_by_hand(edit searched, moves)
+    if enough is some(wanted) and found.size >= wanted { break }
+    lists = searched.live.map(parent => moves_from(moves, parent.state))
+    if enough is not none {
+      for offered in lists {
+        for extension in offered {
+          if extension.is_finished { found.add(extension.state.id) }
+        }
+      }
+    }
+
+    searched.advance_with(lists)
   }
 
   searched.outcome()
@@ -67,6 +78,7 @@ pub fn search_any(
   moves: Moves,
   result_limits: ResultLimits?,
   remembers: Bool,
+  enough: Limit?,
 ) -> Outcome<Sample> {
   claim same as search_by_hand
   claim never panics except [count.add_count]
@@ -79,6 +91,7 @@ pub fn search_any(
     sample => moves_from(moves, sample),
     result_limits,
     remembers,
+    enough,
   )
 }
 

@@ -228,13 +228,14 @@ proof fn never_leaves_cover<S: State, E>(
 proof fn explored_routes_are_matched<S: State, E>(
   searched: Beam<S>,
   start: S,
+  size: Size,
   max_steps: Size,
   expand: fn(S) -> List<Extension<S>> fails E,
 ) {
-  require has_explored(searched, start, max_steps, max_steps, expand)
+  require has_explored(searched, start, size, max_steps, expand)
   claim if searched.remembers
       and searched.dropped.total() == 0
       and keys_always_suffice(start, max_steps, expand) {
-    matches_finished_routes(searched.results(), start, max_steps, expand)
+    matches_finished_routes(searched.results(), start, size, expand)
   }
 }

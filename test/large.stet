@@ -108,12 +108,12 @@ fn onward_and_out(spot: Spot) -> List<Extension<Spot>> {
 // That takes under a second, and would take many minutes if each step went through the results.
 fn run_until_enough(name: Str) {
   started = Clock.monotonic()
-  outcome = beam.search(Spot { id: 0 }, Limits { width: 8, per_group: 8 }, 10_000_000, spot => {
-    if Clock.monotonic() - started > 30s { fail TooSlow { name } }
-    onward_and_out(spot)
-  }, enough: 800_000)
+  limits = Limits { width: 8, per_group: 8 }
+  outcome = beam.search(Spot { id: 0 }, limits, 10_000_000, onward_and_out, enough: 800_000)
+  elapsed = Clock.monotonic() - started
+  Console.print("{name}: {outcome.finished.size} results in {elapsed}")
+  if elapsed > 30s { fail TooSlow { name } }
 
-  Console.print("{name}: {outcome.finished.size} results in {Clock.monotonic() - started}")
   sizes = outcome.unfinished.map(found => found.size)
   if outcome.finished.size != 800_000 or sizes != List.filled(8, 100_001) or outcome.has_dropped() {
     fail WrongResult { name }
