@@ -6,7 +6,8 @@
 must only panic explicitly
 
 import ./beam {
-  Beam, Extension, Limit, Limits, Outcome, ResultLimits, Sequence, State, has_match, has_rival,
+  Beam, Extension, Limit, Limits, Outcome, ResultLimits, Sequence, State, depth_of, has_match,
+  has_rival,
 }
 import ./count
 import ./sequence
@@ -30,13 +31,17 @@ fn moves_from(moves: Moves, sample: Sample) -> List<Extension<Sample>> {
   moves.get(sample) else fail Unknown {}
 }
 
+fn offers_to(searched: Beam<Sample>, moves: Moves) -> List<List<Extension<Sample>>> {
+  searched.live.map(parent => moves_from(moves, parent.state))
+}
+
 // The claims of `advance_with` say exactly what a step does. These two change a beam in no other
 // way, so those rules hold for `advance` and `search`, which are proved to be the same as them.
 fn advance_by_hand(edit searched: Beam<Sample>, moves: Moves) {
   claim never panics except [count.add_count]
   claim terminates
 
-  searched.advance_with(searched.live.map(parent => moves_from(moves, parent.state)))
+  searched.advance_with(offers_to(searched, moves))
 }
 
 fn search_by_hand(
@@ -51,11 +56,27 @@ fn search_by_hand(
   claim never panics except [count.add_count]
   claim terminates
 
+  spec first = Beam.new(start, limits, result_limits, remembers)
+
+  // The outcome depends only on how far it went. Without `enough`, only a step can fail it.
+  claim if succeeds {
+    after_steps(first, moves, depth_of(result, max_steps)) is some(last)
+      and identical(result, last.outcome())
+  }
+
+  claim if enough is none and succeeds { depth_of(result, max_steps) == max_steps }
+  claim if enough is none and after_steps(first, moves, max_steps) is not none { succeeds }
+
   var searched = Beam.new(start, limits, result_limits, remembers), found = Set<Int>()
-  for _ in 0..max_steps {
+  for taken in 0..max_steps {
+    invariant identical(after_steps(first, moves, taken), some(searched))
+    invariant every sequence in searched.live { sequence.size == taken }
+
+    proof stays_put(first, moves, taken, max_steps)
+    proof stays_failed(first, moves, taken + 1, max_steps)
     if searched.live.is_empty() { break }
     if enough is some(wanted) and found.size >= wanted { break }
-    lists = searched.live.map(parent => moves_from(moves, parent.state))
+    lists = offers_to(searched, moves)
     if enough is not none {
       for offered in lists {
         for extension in offered {
@@ -68,6 +89,58 @@ fn search_by_hand(
   }
 
   searched.outcome()
+}
+
+// The beam after that many steps, or none if one of them fails.
+spec fn after_steps(first: Beam<Sample>, moves: Moves, steps: Int) -> Beam<Sample>? {
+  if steps <= 0 { return first }
+  stepped(try after_steps(first, moves, steps - 1), moves)
+}
+
+fn stepped(before: Beam<Sample>, moves: Moves) -> Beam<Sample>? {
+  var searched = copy before
+  if searched.live.is_empty() { return searched }
+  searched.advance_with(offers_to(searched, moves)) catch _ { return none }
+  searched
+}
+
+proof fn stays_put(first: Beam<Sample>, moves: Moves, taken: Size, later: Size) {
+  require taken <= later
+  decreases later
+  claim if after_steps(first, moves, taken) is some(searched) and searched.live.is_empty() {
+    identical(after_steps(first, moves, later), some(searched))
+  }
+
+  if taken < later { stays_put(first, moves, taken, later - 1) }
+}
+
+proof fn stays_failed(first: Beam<Sample>, moves: Moves, taken: Size, later: Size) {
+  require taken <= later
+  decreases later
+  claim if after_steps(first, moves, taken) is none { after_steps(first, moves, later) is none }
+
+  if taken < later { stays_failed(first, moves, taken, later - 1) }
+}
+
+// A search that stops early gives just what it would without `enough`, had its steps run out there.
+// That goes for `search` too, which is proved to be the same as `search_by_hand`.
+pub proof fn stopping_is_running_out(
+  start: Sample,
+  limits: Limits,
+  max_steps: Size,
+  moves: Moves,
+  result_limits: ResultLimits?,
+  remembers: Bool,
+  enough: Limit?,
+) {
+  claim if search_by_hand(
+    start, limits, max_steps, moves, result_limits, remembers, enough,
+  ) returns early {
+    depth = depth_of(early, max_steps)
+    (if search_by_hand(start, limits, depth, moves, result_limits, remembers, none) returns short {
+      identical(early, short)
+    }) and not (search_by_hand(start, limits, depth, moves, result_limits, remembers, none) fails)
+  }
 }
 
 // This has search's own claims proved for any moves.
