@@ -169,7 +169,7 @@ Of a whole `search`:
 Of panics: searching, stepping and reading the results always end, and no index or sum in the package can fail. It panics only if `advance_with` gets the wrong number of lists, or if a count of merges, drops, repeats or steps passes 2^56. Both are checked at run time.
 
 ### Where the proofs stop
-- They are checked for sample types of state, with any scores and extensions (proved.stet). To have one checked for your own types, put a claim on your function that calls the package, as test/user.sh does. The prover then starts afresh, and slow/user_types.sh checks that it succeeds for fourteen more kinds of state. That takes several minutes, so it's run by hand.
+- They are checked for sample types of state, with any scores and extensions (proved.stet). To have one checked for your own types, put a claim on your function that calls the package, as test/user.sh does. The prover then starts afresh. test/user_recursive.sh and test/user_ungrouped.sh check that it succeeds for a recursive state and an ungrouped one, and slow/user_types.sh for twelve more kinds. That last takes several minutes, so it's run by hand.
 - They take your `key`, `group` and `expand` as given, and say nothing of a call in which one of those panics or never ends, or in which memory runs out.
 - What they say of the routes that `expand` offers, of where it fails, and of one call being the same as another, is for an `expand` that edits nothing and uses no ports.
 

@@ -4,14 +4,7 @@
 # so the gate leaves it out. After changing a proof, run it from the package's folder.
 set -eu
 
-package=$PWD
-work=$(mktemp -d)
-trap 'rm -rf "$work"' EXIT
-
-stet new "$work/user" tool empty
-cd "$work/user"
-rm -f src/*.tests
-stet add "$package" local/beam
+. test/support/new_user.sh
 
 cat > src/main.stet <<'END'
 import local/beam { Extension, Limits, State }
@@ -21,42 +14,6 @@ pub type Side = left | right | named(Text)
 pub data Unit {}
 
 fn main() {}
-
-// A state of a recursive type has infinitely many values, which not every definition can allow for.
-data Plant { height: Int, tree: Tree }
-
-Plant is State {
-  Label = Int
-  fn key(self) -> Int { @height }
-  fn group(self) -> Int { @height % 3 }
-}
-
-pub fn plants_left(height: Int) -> Int {
-  claim if succeeds { result <= 4 }
-
-  outcome = beam.search(Plant { height, tree: :leaf }, Limits { width: 4, per_group: 2 }, 9, plant => [
-    Extension { label: 0, score: 1, state: Plant { ..plant, tree: :branch([plant.tree]) } },
-  ])
-
-  outcome.unfinished.size
-}
-
-// A plain beam search has no use for groups, so all its states are in one.
-data Cell { at: Int }
-
-Cell is State {
-  Label = Int
-  fn key(self) -> Int { @at }
-  fn group(self) -> Bool { true }
-}
-
-pub fn cells_left(cell: Cell) -> Int {
-  claim if succeeds { result <= 3 }
-
-  beam.search(cell, Limits { width: 3, per_group: 3 }, 5, from => [
-    Extension { label: 0, score: 1, state: from },
-  ]).unfinished.size
-}
 END
 
 while IFS='|' read -r name fields key_type key group_type group label_type; do

@@ -3,9 +3,7 @@
 # through the package's, for the user's own types, so that can break while the package's proofs pass.
 set -eu
 
-package=$PWD
-work=$(mktemp -d)
-trap 'rm -rf "$work"' EXIT
+. test/support/new_user.sh
 
 # Prints a block of the README, given its language and its position among those in that language.
 readme_block() {
@@ -14,11 +12,6 @@ readme_block() {
     is_inside
   ' "$package/README.md"
 }
-
-stet new "$work/user" tool empty
-cd "$work/user"
-rm -f src/*.tests
-stet add "$package" local/beam
 
 # Each example can be released, and prints what the README says. The claims below build on the first.
 for example in 2 1; do
