@@ -43,7 +43,7 @@ demo/main.stet writes sentences, and shows what a limit per group changes. Build
 ## Calls
 | Call | What it does |
 |-|-|
-| `search(start, limits, max_steps, expand, result_limits, remembers)` | Takes steps until nothing can go on or `max_steps` are taken, and returns an Outcome. The last two are optional. |
+| `search(start, limits, max_steps, expand, result_limits, remembers, enough)` | Takes steps until nothing can go on, `max_steps` are taken or it has found `enough` results, and returns an Outcome. The last three are optional. |
 | `Beam.new(start, limits, result_limits, remembers)` | Starts a search that you take forward yourself, as when you have your own rule for stopping. The last two are optional. |
 | `beam.advance(expand)` | Takes one step, for which it calls `expand` once for each live sequence, best outlook first. |
 | `beam.advance_with(lists)` | The same, given one list of extensions for each of `beam.live`, so that you can score them in a batch. The wrong number of lists is a panic. |
@@ -56,7 +56,7 @@ An **Outcome** has `finished`, best score first, and `unfinished` (what was left
 If the beam remembers, a step first takes out the repeats. It then goes through the other unfinished candidates from best outlook to worst. If a survivor has its key, one is merged if that survivor has at least its score, and is otherwise dropped by estimate. If none has, it's dropped if the beam or its group is full, and otherwise survives.
 
 - **Scores are Ints, and higher is better.** Negate a cost, and scale a log-probability as the demo does. Leave out a forbidden move, and don't give it a huge penalty, since a sum that doesn't fit fails with `ScoreOverflow`. `expand` may fail too. A step that fails changes nothing.
-- **The key has to cover all that affects what can follow.** If it does, and nothing was dropped, the results are the best that there are in that many steps.
+- **The key has to cover all that affects what can follow.** If it does, and nothing was dropped, the results are the best that there are in the steps that were taken.
 - **Finished sequences are merged by key too,** so there's one result for each. To get several ways to one goal, put what tells them apart in the key. They take no room in the beam, and are unlimited unless you give them limits of their own.
 - **Unfinished states are only merged within a step.** Unless it remembers, a search can come back to a state, and `max_steps` is what ends a cycle.
 - **For a plain beam search,** set `per_group` to the width. With fewer groups than `width / per_group`, the beam stays partly empty.
@@ -131,7 +131,7 @@ No route is shorter.
 Each unfinished candidate is looked up in a hash table, and each survivor is put in it, which together add about 100 ns with Int keys. A step doesn't go through what's remembered, apart from the rare one in which the table has to grow. The slowest such step took 16 ms on the way to 1.6 million keys.
 
 ## Limiting the results
-Results pile up for as long as new keys finish, and one group can fill the top of them. To keep at most 12, and 3 of any group, pass `result_limits: beam.ResultLimits { total: 12, per_group: 3 }` to `search` or `Beam.new`. Each is at least 1. They're independent of the beam's limits, and never affect what's live or which states are expanded.
+Results pile up for as long as new keys finish, and one group can fill the top of them. To keep at most 12, and 3 of any group, pass `result_limits: beam.ResultLimits { total: 12, per_group: 3 }` to `search` or `Beam.new`. Each is at least 1. They're independent of the beam's limits, and never affect what's live or which states are expanded, even if a search stops at `enough`.
 
 Each step then goes through the results so far and its candidates that finish, from best to worst. One is merged if one that's already kept in that pass has its key, **cut** if the results or its group's share of them are full, and otherwise kept. A tie goes to the key that first finished, and then to the earlier sequence. What's cut is freed, and doesn't come back even if room opens up. A key that has no result after a step is forgotten, and counts as new if it finishes again.
 
@@ -144,6 +144,57 @@ A cut is a drop, so it's in `dropped.total()` and makes `has_dropped()` true. To
 | `dropped.cut` | The results, or a group's share of them | The `result_limits`. A wider beam gives the results no more room. |
 
 **What they cost.** Between steps, at most `total` results are held, with their steps. But every step sorts and goes through them all, even if nothing finishes. With small states that takes about 150 to 450 ns for each result and each candidate that finishes, so a step takes about 3 µs with 10 results, and 150 µs with 1,000. For no limit, leave them out rather than making them huge, since a step then doesn't go through the results.
+
+## Stopping once there are enough results
+If you only want a handful of results, give `search` the number that's `enough`, which is at least 1. This program looks for a way to stop 3, first with `enough` and then without:
+
+```stet
+import local/beam { Extension, Limit, Limits, State }
+
+data Stop { number: Int }
+
+Stop is State {
+  Label = Text
+  fn key(self) -> Int { @number }
+  fn group(self) -> Bool { true }
+}
+
+fn ride(label: Str, fare: Int, number: Int) -> Extension<Stop> {
+  Extension { label, score: -fare, state: Stop { number }, is_finished: number == 3 }
+}
+
+fn rides(from: Stop) -> List<Extension<Stop>> {
+  [ride("bus", 1, from.number + 1), ride("taxi", 9, 3)]
+}
+
+fn travel(enough: Limit?) {
+  limits = Limits { width: 2, per_group: 2 }
+  outcome = beam.search(Stop { number: 0 }, limits, max_steps: 40, expand: rides, enough: enough)
+  dropped = outcome.dropped.total()
+  for found in outcome.finished {
+    Console.print("{found.labels().join(" ")} costs {-found.score}, with {dropped} dropped")
+  }
+}
+
+fn main() {
+  travel(enough: 1)
+  travel(enough: none)
+}
+```
+```text
+taxi costs 9, with 0 dropped
+bus bus bus costs 3, with 0 dropped
+```
+
+**The first results to finish needn't be the best, even when nothing was dropped.** Stopping isn't a drop, so `has_dropped()` only speaks for the steps that were taken. If `outcome.unfinished` isn't empty, one of those sequences might have led to something better.
+
+- The search stops after the first step by which that many different keys have finished, and expands nothing more. Sequences that finish with one key count once, so a search with one goal key never finds a second result.
+- That step is taken in full, so you may get more results than you asked for. If it fails, so does the search.
+- The outcome is exactly what you'd get without `enough`, had `max_steps` been the number of steps taken. What's still live is in `unfinished`.
+- The search still ends sooner if nothing can go on or the steps run out. Having too few results is no failure.
+- **A result that's cut still counts as found,** so `result_limits` don't change where a search stops. With them you may get fewer than `enough`, and `dropped.cut` then says why.
+
+To count them, the search keeps each key that has finished until it stops, even if its result was cut. It keeps no states or steps for that.
 
 ## What's proved
 Of a beam and each of its steps, at any size:
@@ -162,8 +213,10 @@ Of a beam and each of its steps, at any size:
 
 Of a whole `search`:
 - It gives just the outcome or the failure that stepping a new beam would, so it keeps, merges, drops, cuts, remembers and ranks by the rules above.
-- Each result is a route that `expand` offers from the start, of at most `max_steps` steps. An unfinished one has exactly that many.
-- If nothing was dropped, and states with one key can match each other's moves at whatever steps they're reached, then every route that finishes within `max_steps` has a result with its key and at least its score. That's so whatever the estimates are, and whether or not it remembers. If it doesn't, only states that are reached in the same number of steps have to match.
+- Each result is a route that `expand` offers from the start, of at most `max_steps` steps. An unfinished one has exactly that many, unless the search stopped early because of `enough`.
+- A search that stops early gives exactly the outcome that it would without `enough`, had `max_steps` been the number of steps that it took.
+- A search that succeeds never took a step when it already held `enough` results. If it stops early, it has at least that many, unless something was cut.
+- If nothing was dropped, and states with one key can match each other's moves at whatever steps they're reached, then every route that finishes within `max_steps` has a result with its key and at least its score. If the search stopped early, that only goes for routes within the steps that it took. That's so whatever the estimates are, and whether or not it remembers. If it doesn't, only states that are reached in the same number of steps have to match.
 - It only fails if a route leads to a state where `expand` fails, or a score or an outlook overflows.
 
 Of panics: searching, stepping and reading the results always end, and no index or sum in the package can fail. It panics only if `advance_with` gets the wrong number of lists, or if a count of merges, drops, repeats or steps passes 2^56. Both are checked at run time.
@@ -176,9 +229,11 @@ Of panics: searching, stepping and reading the results always end, and no index 
 ## What's only tested
 - **That a branch that dies or is cut is freed, and that prefixes are shared.** tests/memory.tests runs searches, including one that remembers, under a memory limit that's far below what they handle.
 - **That a search moves the states and labels that you give it,** and never copies them (tests/memory.tests).
-- **That `search` makes the same calls of `expand` as stepping a beam would.** tests/model.tests compares it with a plain model, and with trying every sequence. It also compares steps of up to thousands of candidates with that model.
+- **That `search` makes the same calls of `expand` as stepping a beam would,** and none once it has found enough. tests/model.tests compares it with a plain model, and with trying every sequence. It also compares steps of up to thousands of candidates with that model.
+- **That result limits don't change the step at which a search has found enough** (tests/model.tests and tests/enough.tests).
 - **That a `ScoreOverflow` holds the two numbers that didn't add up** (beam.tests and tests/routes.tests).
 - **That large searches work in a built program.** test/large.stet runs a width of 100,000, 50,000 extensions for each state, and a million steps. It prints their times, and nothing checks those.
 - **That `best()` stays quick.** test/large.stet calls it after each of 200,000 steps in which 1.6 million sequences finish, with and without result limits. Each run takes under a second, and fails at 30.
 - **That steps stay quick however much is remembered.** test/large.stet takes 200,000 steps that remember 1.6 million keys. That takes under a second, and fails at 30.
-- **That the two examples above print what they say,** from a project of their own (test/user.sh).
+- **That stopping at `enough` stays quick.** test/large.stet stops at 800,000 results, after 100,001 steps. That takes under a second, and fails at 30.
+- **That the three examples above print what they say,** from a project of their own (test/user.sh).

@@ -14,7 +14,7 @@ readme_block() {
 }
 
 # Each example can be released, and prints what the README says. The claims below build on the first.
-for example in 2 1; do
+for example in 3 2 1; do
   readme_block stet $example > src/main.stet
   stet release
   readme_block text $example > "$work/expected"
@@ -34,6 +34,14 @@ pub fn results_kept(value: Int) -> Int {
 
   few = beam.ResultLimits { total: 5, per_group: 2 }
   beam.search(Number { value }, Limits { width: 12, per_group: 8 }, 30, moves, few).finished.size
+}
+
+// A search only has sequences of fewer steps left over if it's given a number that's enough.
+pub fn steps_taken(value: Int, enough: beam.Limit?) -> Int {
+  claim if succeeds { result <= 30 and (result == 30 or enough is not none) }
+
+  limits = Limits { width: 12, per_group: 8 }
+  beam.search(Number { value }, limits, 30, moves, enough: enough).unfinished.last()?.size else 30
 }
 END
 stet prove --thorough
