@@ -487,7 +487,6 @@ fn Beam.into_outcome(take self) -> Outcome<S> {
   spec copied = @finished()
   Beam { live, merged, dropped, repeats, set_aside, .. } = take self
   moved = into_results(set_aside)
-  prove identical(moved, results)
   finished = by_rank(moved)
 
   // Without this step the proof needs a long search, which each user's would repeat.

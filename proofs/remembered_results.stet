@@ -116,10 +116,6 @@ proof fn explores_one_step_further<S: State, E>(
       }
     }
 
-    prove every moves: [Extension<S>] {
-      if moves.size <= size + 1 and is_route(start, moves, expand) { covers(after, start, moves) }
-    }
-
     // Whatever has only now come within one move is reached from a sequence that's now live.
     prove is_frontier_live(after, start, max_steps, expand)
   }
