@@ -203,20 +203,24 @@ Of a beam and each of its steps, at any size:
 - When a beam remembers, no key is live again unless its score is higher than it ever was there before. It remembers the highest score of each key that has been live, and no other key. A beam that doesn't remember has no repeats.
 - `advance_with`, which takes every step, keeps exactly the candidates that "How it chooses" says, and counts each repeat, merge and drop exactly. A tie goes to the better parent, and then to the extension that was listed first.
 - Each sequence's score is exactly the sum of its steps, and each that a step produces is an earlier one plus an extension that you gave for it. So no estimate gets into a score. A live sequence's outlook is its score plus its last extension's estimate.
-- Results come best first, with no key twice. A finished sequence gives way only to one with its key that's better, or as good and earlier, unless a step cuts something. Without result limits, none does. Results that tie are in the order in which their keys first finished.
-- With result limits, a step keeps exactly the results that "Limiting the results" says, and counts each merge and cut exactly. The results never exceed either limit. A finished sequence is lost only if the results or its group's share are full of ones that are at least as good, or one with its key and at least its score is kept.
+- Results come best first, with no key twice. Those that tie are in the order in which their keys first finished. A key that was cut, and was left with no result, counts as new if it finishes again.
+- Without result limits, nothing is cut. In a step that cuts nothing, a finished sequence gives way only to one with its key that's better, or as good and earlier.
+- With result limits, a step keeps exactly the results that "Limiting the results" says, and counts each merge and cut exactly. The results never exceed either limit. A step only loses a finished sequence if it fills the results or that group's share with ones that are at least as good, or keeps one with its key and at least its score. If room opens up in a later step, a worse one can take it.
 - A beam with result limits has the same live sequences as one without that's given the same extensions. Until something is cut, it has the same results and counts too.
 - `best()` is the first of `finished()`, and is none only if that's empty.
 - If a beam's outcome says that nothing was dropped, then every candidate was kept, merged or a repeat.
 - `advance` calls `expand` once for each live sequence, best outlook first, unless a failure cuts that short. It then takes just the step that `advance_with` would, given those lists.
 - A step fails exactly when `expand` fails or a score or an unfinished candidate's outlook overflows. It then leaves the beam as it was, and so remembers nothing.
 
-Of a whole `search`:
+Of a whole `search`, whatever `expand` does:
+- The outcome is within the beam's limits and any result limits. Its results and its unfinished sequences are each in ranked order, with no key twice.
+
+Of a whole `search` whose `expand` edits nothing and uses no ports:
 - It gives just the outcome or the failure that stepping a new beam would, so it keeps, merges, drops, cuts, remembers and ranks by the rules above.
 - Each result is a route that `expand` offers from the start, of at most `max_steps` steps. An unfinished one has exactly that many, unless the search stopped early because of `enough`.
 - A search that stops early gives exactly the outcome that it would without `enough`, had `max_steps` been the number of steps that it took.
 - A search that succeeds never took a step when it already held `enough` results. If it stops early, it has at least that many, unless something was cut.
-- If nothing was dropped, and states with one key can match each other's moves at whatever steps they're reached, then every route that finishes within `max_steps` has a result with its key and at least its score. If the search stopped early, that only goes for routes within the steps that it took. That's so whatever the estimates are, and whether or not it remembers. If it doesn't, only states that are reached in the same number of steps have to match.
+- If nothing was dropped, the results are the best that there are, whatever the estimates. That is, every route that finishes within `max_steps` (or within the steps taken, if it stopped early) has a result with its key and at least its score. This needs states with one key to match each other's moves: those reached in the same number of steps, or if the search remembers, in any number.
 - It only fails if a route leads to a state where `expand` fails, or a score or an outlook overflows.
 
 Of panics: searching, stepping and reading the results always end, and no index or sum in the package can fail. It panics only if `advance_with` gets the wrong number of lists, or if a count of merges, drops, repeats or steps passes 2^56. Both are checked at run time.
@@ -224,7 +228,7 @@ Of panics: searching, stepping and reading the results always end, and no index 
 ### Where the proofs stop
 - They are checked for sample types of state, with any scores and extensions (proved.stet). To have one checked for your own types, put a claim on your function that calls the package, as test/user.sh does. The prover then starts afresh. test/user_recursive.sh and test/user_ungrouped.sh check that it succeeds for a recursive state and an ungrouped one, and slow/user_types.sh for twelve more kinds. That last takes several minutes, so it's run by hand.
 - They take your `key`, `group` and `expand` as given, and say nothing of a call in which one of those panics or never ends, or in which memory runs out.
-- What they say of the routes that `expand` offers, of where it fails, and of one call being the same as another, is for an `expand` that edits nothing and uses no ports.
+- Less is proved if your `expand` edits something, such as a cache, or uses a port, such as the clock or the network. The rules for `advance_with` and the first rule for `search` still apply. But nothing is then proved of the routes that `expand` offers, of when the call fails, or that `advance` and `search` take the same steps as `advance_with`. A claim of your own that needs one of those won't be proved, even one that a result has at most `max_steps` steps.
 
 ## What's only tested
 - **That a branch that dies or is cut is freed, and that prefixes are shared.** tests/memory.tests runs searches, including one that remembers, under a memory limit that's far below what they handle.
