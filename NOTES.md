@@ -1,7 +1,7 @@
 # Notes
 
 ## Open questions about the spec
-- **Does a result that was cut count toward `enough`?** It's taken to: the search counts each key that has finished, once, whether or not it still has a result. Counting only what's kept would let the limits on the results decide which states are expanded, against rule 13, and a `total` below `enough` would never stop a search. So with such limits, a search can stop with fewer results than `enough`, and then reports cuts.
+None.
 
 ## Rules that must always hold
 1. The beam never holds more than its width, or more of one group than the group's limit.
@@ -21,7 +21,7 @@
 15. When the beam remembers, no key is live again unless its score is higher than it ever was there before.
 16. If I'm told that nothing was dropped, and states with one key are interchangeable at any step, the finished results are the best that there are in the steps that were taken. That's so however bad my estimates are, and whether or not the beam remembers.
 17. On average, a step's time doesn't grow with how much is remembered. A rare slow step is fine. A search that doesn't use estimates, remembering or `enough` isn't slowed by them.
-18. Given a number of results that's enough, a search stops after the first step by which that many different keys have finished. It takes that step in full, and expands nothing more.
+18. Given a number of results that's enough, a search stops after the first step by which that many different keys have finished. It takes that step in full, and expands nothing more. A result that was cut counts, once for each key.
 19. A search that stops early gives exactly the outcome that it would have given without `enough`, had its limit on steps been the number that it took.
 
 ## Other rules
