@@ -17,3 +17,18 @@ test "a limit for each opening word lets other openings through" {
     "  Dropped: 3",
   ]
 }
+
+// Every sentence that's found when there's room for all of them.
+fn sentences_from(text: Str) -> List<Text> {
+  model = learn(text)
+  start = Draft { opening: "", last_word: "" }
+  roomy = Limits { width: 100, per_group: 100 }
+  outcome = beam.search(start, roomy, max_steps: 10, expand: draft => next_words(model, draft))
+  expect not outcome.has_dropped()
+  outcome.finished.map(sentence => sentence.labels().join(" "))
+}
+
+test "sentences that end alike aren't merged if they open differently" {
+  expect sentences_from("the cat .\nthe cat .\nthe dog .\na cat .\na dog .")
+    == ["the cat .", "the dog .", "a cat .", "a dog ."]
+}
