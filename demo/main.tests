@@ -32,3 +32,17 @@ test "sentences that end alike aren't merged if they open differently" {
   expect sentences_from("the cat .\nthe cat .\nthe dog .\na cat .\na dog .")
     == ["the cat .", "the dog .", "a cat .", "a dog ."]
 }
+
+type Word = the | my | cat | dog
+
+test "if nothing is dropped, each opening word has a sentence for each of its endings" (
+  lines: [[Word; 3]; 5],
+) {
+  found =
+    sentences_from(lines.map(line => "{line[0].name} {line[1].name} {line[2].name} .").join("\n"))
+  for [opening, _, ending] in lines {
+    expect found.any(
+      sentence => sentence.starts_with("{opening.name} ") and sentence.ends_with("{ending.name} .")
+    )
+  }
+}
