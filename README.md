@@ -57,6 +57,7 @@ If the beam remembers, a step first takes out the repeats. It then goes through 
 
 - **Scores are Ints, and higher is better.** Negate a cost, and scale a log-probability as the demo does. Leave out a forbidden move, and don't give it a huge penalty, since a sum that doesn't fit fails with `ScoreOverflow`. `expand` may fail too. A step that fails changes nothing.
 - **The key has to cover all that affects what can follow.** If it does, and nothing was dropped, the results are the best that there are in the steps that were taken.
+- **States with one key merge even if they're in different groups,** and a merge is no drop. So a whole family can vanish, whatever the limits per group, while `has_dropped()` is false. If each family is to keep its own sequences, put the group in the key, as the demo does.
 - **Finished sequences are merged by key too,** so there's one result for each. To get several ways to one goal, put what tells them apart in the key. They take no room in the beam, and are unlimited unless you give them limits of their own.
 - **Unfinished states are only merged within a step.** Unless it remembers, a search can come back to a state, and `max_steps` is what ends a cycle.
 - **For a plain beam search,** set `per_group` to the width. With fewer groups than `width / per_group`, the beam stays partly empty.
@@ -131,7 +132,7 @@ No route is shorter.
 Each unfinished candidate is looked up in a hash table, and each survivor is put in it, which together add about 100 ns with Int keys. A step doesn't go through what's remembered, apart from the rare one in which the table has to grow. The slowest such step took 16 ms on the way to 1.6 million keys.
 
 ## Limiting the results
-Results pile up for as long as new keys finish, and one group can fill the top of them. To keep at most 12, and 3 of any group, pass `result_limits: beam.ResultLimits { total: 12, per_group: 3 }` to `search` or `Beam.new`. Each is at least 1. They're independent of the beam's limits, and never affect what's live or which states are expanded, even if a search stops at `enough`.
+Results pile up for as long as new keys finish, and one group can fill the top of them. To keep at most 12, and 3 of any group, pass `result_limits: beam.ResultLimits { total: 12, per_group: 3 }` to `search` or `Beam.new`. Each is at least 1. They're independent of the beam's limits, and never affect what's live or which states are expanded, even if a search stops at `enough`. Results with one key merge across groups too, so for variety, the group belongs in the key.
 
 Each step then goes through the results so far and its candidates that finish, from best to worst. One is merged if one that's already kept in that pass has its key, **cut** if the results or its group's share of them are full, and otherwise kept. A tie goes to the key that first finished, and then to the earlier sequence. What's cut is freed, and doesn't come back even if room opens up. A key that has no result after a step is forgotten, and counts as new if it finishes again.
 

@@ -38,8 +38,10 @@ data Draft { opening: Text, last_word: Text }
 Draft is State {
   Label = Text
 
-  // The model only looks one word back, so nothing else affects how a sentence can go on.
-  fn key(self) -> Text { @last_word }
+  // The model only looks one word back, so the last word is all that affects how a sentence can go
+  // on. But states with one key merge even across groups, and that's no drop. Without the opening
+  // in the key, "a cat" would give way to "the cat", and a whole family could vanish unreported.
+  fn key(self) -> (Text, Text) { (@opening, @last_word) }
   fn group(self) -> Text { @opening }
 }
 
