@@ -131,6 +131,8 @@ No route is shorter.
 
 Each unfinished candidate is looked up in a hash table, and each survivor is put in it, which together add about 100 ns with Int keys. A step doesn't go through what's remembered, apart from the rare one in which the table has to grow. The slowest such step took 16 ms on the way to 1.6 million keys.
 
+A key is expanded again each time that its score improves, and a longer way to it is often cheaper. So a very wide search is no substitute for a shortest-path algorithm. On a grid of 1,000 by 1,000 cells that cost 0, 1 or 2 to enter, one whose width was never reached made 62 million expansions.
+
 ## Limiting the results
 Results pile up for as long as new keys finish, and one group can fill the top of them. To keep at most 12, and 3 of any group, pass `result_limits: beam.ResultLimits { total: 12, per_group: 3 }` to `search` or `Beam.new`. Each is at least 1. They're independent of the beam's limits, and never affect what's live or which states are expanded, even if a search stops at `enough`. Results with one key merge across groups too, so for variety, the group belongs in the key.
 

@@ -113,6 +113,17 @@ test "a key can come again if it was dropped, if it scores higher or if it finis
   expect searched.dropped == Dropped { by_width: 1 }
 }
 
+test "a key is expanded again when its score improves" {
+  var asked = List<Text>()
+  outcome = beam.search(start, wide(8), 10, place => {
+    asked.push(place.name)
+    roads_from(place, "S: a -5, b -1; b: a -1; a: G! -1")
+  }, remembers: true)
+
+  expect asked == ["S", "b", "a", "a"] and described(outcome.finished) == "G -3 [-3]"
+  expect outcome.merged == 1 and outcome.repeats == 0 and not outcome.has_dropped()
+}
+
 test "a step that fails remembers nothing, and a repeat's outlook can fail one" {
   var searched = remembering(2)
   expect searched.advance_with([offering("a 1, b 1 ({highest})")]) fails ScoreOverflow { .. }
