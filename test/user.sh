@@ -5,14 +5,6 @@ set -eu
 
 . test/support/new_user.sh
 
-# Prints a block of the README, given its language and its position among those in that language.
-readme_block() {
-  awk -v fence="\`\`\`$1" -v wanted="$2" '
-    /^```/ { is_inside = $0 == fence && ++seen == wanted; next }
-    is_inside
-  ' "$package/README.md"
-}
-
 # Each example can be released, and prints what the README says. The claims below build on the first.
 for example in 3 2 1; do
   readme_block stet $example > src/main.stet
