@@ -242,6 +242,37 @@ pub fn search_any(
   )
 }
 
+// It may give any extensions for a state, or none, and needn't give the same ones twice.
+pub port Scorer {
+  score(sample: Sample) -> List<Extension<Sample>>?
+}
+
+// This has search's own claims proved for moves that edit something and use a port. It leaves out
+// those that call `expand`, so no rule that doesn't depend on the moves may be tied to one.
+pub fn search_with_effects(
+  start: Sample,
+  limits: Limits,
+  max_steps: Size,
+  edit cache: Moves,
+  result_limits: ResultLimits?,
+  remembers: Bool,
+  enough: Limit?,
+) -> Outcome<Sample> {
+  // No sequence has more steps than were allowed.
+  claim if succeeds {
+    every found in result.finished + result.unfinished { found.size <= max_steps }
+  }
+
+  // One that's unfinished has had them all, unless some number of results is enough.
+  claim if succeeds and enough is none {
+    every found in result.unfinished { found.size == max_steps }
+  }
+
+  beam.search(start, limits, max_steps, sample => {
+    cache.get_or_insert_by(sample, () => Scorer.score(sample) else fail Unknown {})
+  }, result_limits, remembers, enough)
+}
+
 pub fn advance_any(edit searched: Beam<Sample>, moves: Moves) {
   claim same as advance_by_hand
   claim never panics except [count.add_count]
