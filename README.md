@@ -213,14 +213,16 @@ Of a beam and each of its steps, at any size:
 - `best()` is the first of `finished()`, and is none only if that's empty.
 - If a beam's outcome says that nothing was dropped, then every candidate was kept, merged or a repeat.
 - `advance` calls `expand` once for each live sequence, best outlook first, unless a failure cuts that short. It then takes just the step that `advance_with` would, given those lists.
+- A step adds one to the size of what's live, and no result is longer than that, whatever `expand` does.
 - A step fails exactly when `expand` fails or a score or an unfinished candidate's outlook overflows. It then leaves the beam as it was, and so remembers nothing.
 
 Of a whole `search`, whatever `expand` does:
 - The outcome is within the beam's limits and any result limits. Its results and its unfinished sequences are each in ranked order, with no key twice.
+- No sequence, finished or not, has more than `max_steps` steps. An unfinished one has exactly that many, unless the search stopped early because of `enough`.
 
 Of a whole `search` whose `expand` edits nothing and uses no ports:
 - It gives just the outcome or the failure that stepping a new beam would, so it keeps, merges, drops, cuts, remembers and ranks by the rules above.
-- Each result is a route that `expand` offers from the start, of at most `max_steps` steps. An unfinished one has exactly that many, unless the search stopped early because of `enough`.
+- Each result is a route that `expand` offers from the start, and so is each unfinished sequence.
 - A search that stops early gives exactly the outcome that it would without `enough`, had `max_steps` been the number of steps that it took.
 - A search that succeeds never took a step when it already held `enough` results. If it stops early, it has at least that many, unless something was cut.
 - If nothing was dropped, the results are the best that there are, whatever the estimates. That is, every route that finishes within `max_steps` (or within the steps taken, if it stopped early) has a result with its key and at least its score. This needs states with one key to match each other's moves: those reached in the same number of steps, or if the search remembers, in any number.
@@ -231,7 +233,7 @@ Of panics: searching, stepping and reading the results always end, and no index 
 ### Where the proofs stop
 - They are checked for sample types of state, with any scores and extensions (proved.stet). To have one checked for your own types, put a claim on your function that calls the package, as test/user.sh does. The prover then starts afresh. test/user_recursive.sh and test/user_ungrouped.sh check that it succeeds for a recursive state and an ungrouped one, and slow/user_types.sh for twelve more kinds. That last takes several minutes, so it's run by hand.
 - They take your `key`, `group` and `expand` as given, and say nothing of a call in which one of those panics or never ends, or in which memory runs out.
-- Less is proved if your `expand` edits something, such as a cache, or uses a port, such as the clock or the network. The rules for `advance_with` and the first rule for `search` still apply. But nothing is then proved of the routes that `expand` offers, of when the call fails, or that `advance` and `search` take the same steps as `advance_with`. A claim of your own that needs one of those won't be proved, even one that a result has at most `max_steps` steps.
+- Less is proved if your `expand` edits something, such as a cache, or uses a port, such as the clock or the network. The rules for `advance_with` still apply, and so do those that hold whatever it does. So you can claim that a result has at most `max_steps` steps, as test/user_effects.sh does with a cache and with the clock. But nothing is then proved of the routes that `expand` offers, of when the call fails, or that `advance` and `search` take the same steps as `advance_with`. A claim of your own that needs one of those won't be proved.
 
 ## What's only tested
 - **That a branch that dies or is cut is freed, and that prefixes are shared.** tests/memory.tests runs searches, including one that remembers, under a memory limit that's far below what they handle.

@@ -88,17 +88,22 @@ pub fn search<S: State, E>(
     depth == max_steps or (enough is not none and 0 < depth < max_steps)
   }
 
-  // Each result is a real route, and one that's unfinished has had all its steps.
+  // No sequence is longer than that, and one that's unfinished has had all its steps.
   claim if succeeds {
-    every found in result.unfinished {
-      found.size == depth_of(result, max_steps) and is_real(found, old start, false, expand)
-    }
+    (every found in result.finished { found.size <= depth_of(result, max_steps) })
+      and every found in result.unfinished { found.size == depth_of(result, max_steps) }
+  }
+
+  // The claims from here on call `expand`, so they only apply if it edits nothing and uses no
+  // ports. A rule that holds for any `expand` belongs above, and needs invariants of its own.
+
+  // Each result is a real route.
+  claim if succeeds {
+    every found in result.unfinished { is_real(found, old start, false, expand) }
   }
 
   claim if succeeds {
-    every found in result.finished {
-      found.size <= depth_of(result, max_steps) and is_real(found, old start, true, expand)
-    }
+    every found in result.finished { is_real(found, old start, true, expand) }
   }
 
   // If nothing was dropped, no route within that depth beats the result with its key.
@@ -140,14 +145,9 @@ pub fn search<S: State, E>(
   proof start_is_explored(beam, origin, max_steps, expand)
   spec var depth = max_steps
   for taken in 0..max_steps {
-    invariant every found in beam.live {
-      found.size == taken and is_real(found, origin, false, expand)
-    }
-
-    invariant every found in beam.results() {
-      found.size <= taken and is_real(found, origin, true, expand)
-    }
-
+    invariant beam.has_taken(taken)
+    invariant every found in beam.live { is_real(found, origin, false, expand) }
+    invariant every found in beam.results() { is_real(found, origin, true, expand) }
     invariant if not remembers
         and beam.dropped.total() == 0
         and keys_suffice(origin, max_steps, expand) {
@@ -260,6 +260,9 @@ pub fn Beam.advance<S: State, E>(edit self, expand: fn(S) -> List<Extension<S>> 
   claim if fails { identical(self, old self) }
   claim @limits == old @limits and @result_limits == old @result_limits
   claim @remembers == old @remembers and if succeeds { @has_remembered_since(old self) }
+
+  // Whatever `expand` does, it makes the sequences one step longer.
+  claim if succeeds { @is_one_step_past(old self) }
 
   // Each new sequence is an old one, followed by one of the extensions that `expand` gives for it.
   claim if succeeds {
@@ -505,6 +508,17 @@ pub spec fn depth_of<S: State>(outcome: Outcome<S>, max_steps: Size) -> Size {
 pub spec fn Beam.results(self) -> [Sequence<S>] { @set_aside.values() }
 
 pub spec fn Beam.cuts_since(self, earlier: Beam<S>) -> Int { @dropped.cut - earlier.dropped.cut }
+
+// Each live sequence has that many steps, and no result has more.
+pub spec fn Beam.has_taken(self, steps: Int) -> Bool {
+  (every kept in @live { kept.size == steps }) and every found in @results() { found.size <= steps }
+}
+
+pub spec fn Beam.is_one_step_past(self, earlier: Beam<S>) -> Bool {
+  every steps: Size {
+    if earlier.has_taken(steps) { @has_taken(steps + 1) }
+  }
+}
 
 // The beam remembers that this state's key has been live with at least this score.
 pub spec fn Beam.has_had(self, reached: S, score: Int) -> Bool { recalls(@memory, reached, score) }

@@ -273,6 +273,15 @@ pub fn search_with_effects(
   }, result_limits, remembers, enough)
 }
 
+// The same goes for a beam that's stepped by hand.
+pub fn advance_with_effects(edit searched: Beam<Sample>, edit cache: Moves, taken: Size) {
+  claim if succeeds and (old searched).has_taken(taken) { searched.has_taken(taken + 1) }
+
+  searched.advance(sample => {
+    cache.get_or_insert_by(sample, () => Scorer.score(sample) else fail Unknown {})
+  })
+}
+
 pub fn advance_any(edit searched: Beam<Sample>, moves: Moves) {
   claim same as advance_by_hand
   claim never panics except [count.add_count]
