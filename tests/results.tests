@@ -168,6 +168,14 @@ test "a key whose result is cut keeps its place, if that step keeps it in anothe
   expect_counts(searched, merged: 0, cut: 1)
 }
 
+test "what's cut doesn't come back when a key leaves its group, so a worse one can take the room" {
+  var searched = limited(3, 1)
+  step(edit searched, "F/x -1, G/x -2")
+  step(edit searched, "F/y 0, H/x -9")
+  expect results(searched) == "F/y 0, H/x -9"
+  expect_counts(searched, merged: 1, cut: 1)
+}
+
 test "the largest limits and the extreme scores are like any others" {
   var searched = limited(Int.max_value(), Int.max_value())
   step(edit searched, "a/X {Int.min_value()}")
