@@ -151,6 +151,33 @@ test "nothing is left of a key that's cut" {
   expect outcome.dropped.cut == 99_999
 }
 
+test "nor of a group, or a result that's replaced, however many have had their turn" {
+  keys = each(200, 100_000)
+  outcome = tasks.isolated(
+    limits: memory_limit,
+    () => beam.search(
+      root,
+      limits,
+      500,
+      node => {
+        List.filled_by(201, at => {
+          number = 200 * node.depth + at
+          Extension {
+            label: "",
+            score: if at > 0 { number } else { 0 },
+            state: Node { ..root, id: number % keys, family: number, depth: node.depth + 1 },
+            is_finished: at > 0,
+          }
+        })
+      },
+      ResultLimits { total: 200, per_group: 1 },
+    ),
+  )
+
+  expect outcome.finished.all(found => found.size == 500)
+  expect (if keys == 200 { outcome.merged } else { outcome.dropped.cut }) == 99_800
+}
+
 // Returns a beam with one sequence, whose labels are all large.
 fn chain_of(size: Size) -> Beam<Node> {
   var searched = Beam.new(root, Limits { width: 500, per_group: 500 })

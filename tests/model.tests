@@ -205,6 +205,35 @@ test "a beam agrees with the model after every step" (
   }
 }
 
+// With few groups and scores, keys often change groups in the step that pushes other results out.
+data Finish { id: Id, family: Family, points: Points }
+
+test "so does one in which most candidates finish, step after step" (
+  rounds: [[Finish; 5]; 8],
+  gain: Ending,
+  quota: Quota,
+) {
+  start = Token { id: 0, family: 0 }
+  limits = Limits { width: 1, per_group: 1 }
+  var real = Beam.new(start, limits, quota.limits())
+  var model = Model.new(start, quota.limits(), remembers: false)
+  for round in rounds {
+    var offered: List<Extension<Token>> = [Extension { label: -1, score: gain, state: start }]
+    for label, Finish { id, family, points } in round {
+      offered.push(Extension {
+        label,
+        score: points,
+        state: Token { id, family },
+        is_finished: true,
+      })
+    }
+
+    real.advance_with([offered])
+    model.advance([offered], limits)
+    expect_beam_agrees(real, model)
+  }
+}
+
 fn as_route(found: Sequence<Token>) -> Route {
   Route { token: found.state, steps: found.steps(), estimate: found.outlook - found.score }
 }
