@@ -1,0 +1,45 @@
+import ./sequence { Step, starting_at }
+
+// These are all small, so that keys, groups and scores often coincide.
+type Id = Int where 0 <= it < 8
+type Few = Int where 1 <= it <= 3
+
+data Token { id: Id, family: Few }
+
+Token is State {
+  Label = Int
+  fn key(self) -> Id { @id }
+  fn group(self) -> Few { @family }
+}
+
+// It takes the place of any member with its key, or else only removes that.
+data Change { token: Token, score: Few, only_removes: Bool }
+
+fn number_of(finalist: read Finalist<Token>?) -> Size? { finalist?.at }
+
+test "standings agree with a sorted list" (changes: List<Change>, total: Few, per_group: Few) {
+  room = Limits { width: total + 2, per_group }
+  var real = Standings<Token>.new(), model = List<Finalist<Token>>()
+  for at, Change { token, score, only_removes } in changes {
+    expected = number_of(model.first_where(member => member.key() == token.id))
+    expect number_of(real.get(token.id)) == expected and real.remove(token.id)?.at == expected
+    model.retain(member => member.key() != token.id)
+    if not only_removes {
+      sequence = starting_at(token).followed_by(Step { label: 0, score }, token, score)
+      real.add(Finalist { sequence, first_at: at, at })
+      model.push(Finalist { sequence, first_at: at, at })
+      model.sort_by(member => -member.total())
+    }
+
+    expect number_of(real.best()) == number_of(model.first())
+    for family in 1..=3 {
+      kin = model.filter(member => member.group() == family)
+      full = if kin.size >= per_group { kin } else if model.size >= room.width { model } else { [] }
+      expect number_of(real.in_the_way(family, room)) == number_of(full.last())
+    }
+  }
+
+  numbers = model.map(member => member.at).sorted()
+  expect real.list().map(member => member.at).sorted() == numbers
+  expect real.into_list().map(member => member.at).sorted() == numbers
+}
