@@ -2,15 +2,17 @@
 
 pub module
 
-part candidates, enough, finalists, memory, routes
+part candidates, enough, finalists, memory, routes, set_aside
 part proofs/real_results, proofs/best_results, proofs/remembered_results, proofs/limited_results
 
 import ./count { add_count }
+import ./lineup { Lineup }
 import ./selection {
   Candidate, Contender, Selection, best_first, count_in, is_ranked_without_duplicates,
   is_crowded_out, is_matched, is_represented, rank_of, select, verdict_on,
 }
 import ./sequence { starting_at }
+import ./standings { Finalist, Standings, precedes }
 import ./state
 
 pub trait State = state.State
@@ -198,16 +200,12 @@ pub type Beam<S: State> {
   pub readonly repeats: Size,
   // If it remembers, the highest score with which each key has been live.
   memory: Map<S.Identity, Int>,
-  // The results, in the order in which their keys first finished.
-  set_aside: Map<S.Identity, Sequence<S>>,
-  // The position in `set_aside` of the one that ranks first, or 0 if it's empty.
-  best_at: Size,
+  set_aside: SetAside<S>,
 }
   claim is_within(@limits, @live)
   claim is_ranked_by_outlook(@live)
-  claim is_keyed(@set_aside)
-  claim obeys(@result_limits, @set_aside.values(), @dropped)
-  claim is_best_at(@best_at, @set_aside.values())
+  claim @set_aside.limits() == @result_limits
+  claim obeys(@result_limits, @set_aside.results(), @dropped)
   claim if @remembers {
     are_memorized(@live, @memory)
   } else {
@@ -247,8 +245,7 @@ pub fn Beam.new(
     dropped: Dropped {},
     repeats: 0,
     memory,
-    set_aside: Map(),
-    best_at: 0,
+    set_aside: SetAside.new(result_limits),
   }
 }
 
@@ -390,19 +387,14 @@ pub fn Beam.advance_with(edit self, take extensions: List<List<Extension<S>>>) f
   // Unless there's a cut, those limits make no difference. Keys stay in the order in which they
   // first finished, and a tie doesn't replace a result.
   claim if succeeds and @cuts_since(old self) == 0 {
-    identical(@set_aside.keys(), with_new_keys(old @set_aside.keys(), finishers))
-      and has_only_gained(old @set_aside, @set_aside, old @live, finishers)
+    identical(keys_of(@results()), with_new_keys(keys_of((old self).results()), finishers))
+      and has_only_gained((old self).results(), @results(), old @live, finishers)
   }
 
   // Only this can fail, so it comes before any change.
   (continuing, finishing) = candidates_from(@live, extensions)
 
-  (merged_results, cut) = if @result_limits is some(limits) {
-    keep_within(limits, edit @set_aside, edit @best_at, @live, finishing)
-  } else {
-    (keep_finished(edit @set_aside, edit @best_at, @live, finishing), 0)
-  }
-
+  (merged_results, cut) = @set_aside.keep(@live, finishing)
   @merged = add_count(@merged, merged_results)
   @dropped.cut = add_count(@dropped.cut, cut)
   (fresh, repeats) = without_repeats(@memory, continuing)
@@ -444,7 +436,7 @@ pub fn Beam.finished(self) -> List<Sequence<S>> {
   claim is_permutation(result, @results()) and is_ranked_and_distinct(result)
   claim keeps_ties(result, @results(), (a, b) => a.score > b.score)
 
-  by_rank(@set_aside.values())
+  by_rank(@set_aside.list())
 }
 
 fn by_rank<S: State>(take sequences: List<Sequence<S>>) -> List<Sequence<S>> {
@@ -457,9 +449,13 @@ fn by_rank<S: State>(take sequences: List<Sequence<S>>) -> List<Sequence<S>> {
 pub fn Beam.best(self) -> Sequence<S>? {
   claim identical(result, @finished().first())
 
-  if @set_aside.is_empty() { return none }
-  proof best_ranks_first(@finished(), @results(), @best_at)
-  @set_aside.value_at(@best_at)
+  prove every at in 0..@results().size {
+    if is_best_at(at, @results()) { identical(@finished().first(), some(@results()[at])) }
+  } by {
+    best_ranks_first(@finished(), @results(), at)
+  }
+
+  @set_aside.best()
 }
 
 // Returns the results so far. The beam can still be advanced.
@@ -489,7 +485,7 @@ fn Beam.into_outcome(take self) -> Outcome<S> {
   spec results = @results()
   spec copied = @finished()
   Beam { live, merged, dropped, repeats, set_aside, .. } = take self
-  moved = into_results(set_aside)
+  moved = set_aside.into_list()
   finished = by_rank(moved)
 
   // Without this step the proof needs a long search, which each user's would repeat.
@@ -505,7 +501,7 @@ pub spec fn depth_of<S: State>(outcome: Outcome<S>, max_steps: Size) -> Size {
 }
 
 // The finished sequences, in the order in which their keys first finished.
-pub spec fn Beam.results(self) -> [Sequence<S>] { @set_aside.values() }
+pub spec fn Beam.results(self) -> [Sequence<S>] { @set_aside.results() }
 
 pub spec fn Beam.cuts_since(self, earlier: Beam<S>) -> Int { @dropped.cut - earlier.dropped.cut }
 

@@ -92,7 +92,7 @@ fn keep_finished<S: State>(
     set_aside.get(candidate.state.key()) is some(kept) and kept.score >= candidate.score
   }
 
-  claim has_only_gained(old set_aside, set_aside, live, old finishing)
+  claim has_only_gained(old set_aside.values(), set_aside.values(), live, old finishing)
   claim result + set_aside.size == old set_aside.size + old finishing.size
   claim identical(set_aside.keys(), with_new_keys(old set_aside.keys(), old finishing))
   claim is_best_at(best_at, set_aside.values())
@@ -100,7 +100,12 @@ fn keep_finished<S: State>(
   var merged: Size = 0
   for at, candidate in take finishing {
     // Without these the proof needs a long search, which each user's would repeat.
-    invariant has_only_gained(old set_aside, set_aside, live, (old finishing)[..at])
+    invariant has_only_gained(
+      old set_aside.values(),
+      set_aside.values(),
+      live,
+      (old finishing)[..at],
+    )
       and has_only_improved(old set_aside, set_aside)
       and identical(set_aside.keys(), with_new_keys(old set_aside.keys(), (old finishing)[..at]))
       and every earlier in (old finishing)[..at] {
@@ -123,72 +128,6 @@ fn keep_finished<S: State>(
   }
 
   merged
-}
-
-// Chooses the results afresh, from those so far and the candidates that finish. Returns
-// how many were merged and how many were cut, whether old or new.
-fn keep_within<S: State>(
-  limits: ResultLimits,
-  edit set_aside: Map<S.Identity, Sequence<S>>,
-  edit best_at: Size,
-  live: [Sequence<S>],
-  take finishing: List<Candidate<S>>,
-) -> (Size, Size) {
-  proved require is_keyed(set_aside)
-  proved require every candidate in finishing { has_parent_in(live, candidate) }
-  claim is_keyed(set_aside) and is_best_at(best_at, set_aside.values())
-  claim is_within(room_of(limits), set_aside.values())
-  claim result.0 + result.1 + set_aside.size == old set_aside.size + old finishing.size
-  claim every earlier in old set_aside.values() {
-    is_kept_or_cut(set_aside.values(), limits, result.1, earlier.state, earlier.score)
-  }
-
-  claim every candidate in old finishing {
-    is_kept_or_cut(set_aside.values(), limits, result.1, candidate.state, candidate.score)
-  }
-
-  claim every found in set_aside.values() {
-    (any earlier in old set_aside.values() { identical(found, earlier) })
-      or any candidate in old finishing { is_built_from(found, live, candidate) }
-  }
-
-  claim any finished: [Sequence<S>] {
-    are_built_from(finished, live, old finishing)
-      and is_shortlist(set_aside.values(), result.1, old set_aside.values() + finished, limits)
-  }
-
-  claim if result.1 == 0 {
-    identical(set_aside.keys(), with_new_keys(old set_aside.keys(), old finishing))
-      and has_only_gained(old set_aside, set_aside, live, old finishing)
-  }
-
-  var all = into_results(replace(edit set_aside, Map()))
-  finished = all_built(live, finishing)
-  spec newcomers = finished
-  all.append(finished)
-  Shortlist { kept, merged, cut } = shortlist(all, limits)
-  best_at = kept.find_max_by(found => found.score) else 0
-  set_aside = by_key(kept)
-
-  proof if cut == 0 {
-    keys_keep_their_order(old set_aside, set_aside, live, old finishing, newcomers)
-    ties_replace_nothing(old set_aside, set_aside, live, old finishing, newcomers)
-  }
-
-  (merged, cut)
-}
-
-fn by_key<S: State>(take results: List<Sequence<S>>) -> Map<S.Identity, Sequence<S>> {
-  proved require results.all_distinct(found => found.state.key())
-  claim is_keyed(result) and identical(result.values(), old results)
-
-  var set_aside = Map<S.Identity, Sequence<S>>()
-  for found in take results {
-    key = found.state.key()
-    set_aside.put(key, found)
-  }
-
-  set_aside
 }
 
 fn into_results<S: State>(take set_aside: Map<S.Identity, Sequence<S>>) -> List<Sequence<S>> {
@@ -347,28 +286,34 @@ spec fn has_only_improved<S: State>(
 
 // Each result is as it was, or comes from a candidate that beat all before it with its key.
 spec fn has_only_gained<S: State>(
-  before: Map<S.Identity, Sequence<S>>,
-  after: Map<S.Identity, Sequence<S>>,
+  before: [Sequence<S>],
+  after: [Sequence<S>],
   live: [Sequence<S>],
   finishing: [Candidate<S>],
 ) -> Bool {
-  every key, kept in after { is_same_or_better(key, kept, before, live, finishing) }
+  every kept in after { is_same_or_better(kept, before, live, finishing) }
 }
 
 spec fn is_same_or_better<S: State>(
-  key: S.Identity,
   kept: Sequence<S>,
-  before: Map<S.Identity, Sequence<S>>,
+  before: [Sequence<S>],
   live: [Sequence<S>],
   finishing: [Candidate<S>],
 ) -> Bool {
-  identical(before.get(key), some(kept)) or any at, candidate in finishing {
+  key = kept.state.key()
+  (any earlier in before { identical(earlier, kept) }) or any at, candidate in finishing {
     is_built_from(kept, live, candidate)
-      and (if before.get(key) is some(rival) { rival.score < kept.score })
+      and (every rival in before {
+        if rival.state.key() == key { rival.score < kept.score }
+      })
       and every rival in finishing[..at] {
         if rival.state.key() == key { rival.score < kept.score }
       }
   }
+}
+
+spec fn keys_of<S: State>(results: [Sequence<S>]) -> [S.Identity] {
+  results.map(found => found.state.key())
 }
 
 // The keys, followed by each of the candidates' that isn't there yet.

@@ -10,98 +10,94 @@ pub data ResultLimits {
   per_group: Limit,
 }
 
-// A finished sequence, and the position of the first one that has its key.
-data Finalist<S: State> { sequence: Sequence<S>, first_at: Size }
-
-pub Finalist<S: State> is Contender {
-  fn key(self) -> S.Identity { @sequence.state.key() }
-  fn group(self) -> S.Group { @sequence.state.group() }
-  fn total(self) -> Int { @sequence.score }
-  fn prospect(self) -> Int { @sequence.score }
+// Results that have limits.
+type Shortlist<S: State> {
+  limits: ResultLimits,
+  standings: Standings<S>,
+  // How many sequences have finished, which is the number that the next one gets.
+  entered: Size,
 }
 
-data Shortlist<S: State> { kept: List<Sequence<S>>, merged: Size, cut: Size }
-
-// Selects among finished sequences as the beam does among the others. Of two that tie, the one
-// whose key comes first in `finished` goes first, and then the earlier one. Those that are kept are
-// returned in that order of their keys.
-fn shortlist<S: State>(take finished: List<Sequence<S>>, limits: ResultLimits) -> Shortlist<S> {
-  claim is_shortlist(result.kept, result.cut, old finished, limits)
-  claim result.kept.size + result.merged + result.cut == old finished.size
-  claim is_within(room_of(limits), result.kept) and is_in_key_order(result.kept, old finished)
-  claim every found in result.kept {
-    any given in old finished { identical(found, given) }
-  }
-
-  claim every given in old finished {
-    is_kept_or_cut(result.kept, limits, result.cut, given.state, given.score)
-  }
-
-  claim if result.cut == 0 {
-    every found in result.kept { is_earliest(found, old finished) }
-  }
-
-  spec given = finished
-  finalists = by_first_finish(finalists_from(finished))
-  spec entered = finalists
-  Selection { survivors, merged, dropped } =
-    select(finalists, Limits { width: limits.total, per_group: limits.per_group })
-
-  spec ranked = survivors
-  ordered = by_first_finish(survivors)
-  proof all_are_entered(entered, given)
-  proof members_are_kept(ordered, ranked)
-  proof keys_are_in_order(ordered, ranked, given)
-  kept = sequences_from(ordered)
-  prove every finalist in entered {
-    is_kept_or_cut(kept, limits, dropped.total(), finalist.sequence.state, finalist.sequence.score)
-  } by {
-    cuts_are_explained(kept, ranked, room_of(limits), finalist)
-  }
-
-  proof if dropped.total() == 0 { earliest_survive(ranked, given, room_of(limits)) }
-  Shortlist { kept, merged, cut: dropped.total() }
+fn Shortlist.new(limits: ResultLimits) -> Shortlist<S> {
+  Shortlist { limits, standings: Standings.new(), entered: 0 }
 }
 
-fn finalists_from<S: State>(take finished: List<Sequence<S>>) -> List<Finalist<S>> {
-  claim identical(result, finalists_of(old finished))
+// Keeps just what a pass through the results and these sequences would, from best to worst.
+// Returns how many were merged and how many were cut, whether old or new.
+fn Shortlist.keep(edit self, take finished: List<Sequence<S>>) -> (Size, Size) {
+  newcomers = numbered(finished, @entered, @standings)
+  @entered = add_count(@entered, newcomers.size)
+  settle(edit @standings, newcomers, Limits { width: @limits.total, per_group: @limits.per_group })
+}
 
-  spec given = finished
+// Numbers the sequences, starting at `first`. A key that has a result keeps its place in the order.
+fn numbered<S: State>(
+  take finished: List<Sequence<S>>,
+  first: Size,
+  standings: Standings<S>,
+) -> List<Finalist<S>> {
   var finalists = List<Finalist<S>>(), firsts = Map<S.Identity, Size>()
-  for at, sequence in take finished {
-    invariant every earlier in 0..at { firsts.has(given[earlier].state.key()) }
-    invariant every key, first in firsts { first == first_with(key, given) }
-
-    first_at = firsts.get_or_insert(sequence.state.key(), at)
-    finalists.push(Finalist { sequence, first_at })
+  finalists.reserve(finished.size)
+  firsts.reserve(finished.size)
+  for offset, sequence in take finished {
+    at = add_count(first, offset)
+    key = sequence.state.key()
+    first_at = standings.get(key)?.first_at else firsts.get_or_insert(key, at)
+    finalists.push(Finalist { sequence, first_at, at })
   }
 
   finalists
 }
 
-fn by_first_finish<S: State>(take finalists: List<Finalist<S>>) -> List<Finalist<S>> {
-  claim identical(result, oldest_key_first(old finalists))
+// Gives a turn to each newcomer, and to each member that loses its place to one. The other members
+// would all be kept at their turns, so they aren't visited. Returns the merges and the cuts.
+fn settle<S: State>(
+  edit standings: Standings<S>,
+  take newcomers: List<Finalist<S>>,
+  room: Limits,
+) -> (Size, Size) {
+  var lineup = Lineup.of(newcomers), merged: Size = 0, cut: Size = 0
+  while lineup.next() is some(finalist) {
+    if standings.get(finalist.key()) is some(rival) and precedes(rival, finalist) {
+      merged = add_count(merged, 1)
+    } else if standings.crowds_out(finalist, room) {
+      cut = add_count(cut, 1)
+    } else {
+      admit(edit standings, edit lineup, finalist, room)
+    }
+  }
 
-  spec given = finalists
-  finalists.sort_by_int(finalist => finalist.first_at)
-  proof stable_sorts_agree(
-    finalists,
-    oldest_key_first(given),
-    given,
-    (a, b) => a.first_at < b.first_at,
-  )
-  finalists
+  (merged, cut)
 }
 
-fn sequences_from<S: State>(take finalists: List<Finalist<S>>) -> List<Sequence<S>> {
-  claim identical(result, sequences_of(old finalists))
+// Makes the finalist a member. One that loses its place isn't cut yet, but waits for its turn. By
+// then a better sequence may have taken its key, or a key may have left its group and made room.
+fn admit<S: State>(
+  edit standings: Standings<S>,
+  edit lineup: Lineup<S>,
+  take finalist: Finalist<S>,
+  room: Limits,
+) {
+  if standings.remove(finalist.key()) is some(rival) { lineup.add(rival) }
+  if standings.make_room(finalist.group(), room) is some(worst) { lineup.add(worst) }
+  standings.add(finalist)
+}
 
+fn in_key_order<S: State>(take finalists: List<Finalist<S>>) -> List<Sequence<S>> {
+  claim identical(result, sequences_of(oldest_key_first(old finalists)))
+
+  finalists.sort_by_int(finalist => finalist.first_at)
   var sequences = List<Sequence<S>>()
+  sequences.reserve(finalists.size)
   for finalist in take finalists { sequences.push(finalist.sequence) }
   sequences
 }
 
 // The claims above are written in terms of these definitions.
+
+spec fn Shortlist.results(self) -> [Sequence<S>] {
+  sequences_of(oldest_key_first(@standings.members()))
+}
 
 // The limits of a beam that has as much room as the results do.
 pub spec fn room_of(limits: ResultLimits) -> Limits {
@@ -130,9 +126,10 @@ spec fn first_with<S: State>(key: S.Identity, finished: [Sequence<S>]) -> Int {
 
 // A proof's lists have no limit, but a position in a real one always fits in a Size.
 spec fn finalists_of<S: State>(finished: [Sequence<S>]) -> [Finalist<S>] {
-  finished.map(sequence => Finalist {
-    sequence,
-    first_at: Size.of(first_with(sequence.state.key(), finished)) else 0,
+  range_list(0, finished.size).map(at => Finalist {
+    sequence: finished[at],
+    first_at: Size.of(first_with(finished[at].state.key(), finished)) else 0,
+    at: Size.of(at) else 0,
   })
 }
 

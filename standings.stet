@@ -1,7 +1,7 @@
 // Holds limited results, so that one can be added, removed or found by its key, and the worst of
 // them all or of a group can be found, in time that grows with the logarithm of their number.
 
-import sorted { SortedMap }
+import sorted { Entry, SortedMap }
 import ./selection { Contender, Limits, rank_of }
 import ./sequence { Sequence }
 import ./state { State }
@@ -44,15 +44,20 @@ internal fn Standings.get(self, key: S.Identity) -> read Finalist<S>? { @by_key.
 
 internal fn Standings.best(self) -> read Finalist<S>? { @by_key.get((try @by_rank.first()).value) }
 
-// Returns the member that would have to leave to make room for one more of this group. That's the
-// group's worst if its share is full, and otherwise the worst of all if the whole is.
-internal fn Standings.in_the_way(self, group: S.Group, room: Limits) -> read Finalist<S>? {
-  if @by_group.get(group) is some(ranks) and ranks.size >= room.per_group {
-    return @by_key.get((try ranks.last()).value)
-  }
+// Whether members that outrank the finalist fill the whole, or its group's share.
+internal fn Standings.crowds_out(self, finalist: Finalist<S>, room: Limits) -> Bool {
+  @in_the_way(finalist.group(), room) is some(worst) and worst.key < finalist.rank()
+}
 
-  if @by_key.size < room.width { return none }
-  @by_key.get((try @by_rank.last()).value)
+// Removes and returns a member, if there's no room for one more of this group otherwise.
+internal fn Standings.make_room(edit self, group: S.Group, room: Limits) -> Finalist<S>? {
+  @remove((try @in_the_way(group, room)).value)
+}
+
+// The group's worst member if its share is full, and otherwise the worst of all if the whole is.
+fn Standings.in_the_way(self, group: S.Group, room: Limits) -> read Entry<Rank, S.Identity>? {
+  if @by_group.get(group) is some(ranks) and ranks.size >= room.per_group { return ranks.last() }
+  if @by_rank.size >= room.width { @by_rank.last() } else { none }
 }
 
 // No member may have its key, or its `first_at`.
@@ -67,8 +72,9 @@ internal fn Standings.remove(edit self, key: S.Identity) -> Finalist<S>? {
   finalist = try @by_key.swap_remove(key)
   _ = @by_rank.remove(finalist.rank())
   group = finalist.group()
-  _ = @by_group[group].remove(finalist.rank())
-  if @by_group[group].is_empty() { @by_group.swap_remove(group) }
+  edit ranks = @by_group[group]
+  _ = ranks.remove(finalist.rank())
+  if ranks.is_empty() { @by_group.swap_remove(group) }
   finalist
 }
 
@@ -81,3 +87,7 @@ internal fn Standings.into_list(take self) -> List<Finalist<S>> {
   for (_, finalist) in take (take @by_key).into_list() { moved.push(finalist) }
   moved
 }
+
+// The claims above are written in terms of these definitions.
+
+internal spec fn Standings.members(self) -> [Finalist<S>] { @by_key.values() }

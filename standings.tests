@@ -15,6 +15,11 @@ Token is State {
 // It takes the place of any member with its key, or else only removes that.
 data Change { token: Token, score: Few, only_removes: Bool }
 
+fn finalist_of(token: Token, score: Few, at: Size) -> Finalist<Token> {
+  sequence = starting_at(token).followed_by(Step { label: 0, score }, token, score)
+  Finalist { sequence, first_at: at, at }
+}
+
 fn number_of(finalist: read Finalist<Token>?) -> Size? { finalist?.at }
 
 test "standings agree with a sorted list" (changes: List<Change>, total: Few, per_group: Few) {
@@ -25,9 +30,8 @@ test "standings agree with a sorted list" (changes: List<Change>, total: Few, pe
     expect number_of(real.get(token.id)) == expected and real.remove(token.id)?.at == expected
     model.retain(member => member.key() != token.id)
     if not only_removes {
-      sequence = starting_at(token).followed_by(Step { label: 0, score }, token, score)
-      real.add(Finalist { sequence, first_at: at, at })
-      model.push(Finalist { sequence, first_at: at, at })
+      real.add(finalist_of(token, score, at))
+      model.push(finalist_of(token, score, at))
       model.sort_by(member => -member.total())
     }
 
@@ -35,7 +39,11 @@ test "standings agree with a sorted list" (changes: List<Change>, total: Few, pe
     for family in 1..=3 {
       kin = model.filter(member => member.group() == family)
       full = if kin.size >= per_group { kin } else if model.size >= room.width { model } else { [] }
-      expect number_of(real.in_the_way(family, room)) == number_of(full.last())
+      var roomier = copy real
+      expect roomier.make_room(family, room)?.at == number_of(full.last())
+      latest = finalist_of(Token { id: 0, family }, score, at + 1)
+      expect real.crowds_out(latest, room)
+        == (full.last() is some(worst) and worst.total() >= score)
     }
   }
 

@@ -1,0 +1,128 @@
+// Holds a beam's results, in one way if they have limits and in a quicker one if they don't.
+
+part of beam
+
+type SetAside<S: State> = unlimited(Archive<S>) | limited(Shortlist<S>)
+
+// A result for every key that has finished.
+type Archive<S: State> {
+  // They're in the order in which their keys first finished.
+  by_key: Map<S.Identity, Sequence<S>>,
+  // The position of the one that ranks first, or 0 if there's none.
+  best_at: Size,
+}
+  claim is_keyed(@by_key)
+  claim is_best_at(@best_at, @by_key.values())
+
+fn SetAside.new(limits: ResultLimits?) -> SetAside<S> {
+  claim result.limits() == limits and result.results().is_empty()
+
+  given = limits else return :unlimited(Archive { by_key: Map(), best_at: 0 })
+  :limited(Shortlist.new(given))
+}
+
+// Takes in a step's candidates that finish. Returns how many sequences were merged and how many
+// were cut, whether old or new.
+fn SetAside.keep(
+  edit self,
+  live: [Sequence<S>],
+  take finishing: List<Candidate<S>>,
+) -> (Size, Size) {
+  proved require every candidate in finishing { has_parent_in(live, candidate) }
+
+  spec before = (old self).results()
+
+  claim @limits() == (old self).limits()
+  claim if @limits() is some(limits) {
+    is_within(room_of(limits), @results())
+  } else {
+    result.1 == 0
+  }
+
+  claim result.0 + result.1 + @results().size == before.size + old finishing.size
+  claim every earlier in before {
+    is_kept_or_cut(@results(), @limits(), result.1, earlier.state, earlier.score)
+  }
+
+  claim every candidate in old finishing {
+    is_kept_or_cut(@results(), @limits(), result.1, candidate.state, candidate.score)
+  }
+
+  claim every found in @results() {
+    (any earlier in before { identical(found, earlier) })
+      or any candidate in old finishing { is_built_from(found, live, candidate) }
+  }
+
+  claim if @limits() is some(limits) {
+    any finished: [Sequence<S>] {
+      are_built_from(finished, live, old finishing)
+        and is_shortlist(@results(), result.1, before + finished, limits)
+    }
+  }
+
+  claim if result.1 == 0 {
+    identical(keys_of(@results()), with_new_keys(keys_of(before), old finishing))
+      and has_only_gained(before, @results(), live, old finishing)
+  }
+
+  match edit self {
+    :unlimited(archive) =>
+      (keep_finished(edit archive.by_key, edit archive.best_at, live, finishing), 0)
+    :limited(shortlist) => shortlist.keep(all_built(live, finishing))
+  }
+}
+
+// Returns a copy of the first result that has the highest score.
+fn SetAside.best(self) -> Sequence<S>? {
+  claim (result is none) == @results().is_empty()
+  claim if result is some(best) {
+    any at, found in @results() { is_best_at(at, @results()) and identical(found, best) }
+  }
+
+  match self {
+    :unlimited(archive) => if archive.by_key.is_empty() {
+      none
+    } else {
+      archive.by_key.value_at(archive.best_at)
+    }
+    :limited(shortlist) => shortlist.standings.best()?.sequence
+  }
+}
+
+// Returns copies of the results, in the order in which their keys first finished.
+fn SetAside.list(self) -> List<Sequence<S>> {
+  claim identical(result, @results())
+
+  match self {
+    :unlimited(archive) => archive.by_key.values()
+    :limited(shortlist) => in_key_order(shortlist.standings.list())
+  }
+}
+
+// The same, but it moves them.
+fn SetAside.into_list(take self) -> List<Sequence<S>> {
+  claim identical(result, (old self).results())
+
+  match take self {
+    :unlimited(archive) => into_results(take archive.by_key)
+    :limited(shortlist) => in_key_order((take shortlist.standings).into_list())
+  }
+}
+
+// The claims above are written in terms of these definitions.
+
+spec fn SetAside.limits(self) -> ResultLimits? {
+  if self is :limited(shortlist) { shortlist.limits } else { none }
+}
+
+// The results, in the order in which their keys first finished.
+spec fn SetAside.results(self) -> [Sequence<S>] {
+  opaque
+
+  claim result.all_distinct(found => found.state.key())
+
+  match self {
+    :unlimited(archive) => archive.by_key.values()
+    :limited(shortlist) => shortlist.results()
+  }
+}
