@@ -56,17 +56,44 @@ fn settle<S: State>(
   take newcomers: List<Finalist<S>>,
   room: Limits,
 ) -> (Size, Size) {
+  spec all = (old standings).members() + old newcomers
+
+  proved require are_apart(all) and lists_each_key_in_order(newcomers)
+  proved require fit_in(room, standings.members())
+  claim is_settled(all, standings.members(), result.1, room)
+  claim result.0 + result.1 + standings.members().size == all.size
+
   var lineup = Lineup.of(newcomers), merged: Size = 0, cut: Size = 0
-  while lineup.next() is some(finalist) {
+  spec var losses = Losses<S> { merged: [], cut: [] }
+  proof nothing_is_lost_yet(all, standings.members(), old newcomers, lineup.waiting(), room)
+  loop {
+    invariant is_under_way(all, standings.members(), lineup.waiting(), losses, room)
+    invariant merged == losses.merged.size and cut == losses.cut.size
+    decreases still_to_come(all, lineup.waiting())
+
+    spec members = standings.members()
+    spec earlier = lineup.waiting()
+    finalist = lineup.next() else break
+    spec others = lineup.waiting()
+    spec turn = Turn<S> { finalist, members, others }
+    proof has_its_turn(all, earlier, turn, losses, room)
     if standings.get(finalist.key()) is some(rival) and precedes(rival, finalist) {
       merged = add_count(merged, 1)
+      proof is_merged_in_turn(all, turn, losses, room)
+      spec losses = Losses { ..losses, merged: losses.merged + [turn.finalist] }
     } else if standings.crowds_out(finalist, room) {
       cut = add_count(cut, 1)
+      proof is_cut_in_turn(all, turn, losses, room)
+      spec losses = Losses { ..losses, cut: losses.cut + [turn.finalist] }
     } else {
       admit(edit standings, edit lineup, finalist, room)
+      proof is_admitted_in_turn(all, turn, standings.members(), lineup.waiting(), losses, room)
     }
+
+    proof fewer_are_to_come(all, earlier, lineup.waiting(), turn.finalist)
   }
 
+  proof all_have_had_turns(all, standings.members(), losses, room)
   (merged, cut)
 }
 
@@ -78,8 +105,33 @@ fn admit<S: State>(
   take finalist: Finalist<S>,
   room: Limits,
 ) {
-  if standings.remove(finalist.key()) is some(rival) { lineup.add(rival) }
-  if standings.make_room(finalist.group(), room) is some(worst) { lineup.add(worst) }
+  proved require may_be_admitted(finalist, standings.members(), room)
+  claim fit_in(room, standings.members())
+  claim is_reshuffled(
+    old finalist,
+    (old standings).members() + [old finalist],
+    (old lineup).waiting(),
+    standings.members(),
+    lineup.waiting(),
+  )
+
+  spec before = standings.members()
+  rival = standings.remove(finalist.key())
+  spec between = standings.members()
+  worst = standings.make_room(finalist.group(), room)
+  spec unseated = listed(rival) + listed(worst)
+  spec staying = standings.members()
+  proof room_is_made(finalist, before, rival, between, worst, staying, room)
+  if take rival is some(member) { lineup.add(member) }
+  if take worst is some(member) { lineup.add(member) }
+  proof places_are_swapped(
+    finalist,
+    before,
+    (old lineup).waiting(),
+    unseated,
+    staying,
+    lineup.waiting(),
+  )
   standings.add(finalist)
 }
 
@@ -117,6 +169,74 @@ spec fn is_shortlist<S: State>(
   verdict = verdict_on(best_first(oldest_key_first(finalists_of(finished))), room_of(limits))
   identical(kept, sequences_of(oldest_key_first(verdict.survivors)))
     and cuts == verdict.by_width + verdict.by_group
+}
+
+// The members fit, and each of `all` that has no stand-in among them was crowded out and counted.
+spec fn is_settled<S: State>(
+  all: [Finalist<S>],
+  members: [Finalist<S>],
+  cuts: Int,
+  room: Limits,
+) -> Bool {
+  opaque
+
+  fit_in(room, members)
+    and (every member in members { is_among(member, all) })
+    and (every one in all { has_stand_in(one, members) or is_crowded(one, members, room) })
+    and cuts == all.count(one => not has_stand_in(one, members))
+}
+
+spec fn fit_in<S: State>(room: Limits, members: [Finalist<S>]) -> Bool {
+  members.size <= room.width and every group: S.Group { count_in(group, members) <= room.per_group }
+}
+
+// It's a member, or one with its key precedes it.
+spec fn has_stand_in<S: State>(finalist: Finalist<S>, members: [Finalist<S>]) -> Bool {
+  any member in members {
+    member.key() == finalist.key() and not precedes(finalist, member)
+  }
+}
+
+// The members that precede it fill the whole, or its group's share.
+spec fn is_crowded<S: State>(finalist: Finalist<S>, members: [Finalist<S>], room: Limits) -> Bool {
+  members.count(member => precedes(member, finalist)) >= room.width
+    or members.count(member => precedes(member, finalist) and member.group() == finalist.group())
+      >= room.per_group
+}
+
+// `first_at` tells their keys apart, and with `at`, the finalists themselves.
+spec fn are_apart<S: State>(all: [Finalist<S>]) -> Bool {
+  all.all_distinct(one => (one.first_at, one.at)) and every one in all, other in all {
+    (one.key() == other.key()) == (one.first_at == other.first_at)
+  }
+}
+
+spec fn may_be_admitted<S: State>(
+  finalist: Finalist<S>,
+  members: [Finalist<S>],
+  room: Limits,
+) -> Bool {
+  fit_in(room, members) and not is_full_above(finalist, members, room) and every member in members {
+    if member.key() == finalist.key() {
+      precedes(finalist, member)
+    } else {
+      member.first_at != finalist.first_at
+    }
+  }
+}
+
+// The same finalists are in or waiting, and any that has begun to wait comes after this one.
+spec fn is_reshuffled<S: State>(
+  finalist: Finalist<S>,
+  old_members: [Finalist<S>],
+  old_waiting: [Finalist<S>],
+  members: [Finalist<S>],
+  waiting: [Finalist<S>],
+) -> Bool {
+  opaque
+
+  is_permutation(members + waiting, old_members + old_waiting)
+    and every other in waiting { is_among(other, old_waiting) or precedes(finalist, other) }
 }
 
 // The position of the first sequence that has this key.
