@@ -4,16 +4,18 @@ pub module
 
 part candidates, enough, finalists, memory, routes, set_aside
 part proofs/real_results, proofs/best_results, proofs/remembered_results, proofs/limited_results
-part proofs/settled_results
+part proofs/settled_results, proofs/shortlisted_results
 
 import ./count { add_count }
-import ./lineup { Lineup, lists_each_key_in_order }
+import ./lineup { Lineup, is_in_turn, lists_each_key_in_order, two_sorts_give_turns }
 import ./selection {
   Candidate, Contender, Selection, best_first, count_in, is_ranked_without_duplicates,
   is_crowded_out, is_matched, is_represented, rank_of, select, verdict_on,
 }
 import ./sequence { starting_at }
-import ./standings { Finalist, Standings, is_among, is_full_above, is_in_the_way, listed, precedes }
+import ./standings {
+  Finalist, Standings, is_among, is_full_above, is_in_the_way, listed, outranks, precedes,
+}
 import ./state
 
 pub trait State = state.State

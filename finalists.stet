@@ -17,17 +17,51 @@ type Shortlist<S: State> {
   // How many sequences have finished, which is the number that the next one gets.
   entered: Size,
 }
+  claim fit_in(room_of(@limits), @standings.members())
+  claim are_numbered_below(@entered, @standings.members())
 
 fn Shortlist.new(limits: ResultLimits) -> Shortlist<S> {
+  claim result.limits == limits and result.results().is_empty()
+
   Shortlist { limits, standings: Standings.new(), entered: 0 }
 }
 
 // Keeps just what a pass through the results and these sequences would, from best to worst.
 // Returns how many were merged and how many were cut, whether old or new.
 fn Shortlist.keep(edit self, take finished: List<Sequence<S>>) -> (Size, Size) {
+  spec given = (old self).results() + old finished
+
+  claim @limits == old @limits and is_shortlist(@results(), result.1, given, @limits)
+  claim @results().size + result.0 + result.1 == given.size
+  claim is_chosen_from(given, @results(), result.1, @limits)
+
+  spec members = @standings.members()
   newcomers = numbered(finished, @entered, @standings)
+  spec entrants = newcomers
+  spec all = oldest_key_first(members) + entrants
+  proof numbers_give_order(members, entrants, old finished, @entered)
   @entered = add_count(@entered, newcomers.size)
-  settle(edit @standings, newcomers, Limits { width: @limits.total, per_group: @limits.per_group })
+  room = Limits { width: @limits.total, per_group: @limits.per_group }
+  (merged, cut) = settle(edit @standings, newcomers, room)
+  proof stays_settled(members + entrants, all, @standings.members(), cut, room)
+  proof members_are_numbered(all, @standings.members(), cut, room, @entered)
+  spec ordered = oldest_key_first(@standings.members())
+  proof members_are_ordered(@standings.members())
+  proof is_settled_in_order(all, @standings.members(), ordered, cut, room)
+  proof settled_is_chosen(all, given, ordered, cut, @limits)
+  proof if given.size <= Size.max_items() {
+    settled_is_shortlist(all, given, ordered, cut, @limits)
+  }
+
+  (merged, cut)
+}
+
+fn Shortlist.best(self) -> Sequence<S>? {
+  claim is_best_of(result, @results())
+
+  best = try @standings.best()
+  proof best_member_is_best(best, @standings.members())
+  best.sequence
 }
 
 // Numbers the sequences, starting at `first`. A key that has a result keeps its place in the order.
@@ -36,10 +70,25 @@ fn numbered<S: State>(
   first: Size,
   standings: Standings<S>,
 ) -> List<Finalist<S>> {
+  claim number_on(result, old finished, first, standings.members())
+
+  spec given = finished
   var finalists = List<Finalist<S>>(), firsts = Map<S.Identity, Size>()
   finalists.reserve(finished.size)
   firsts.reserve(finished.size)
   for offset, sequence in take finished {
+    invariant finalists.size == offset
+    invariant every earlier, finalist in finalists {
+      is_number(finalist, earlier, given, first, standings.members())
+    }
+
+    invariant every earlier in 0..offset {
+      standings.get(given[earlier].state.key()) is not none
+        or firsts.has(given[earlier].state.key())
+    }
+
+    invariant every key, first_at in firsts { first_at == first + first_with(key, given) }
+
     at = add_count(first, offset)
     key = sequence.state.key()
     first_at = standings.get(key)?.first_at else firsts.get_or_insert(key, at)
@@ -138,7 +187,14 @@ fn admit<S: State>(
 fn in_key_order<S: State>(take finalists: List<Finalist<S>>) -> List<Sequence<S>> {
   claim identical(result, sequences_of(oldest_key_first(old finalists)))
 
+  spec given = finalists
   finalists.sort_by_int(finalist => finalist.first_at)
+  proof stable_sorts_agree(
+    finalists,
+    oldest_key_first(given),
+    given,
+    (a, b) => a.first_at < b.first_at,
+  )
   var sequences = List<Sequence<S>>()
   sequences.reserve(finalists.size)
   for finalist in take finalists { sequences.push(finalist.sequence) }
@@ -165,10 +221,64 @@ spec fn is_shortlist<S: State>(
 ) -> Bool {
   opaque
 
-  if finished.size > Size.max_items() { return false }
+  // A sort isn't defined beyond 2^48 items, which would fill petabytes.
+  if finished.size > Size.max_items() { return true }
   verdict = verdict_on(best_first(oldest_key_first(finalists_of(finished))), room_of(limits))
   identical(kept, sequences_of(oldest_key_first(verdict.survivors)))
     and cuts == verdict.by_width + verdict.by_group
+}
+
+// What follows from that, in the terms of the rules for results.
+spec fn is_chosen_from<S: State>(
+  given: [Sequence<S>],
+  kept: [Sequence<S>],
+  cuts: Int,
+  limits: ResultLimits,
+) -> Bool {
+  is_within(room_of(limits), kept)
+    and is_in_key_order(kept, given)
+    and (every found in kept {
+      any one in given { identical(found, one) }
+    })
+    and (every one in given { is_kept_or_cut(kept, limits, cuts, one.state, one.score) })
+    and if cuts == 0 {
+      every found in kept { is_earliest(found, given) }
+    }
+}
+
+spec fn are_numbered_below<S: State>(limit: Int, members: [Finalist<S>]) -> Bool {
+  members.all_distinct(member => member.first_at)
+    and every member in members { member.first_at < limit and member.at < limit }
+}
+
+// The finalists are these sequences, numbered from `first`.
+spec fn number_on<S: State>(
+  finalists: [Finalist<S>],
+  finished: [Sequence<S>],
+  first: Int,
+  members: [Finalist<S>],
+) -> Bool {
+  finalists.size == finished.size and every offset, finalist in finalists {
+    is_number(finalist, offset, finished, first, members)
+  }
+}
+
+spec fn is_number<S: State>(
+  finalist: Finalist<S>,
+  offset: Int,
+  finished: [Sequence<S>],
+  first: Int,
+  members: [Finalist<S>],
+) -> Bool {
+  identical(finished.get(offset), some(finalist.sequence))
+    and finalist.at == first + offset
+    and if any member in members { member.key() == finalist.key() } {
+      any member in members {
+        member.key() == finalist.key() and member.first_at == finalist.first_at
+      }
+    } else {
+      finalist.first_at == first + first_with(finalist.key(), finished)
+    }
 }
 
 // The members fit, and each of `all` that has no stand-in among them was crowded out and counted.

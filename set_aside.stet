@@ -66,18 +66,29 @@ fn SetAside.keep(
   }
 
   match edit self {
-    :unlimited(archive) =>
-      (keep_finished(edit archive.by_key, edit archive.best_at, live, finishing), 0)
-    :limited(shortlist) => shortlist.keep(all_built(live, finishing))
+    :unlimited(archive) => {
+      proof keys_are_of_values(archive.by_key)
+      merged = keep_finished(edit archive.by_key, edit archive.best_at, live, finishing)
+      proof keys_are_of_values(archive.by_key)
+      (merged, 0)
+    }
+    :limited(shortlist) => {
+      finished = all_built(live, finishing)
+      spec newcomers = finished
+      (merged, cut) = shortlist.keep(finished)
+      proof if cut == 0 {
+        keys_keep_their_order(before, shortlist.results(), live, old finishing, newcomers)
+        ties_replace_nothing(before, shortlist.results(), live, old finishing, newcomers)
+      }
+
+      (merged, cut)
+    }
   }
 }
 
 // Returns a copy of the first result that has the highest score.
 fn SetAside.best(self) -> Sequence<S>? {
-  claim (result is none) == @results().is_empty()
-  claim if result is some(best) {
-    any at, found in @results() { is_best_at(at, @results()) and identical(found, best) }
-  }
+  claim is_best_of(result, @results())
 
   match self {
     :unlimited(archive) => if archive.by_key.is_empty() {
@@ -85,7 +96,7 @@ fn SetAside.best(self) -> Sequence<S>? {
     } else {
       archive.by_key.value_at(archive.best_at)
     }
-    :limited(shortlist) => shortlist.standings.best()?.sequence
+    :limited(shortlist) => shortlist.best()
   }
 }
 
@@ -125,4 +136,10 @@ spec fn SetAside.results(self) -> [Sequence<S>] {
     :unlimited(archive) => archive.by_key.values()
     :limited(shortlist) => shortlist.results()
   }
+}
+
+// It's the first result that has the highest score, or none if there are no results.
+spec fn is_best_of<S: State>(best: Sequence<S>?, results: [Sequence<S>]) -> Bool {
+  chosen = best else return results.is_empty()
+  any at, found in results { is_best_at(at, results) and identical(found, chosen) }
 }
