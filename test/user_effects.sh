@@ -21,13 +21,15 @@ pub fn steps_with_a_cache(value: Int) -> (Int, Int) {
   (outcome.finished.first()?.size else 0, outcome.unfinished.first()?.size else 0)
 }
 
+// The prover treats a port in a function that the moves call differently from one in a closure.
+fn timely_moves(from: Number, deadline: Moment) -> List<Extension<Number>> {
+  if Clock.now() < deadline { moves(from) } else { [] }
+}
+
 pub fn steps_by_the_clock(value: Int, deadline: Moment) -> (Int, Int) {
   claim if succeeds { result.0 <= 30 and result.1 <= 30 }
 
-  outcome = beam.search(Number { value }, roomy, 30, from => {
-    if Clock.now() < deadline { moves(from) } else { [] }
-  })
-
+  outcome = beam.search(Number { value }, roomy, 30, from => timely_moves(from, deadline))
   (outcome.finished.first()?.size else 0, outcome.unfinished.first()?.size else 0)
 }
 END
