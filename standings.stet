@@ -32,17 +32,30 @@ fn Finalist.rank(self) -> Rank { (rank_of(@total()), @first_at) }
 internal type Standings<S: State> {
   by_key: Map<S.Identity, Finalist<S>>,
   by_rank: SortedMap<Rank, S.Identity>,
-  // A group is only here while it has a member, so that nothing is left of one that's cut.
-  by_group: Map<S.Group, SortedMap<Rank, S.Identity>>,
+  by_group: Groups<S.Group, S.Identity>,
 }
   claim every key, member in @by_key { member.key() == key }
-  claim is_index(@by_rank, @by_key, none)
-  claim every group: S.Group { is_group_indexed(@by_group, @by_key, group) }
+
+  // Each index has the rank and the key of each member that it covers, and nothing else.
+  claim @by_rank.is_valid() and @by_rank.size == @by_key.size
+  claim every key, member in @by_key { @by_rank.get(member.rank()) == key }
+  claim every rank: Rank {
+    if @by_rank.get(rank) is some(key) { @by_key.get(key)?.rank() == rank }
+  }
+  claim every group: S.Group {
+    @by_group.size_of(group) == count_in(group, @by_key.values())
+  }
+  claim every key, member in @by_key { @by_group.key_at(member.group(), member.rank()) == key }
+  claim every group: S.Group, rank: Rank {
+    if @by_group.key_at(group, rank) is some(key) {
+      @by_key.get(key) is some(member) and member.rank() == rank and member.group() == group
+    }
+  }
 
 internal fn Standings.new() -> Standings<S> {
   claim result.members().is_empty()
 
-  Standings { by_key: Map(), by_rank: SortedMap.new(), by_group: Map() }
+  Standings { by_key: Map(), by_rank: SortedMap.new(), by_group: Groups { ranks: Map() } }
 }
 
 internal fn Standings.get(self, key: S.Identity) -> read Finalist<S>? {
@@ -88,7 +101,10 @@ fn Standings.in_the_way(self, group: S.Group, room: Limits) -> read Entry<Rank, 
     is_in_the_way(none, group, @members(), room)
   }
 
-  if @by_group.get(group) is some(ranks) and ranks.size >= room.per_group { return ranks.last() }
+  if @by_group.ranks.get(group) is some(ranks) and ranks.size >= room.per_group {
+    return ranks.last()
+  }
+
   if @by_rank.size >= room.width { @by_rank.last() } else { none }
 }
 
@@ -99,10 +115,10 @@ internal fn Standings.add(edit self, take finalist: Finalist<S>) {
 
   claim identical(@members(), (old self).members() + [old finalist])
 
-  key = finalist.key()
-  _ = @by_rank.put(finalist.rank(), key)
-  _ = @by_group.get_or_insert(finalist.group(), SortedMap.new()).put(finalist.rank(), key)
+  (key, group, rank) = (finalist.key(), finalist.group(), finalist.rank())
   @by_key.put(key, finalist)
+  enter(edit @by_rank, rank, key)
+  @by_group.add(group, rank, key)
 }
 
 internal fn Standings.remove(edit self, key: S.Identity) -> Finalist<S>? {
@@ -112,10 +128,7 @@ internal fn Standings.remove(edit self, key: S.Identity) -> Finalist<S>? {
 
   finalist = try @by_key.swap_remove(key)
   _ = @by_rank.remove(finalist.rank())
-  group = finalist.group()
-  edit ranks = @by_group[group]
-  _ = ranks.remove(finalist.rank())
-  if ranks.is_empty() { @by_group.swap_remove(group) }
+  @by_group.remove(finalist.group(), finalist.rank())
   finalist
 }
 
@@ -133,6 +146,36 @@ internal fn Standings.into_list(take self) -> List<Finalist<S>> {
   var moved = List<Finalist<S>>()
   for (_, finalist) in take (take @by_key).into_list() { moved.push(finalist) }
   moved
+}
+
+// The keys of each group's members, by rank.
+type Groups<Group: Key + Owned + Copy, K: Owned + Copy> { ranks: Map<Group, SortedMap<Rank, K>> }
+  // A group is only here while it has a member, so nothing is left of one that's cut.
+  claim every _, ranks in @ranks { ranks.is_valid() and ranks.size > 0 }
+
+fn Groups.add(edit self, group: Group, rank: Rank, key: K) {
+  proved require @key_at(group, rank) is none and @size_of(group) < Size.max_items()
+  claim @differs_at(old self, group, rank, key) and @size_of(group) == (old self).size_of(group) + 1
+
+  enter(edit @ranks.get_or_insert(group, SortedMap.new()), rank, key)
+}
+
+fn Groups.remove(edit self, group: Group, rank: Rank) {
+  proved require @key_at(group, rank) is not none
+  claim @differs_at(old self, group, rank, none)
+    and @size_of(group) == (old self).size_of(group) - 1
+
+  edit ranks = @ranks[group]
+  _ = ranks.remove(rank)
+  if ranks.is_empty() { @ranks.swap_remove(group) }
+}
+
+// This keeps the proof that a SortedMap never overflows apart from the rest.
+fn enter<K: Owned + Copy>(edit index: SortedMap<Rank, K>, rank: Rank, key: K) {
+  require index.size < Size.max_items()
+  claim never panics
+
+  _ = index.put(rank, key)
 }
 
 // The claims above are written in terms of these definitions.
@@ -186,32 +229,23 @@ internal spec fn is_in_the_way<S: State>(
     }
 }
 
-// The index has the rank and the key of each member, or of each in one group, and nothing else.
-spec fn is_index<S: State>(
-  index: SortedMap<Rank, S.Identity>,
-  by_key: Map<S.Identity, Finalist<S>>,
-  only: S.Group?,
-) -> Bool {
-  index.is_valid()
-    and index.size
-      == (if only is some(group) { count_in(group, by_key.values()) } else { by_key.size })
-    and (every key, member in by_key {
-      if only is none or only == member.group() { index.get(member.rank()) == key }
-    })
-    and every rank: Rank {
-      if index.get(rank) is some(key) {
-        by_key.get(key) is some(member)
-          and member.rank() == rank
-          and (only is none or only == member.group())
-      }
-    }
-}
+spec fn Groups.key_at(self, group: Group, rank: Rank) -> K? { (try @ranks.get(group)).get(rank) }
 
-spec fn is_group_indexed<S: State>(
-  by_group: Map<S.Group, SortedMap<Rank, S.Identity>>,
-  by_key: Map<S.Identity, Finalist<S>>,
-  group: S.Group,
+spec fn Groups.size_of(self, group: Group) -> Int { @ranks.get(group)?.size else 0 }
+
+// That group now has this key at that rank, or none there, and nothing else has changed.
+spec fn Groups.differs_at(
+  self,
+  earlier: Groups<Group, K>,
+  group: Group,
+  rank: Rank,
+  key: K?,
 ) -> Bool {
-  index = by_group.get(group) else return count_in(group, by_key.values()) == 0
-  index.size > 0 and is_index(index, by_key, group)
+  (every other: Group { other == group or @size_of(other) == earlier.size_of(other) })
+    and every other: Group, at: Rank {
+      identical(
+        @key_at(other, at),
+        if other == group and at == rank { key } else { earlier.key_at(other, at) },
+      )
+    }
 }
