@@ -100,7 +100,8 @@ pub fn search<S: State, E>(
   }
 
   // The claims from here on call `expand`, so they only apply if it edits nothing and uses no
-  // ports. A rule that holds for any `expand` belongs above, and needs invariants of its own.
+  // ports. A rule that holds for any `expand` belongs above, and has to follow from Beam's own
+  // claims, since a proof that needs any invariant or step below may be held up by the others.
 
   // Each result is a real route.
   claim if succeeds {
@@ -150,7 +151,7 @@ pub fn search<S: State, E>(
   proof start_is_explored(beam, origin, max_steps, expand)
   spec var depth = max_steps
   for taken in 0..max_steps {
-    invariant beam.has_taken(taken)
+    invariant beam.steps == taken
     invariant every found in beam.live { is_real(found, origin, false, expand) }
     invariant every found in beam.results() { is_real(found, origin, true, expand) }
     invariant if not remembers
@@ -204,7 +205,10 @@ pub type Beam<S: State> {
   // If it remembers, the highest score with which each key has been live.
   memory: Map<S.Identity, Int>,
   set_aside: SetAside<S>,
+  // Only claims read this. It lets them bound a sequence's size without following `expand`.
+  steps: Size,
 }
+  claim have_sizes(@steps, @live, @set_aside.results())
   claim is_within(@limits, @live)
   claim is_ranked_by_outlook(@live)
   claim @set_aside.limits() == @result_limits
@@ -226,7 +230,7 @@ pub fn Beam.new(
 ) -> Beam<S> {
   claim result.limits == limits and result.results().is_empty() and result.dropped.total() == 0
   claim result.merged == 0 and result.result_limits == result_limits
-  claim result.repeats == 0 and result.remembers == remembers
+  claim result.repeats == 0 and result.remembers == remembers and result.steps_taken() == 0
   claim result.live is [only]
     and only.size == 0
     and only.outlook == 0
@@ -249,6 +253,7 @@ pub fn Beam.new(
     repeats: 0,
     memory,
     set_aside: SetAside.new(result_limits),
+    steps: 0,
   }
 }
 
@@ -260,9 +265,7 @@ pub fn Beam.advance<S: State, E>(edit self, expand: fn(S) -> List<Extension<S>> 
   claim if fails { identical(self, old self) }
   claim @limits == old @limits and @result_limits == old @result_limits
   claim @remembers == old @remembers and if succeeds { @has_remembered_since(old self) }
-
-  // Whatever `expand` does, it makes the sequences one step longer.
-  claim if succeeds { @is_one_step_past(old self) }
+  claim if succeeds { @steps_taken() == (old self).steps_taken() + 1 }
 
   // Each new sequence is an old one, followed by one of the extensions that `expand` gives for it.
   claim if succeeds {
@@ -297,6 +300,7 @@ pub fn Beam.advance_with(edit self, take extensions: List<List<Extension<S>>>) f
   claim @limits == old @limits and @dropped.total() >= (old @dropped).total()
   claim @result_limits == old @result_limits and @dropped.cut >= old @dropped.cut
   claim @remembers == old @remembers and if succeeds { @has_remembered_since(old self) }
+  claim if succeeds { @steps_taken() == (old self).steps_taken() + 1 }
 
   // Each live sequence is an old one, followed by one of the extensions that it was given.
   claim if succeeds {
@@ -425,6 +429,7 @@ pub fn Beam.advance_with(edit self, take extensions: List<List<Extension<S>>>) f
   }
 
   if @remembers { memorize(edit @memory, @live) }
+  @steps = add_count(@steps, 1)
   @repeats = add_count(@repeats, repeats)
   @merged = add_count(@merged, merged)
   @dropped.by_width = add_count(@dropped.by_width, dropped.by_width)
@@ -484,6 +489,8 @@ pub fn Beam.outcome(self) -> Outcome<S> {
 fn Beam.into_outcome(take self) -> Outcome<S> {
   claim identical(result, (old self).outcome())
   claim obeys(old @result_limits, result.finished, result.dropped)
+  claim is_ranked_and_distinct(result.finished) and identical(result.unfinished, old @live)
+  claim have_sizes(old @steps, result.unfinished, result.finished)
 
   spec results = @results()
   spec copied = @finished()
@@ -508,16 +515,7 @@ pub spec fn Beam.results(self) -> [Sequence<S>] { @set_aside.results() }
 
 pub spec fn Beam.cuts_since(self, earlier: Beam<S>) -> Int { @dropped.cut - earlier.dropped.cut }
 
-// Each live sequence has that many steps, and no result has more.
-pub spec fn Beam.has_taken(self, steps: Int) -> Bool {
-  (every kept in @live { kept.size == steps }) and every found in @results() { found.size <= steps }
-}
-
-pub spec fn Beam.is_one_step_past(self, earlier: Beam<S>) -> Bool {
-  every steps: Size {
-    if earlier.has_taken(steps) { @has_taken(steps + 1) }
-  }
-}
+pub spec fn Beam.steps_taken(self) -> Size { @steps }
 
 // The beam remembers that this state's key has been live with at least this score.
 pub spec fn Beam.has_had(self, reached: S, score: Int) -> Bool { recalls(@memory, reached, score) }
@@ -532,6 +530,11 @@ pub spec fn Beam.remembers_as(self, other: Beam<S>) -> Bool {
 pub spec fn Beam.has_remembered_since(self, earlier: Beam<S>) -> Bool {
   (every kept in @live { not earlier.has_had(kept.state, kept.score) })
     and if @remembers { has_learned(earlier.memory, @memory, @live) }
+}
+
+// Each live sequence has that many steps, and no result has more.
+pub spec fn have_sizes<S: State>(steps: Int, live: [Sequence<S>], results: [Sequence<S>]) -> Bool {
+  (every kept in live { kept.size == steps }) and every found in results { found.size <= steps }
 }
 
 pub spec fn is_within<S: State>(limits: Limits, sequences: [Sequence<S>]) -> Bool {

@@ -28,7 +28,7 @@ fn Beam.advance_noting<S: State, E>(
   claim fails == any parent in old @live { fails_at(parent, expand) }
   claim @limits == old @limits and @result_limits == old @result_limits
   claim @remembers == old @remembers and if succeeds { @has_remembered_since(old self) }
-  claim if succeeds { @is_one_step_past(old self) }
+  claim if succeeds { @steps == old @steps + 1 }
   claim if succeeds {
     every child in @live {
       any parent in old @live { is_child(child, parent, false, expand) }

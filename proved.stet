@@ -247,6 +247,10 @@ pub port Scorer {
   score(sample: Sample) -> List<Extension<Sample>>?
 }
 
+fn cached_moves(edit cache: Moves, sample: Sample) -> List<Extension<Sample>> {
+  cache.get_or_insert_by(sample, () => Scorer.score(sample) else fail Unknown {})
+}
+
 // This has search's own claims proved for moves that edit something and use a port. It leaves out
 // those that call `expand`, so no rule that doesn't depend on the moves may be tied to one.
 pub fn search_with_effects(
@@ -268,18 +272,24 @@ pub fn search_with_effects(
     every found in result.unfinished { found.size == max_steps }
   }
 
-  beam.search(start, limits, max_steps, sample => {
-    cache.get_or_insert_by(sample, () => Scorer.score(sample) else fail Unknown {})
-  }, result_limits, remembers, enough)
+  beam.search(
+    start,
+    limits,
+    max_steps,
+    sample => cached_moves(edit cache, sample),
+    result_limits,
+    remembers,
+    enough,
+  )
 }
 
 // The same goes for a beam that's stepped by hand.
-pub fn advance_with_effects(edit searched: Beam<Sample>, edit cache: Moves, taken: Size) {
-  claim if succeeds and (old searched).has_taken(taken) { searched.has_taken(taken + 1) }
+pub fn advance_with_effects(edit searched: Beam<Sample>, edit cache: Moves) {
+  claim if succeeds {
+    beam.have_sizes((old searched).steps_taken() + 1, searched.live, searched.finished())
+  }
 
-  searched.advance(sample => {
-    cache.get_or_insert_by(sample, () => Scorer.score(sample) else fail Unknown {})
-  })
+  searched.advance(sample => cached_moves(edit cache, sample))
 }
 
 pub fn advance_any(edit searched: Beam<Sample>, moves: Moves) {
