@@ -45,12 +45,7 @@ internal type Standings<S: State> {
   claim every group: S.Group {
     @by_group.size_of(group) == count_in(group, @by_key.values())
   }
-  claim every key, member in @by_key { @by_group.key_at(member.group(), member.rank()) == key }
-  claim every group: S.Group, rank: Rank {
-    if @by_group.key_at(group, rank) is some(key) {
-      @by_key.get(key) is some(member) and member.rank() == rank and member.group() == group
-    }
-  }
+  claim are_grouped(@by_key, @by_group)
 
 internal fn Standings.new() -> Standings<S> {
   claim result.members().is_empty()
@@ -119,6 +114,7 @@ internal fn Standings.add(edit self, take finalist: Finalist<S>) {
   @by_key.put(key, finalist)
   enter(edit @by_rank, rank, key)
   @by_group.add(group, rank, key)
+  proof groups_follow(old @by_key, old @by_group, @by_key, @by_group, old finalist, true)
 }
 
 internal fn Standings.remove(edit self, key: S.Identity) -> Finalist<S>? {
@@ -129,6 +125,7 @@ internal fn Standings.remove(edit self, key: S.Identity) -> Finalist<S>? {
   finalist = try @by_key.swap_remove(key)
   _ = @by_rank.remove(finalist.rank())
   @by_group.remove(finalist.group(), finalist.rank())
+  proof groups_follow(old @by_key, old @by_group, @by_key, @by_group, finalist, false)
   finalist
 }
 
@@ -248,4 +245,45 @@ spec fn Groups.differs_at(
         if other == group and at == rank { key } else { earlier.key_at(other, at) },
       )
     }
+}
+
+// Each member's key is at its rank in its group, and there are no others.
+spec fn are_grouped<S: State>(
+  by_key: Map<S.Identity, Finalist<S>>,
+  groups: Groups<S.Group, S.Identity>,
+) -> Bool {
+  (every key, member in by_key { groups.key_at(member.group(), member.rank()) == key })
+    and every group: S.Group, rank: Rank {
+      if groups.key_at(group, rank) is some(key) {
+        by_key.get(key) is some(member) and member.rank() == rank and member.group() == group
+      }
+    }
+}
+
+// Without this the proofs need a long search, which each user's would repeat.
+proof fn groups_follow<S: State>(
+  old_by_key: Map<S.Identity, Finalist<S>>,
+  old_groups: Groups<S.Group, S.Identity>,
+  by_key: Map<S.Identity, Finalist<S>>,
+  groups: Groups<S.Group, S.Identity>,
+  changed: Finalist<S>,
+  is_added: Bool,
+) {
+  require are_grouped(old_by_key, old_groups)
+  require every key: S.Identity {
+    key == changed.key() or identical(by_key.get(key), old_by_key.get(key))
+  }
+
+  require if is_added {
+    identical(by_key.get(changed.key()), some(changed))
+      and not old_by_key.has(changed.key())
+      and old_groups.key_at(changed.group(), changed.rank()) is none
+      and groups.differs_at(old_groups, changed.group(), changed.rank(), changed.key())
+  } else {
+    identical(old_by_key.get(changed.key()), some(changed))
+      and not by_key.has(changed.key())
+      and groups.differs_at(old_groups, changed.group(), changed.rank(), none)
+  }
+
+  claim are_grouped(by_key, groups)
 }

@@ -134,7 +134,18 @@ proof fn full_above_is_crowded<S: State>(one: Finalist<S>, members: [Finalist<S>
   }
 }
 
-// Those that make way for a finalist come after it, and leave room for it.
+// They have left the members, and all come after the finalist.
+spec fn make_way<S: State>(
+  unseated: [Finalist<S>],
+  finalist: Finalist<S>,
+  members: [Finalist<S>],
+  staying: [Finalist<S>],
+) -> Bool {
+  opaque
+
+  is_permutation(staying + unseated, members) and leads(finalist, unseated)
+}
+
 proof fn room_is_made<S: State>(
   finalist: Finalist<S>,
   before: [Finalist<S>],
@@ -150,8 +161,8 @@ proof fn room_is_made<S: State>(
   require every member in between { member.key() != finalist.key() }
   require is_permutation(staying + listed(worst), between)
   require is_in_the_way(worst, finalist.group(), between, room)
-  claim leads(finalist, listed(rival) + listed(worst)) and fit_in(room, staying + [finalist])
-  claim is_permutation(staying + (listed(rival) + listed(worst)), before)
+  claim make_way(listed(rival) + listed(worst), finalist, before, staying)
+  claim fit_in(room, staying + [finalist])
   claim every member in staying {
     member.key() != finalist.key() and member.first_at != finalist.first_at
   }
@@ -185,8 +196,8 @@ proof fn places_are_swapped<S: State>(
   staying: [Finalist<S>],
   waiting: [Finalist<S>],
 ) {
-  require is_permutation(staying + unseated, members), is_permutation(waiting, earlier + unseated)
-  require leads(finalist, unseated)
+  require make_way(unseated, finalist, members, staying)
+  require is_permutation(waiting, earlier + unseated)
   claim is_reshuffled(finalist, members + [finalist], earlier, staying + [finalist], waiting)
 }
 
