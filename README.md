@@ -134,9 +134,9 @@ Each unfinished candidate is looked up in a hash table, and each survivor is put
 A key is expanded again each time that its score improves, and a longer way to it is often cheaper. So a very wide search is no substitute for a shortest-path algorithm. On a grid of 1,000 by 1,000 cells that cost 0, 1 or 2 to enter, one whose width was never reached made 62 million expansions.
 
 ## Limiting the results
-Results pile up for as long as new keys finish, and one group can fill the top of them. To keep at most 12, and 3 of any group, pass `result_limits: beam.ResultLimits { total: 12, per_group: 3 }` to `search` or `Beam.new`. Each is at least 1. They're independent of the beam's limits, and never affect what's live or which states are expanded, even if a search stops at `enough`. Results with one key merge across groups too, so for variety, the group belongs in the key.
+Results pile up for as long as new keys finish, and one group can fill the top of them. To keep at most 12, and 3 of any group, pass `result_limits: beam.ResultLimits { total: 12, per_group: 3 }` to `search` or `Beam.new`. Each is at least 1, and to limit only the groups, make the total `Int.max_value()`. They're independent of the beam's limits, and never affect what's live or which states are expanded, even if a search stops at `enough`. Results with one key merge across groups too, so for variety, the group belongs in the key.
 
-Each step then goes through the results so far and its candidates that finish, from best to worst. One is merged if one that's already kept in that pass has its key, **cut** if the results or its group's share of them are full, and otherwise kept. A tie goes to the key that first finished, and then to the earlier sequence. What's cut is freed, and doesn't come back even if room opens up. A key that has no result after a step is forgotten, and counts as new if it finishes again.
+Each step then chooses as if it went through the results so far and its candidates that finish, from best to worst. One is merged if one that's already kept in that pass has its key, **cut** if the results or its group's share of them are full, and otherwise kept. A tie goes to the key that first finished, and then to the earlier sequence. What's cut is freed, and doesn't come back even if room opens up. A key that has no result after a step is forgotten, and counts as new if it finishes again.
 
 A cut is a drop, so it's in `dropped.total()` and makes `has_dropped()` true. To tell whether a wider beam might help, look at the counts:
 
@@ -146,7 +146,18 @@ A cut is a drop, so it's in `dropped.total()` and makes `has_dropped()` true. To
 | `dropped.by_group` | A group in the beam | The beam's `per_group` |
 | `dropped.cut` | The results, or a group's share of them | The `result_limits`. A wider beam gives the results no more room. |
 
-**What they cost.** Between steps, at most `total` results are held, with their steps. But every step sorts and goes through them all, even if nothing finishes. With small states that takes about 150 to 450 ns for each result and each candidate that finishes, so a step takes about 3 µs with 10 results, and 150 µs with 1,000. For no limit, leave them out rather than making them huge, since a step then doesn't go through the results.
+**What they cost.** A step pays for the candidates that finish in it, and for the results that those replace or push out. On average, each of them takes time that grows with the logarithm of the number of results, whether there's room, a group's share is full or the total is. If nothing finishes, the results cost the step nothing. With small states, each candidate that finishes takes about:
+
+| Results held | Time |
+|-|-|
+| 10 | 0.1 to 0.4 µs |
+| 160,000 | 0.3 to 1 µs |
+| 1 million | 0.7 to 3 µs |
+| 10 million | 2 to 5 µs |
+
+The results are indexed in blocks of up to 512, and adding a block shifts the list of them. That doesn't show below millions of results, but is up to half of the time at 10 million. A rare step is slower because a table has to grow.
+
+Between steps, at most `total` results are held, with their steps, and nothing is kept of a key or a group that's cut. Limits add about 80 bytes for each result, and 120 for each group that has one. For no limit at all, leave them out, which takes about 0.2 µs for each candidate even with a million results.
 
 ## Stopping once there are enough results
 If you only want a handful of results, give `search` the number that's `enough`, which is at least 1. This program looks for a way to stop 3, first with `enough` and then without:
@@ -213,7 +224,7 @@ Of a beam and each of its steps, at any size:
 - `best()` is the first of `finished()`, and is none only if that's empty.
 - If a beam's outcome says that nothing was dropped, then every candidate was kept, merged or a repeat.
 - `advance` calls `expand` once for each live sequence, best outlook first, unless a failure cuts that short. It then takes just the step that `advance_with` would, given those lists.
-- A step adds one to the size of what's live, and no result is longer than that, whatever `expand` does.
+- Each live sequence has as many steps as the beam has taken, and no result has more, whatever `expand` does.
 - A step fails exactly when `expand` fails or a score or an unfinished candidate's outlook overflows. It then leaves the beam as it was, and so remembers nothing.
 
 Of a whole `search`, whatever `expand` does:
@@ -228,21 +239,22 @@ Of a whole `search` whose `expand` edits nothing and uses no ports:
 - If nothing was dropped, the results are the best that there are, whatever the estimates. That is, every route that finishes within `max_steps` (or within the steps taken, if it stopped early) has a result with its key and at least its score. This needs states with one key to match each other's moves: those reached in the same number of steps, or if the search remembers, in any number.
 - It only fails if a route leads to a state where `expand` fails, or a score or an outlook overflows.
 
-Of panics: searching, stepping and reading the results always end, and no index or sum in the package can fail. It panics only if `advance_with` gets the wrong number of lists, or if a count of merges, drops, repeats or steps passes 2^56. Both are checked at run time.
+Of panics: searching, stepping and reading the results always end, and no index or sum in the package can fail. It panics only if `advance_with` gets the wrong number of lists, or if a count of merges, drops, repeats, finished sequences or steps passes 2^56. Both are checked at run time.
 
 ### Where the proofs stop
 - They are checked for sample types of state, with any scores and extensions (proved.stet). To have one checked for your own types, put a claim on your function that calls the package, as test/user.sh does. The prover then starts afresh. test/user_recursive.sh and test/user_ungrouped.sh check that it succeeds for a recursive state and an ungrouped one, and slow/user_types.sh for twelve more kinds. That last takes several minutes, so it's run by hand.
 - They take your `key`, `group` and `expand` as given, and say nothing of a call in which one of those panics or never ends, or in which memory runs out.
-- Less is proved if your `expand` edits something, such as a cache, or uses a port, such as the clock or the network. The rules for `advance_with` still apply, and so do those that hold whatever it does. So you can claim that a result has at most `max_steps` steps, as test/user_effects.sh does with a cache and with the clock. But nothing is then proved of the routes that `expand` offers, of when the call fails, or that `advance` and `search` take the same steps as `advance_with`. A claim of your own that needs one of those won't be proved.
+- Less is proved if your `expand` edits something, such as a cache, or uses a port, such as the clock or the network. The rules for `advance_with` still apply, and so do those that hold whatever it does. So you can claim that a result has at most `max_steps` steps, as slow/user_effects.sh does with a cache and with the clock. But nothing is then proved of the routes that `expand` offers, of when the call fails, or that `advance` and `search` take the same steps as `advance_with`. A claim of your own that needs one of those won't be proved.
 
 ## What's only tested
-- **That a branch that dies or is cut is freed, and that prefixes are shared.** tests/memory.tests runs searches, including one that remembers, under a memory limit that's far below what they handle.
+- **That a branch that dies or is cut is freed, along with its key and its group, and that prefixes are shared.** tests/memory.tests runs searches, including one that remembers, under a memory limit that's far below what they handle.
 - **That a search moves the states and labels that you give it,** and never copies them (tests/memory.tests).
 - **That `search` makes the same calls of `expand` as stepping a beam would,** and none once it has found enough. tests/model.tests compares it with a plain model, and with trying every sequence. It also compares steps of up to thousands of candidates with that model.
 - **That result limits don't change the step at which a search has found enough** (tests/model.tests and tests/enough.tests).
 - **That a `ScoreOverflow` holds the two numbers that didn't add up** (beam.tests and tests/routes.tests).
 - **That large searches work in a built program.** test/large.stet runs a width of 100,000, 50,000 extensions for each state, and a million steps. It prints their times, and nothing checks those.
 - **That `best()` stays quick.** test/large.stet calls it after each of 200,000 steps in which 1.6 million sequences finish, with and without result limits. Each run takes under a second, and fails at 30.
+- **That steps stay quick under large limits on the results.** test/many_results.stet runs searches in which 160,000 sequences finish, and test/step_time.stet steps a beam that holds 100,000 results, under each mix of full and roomy limits. Each run takes under a second, and fails at 10.
 - **That steps stay quick however much is remembered.** test/large.stet takes 200,000 steps that remember 1.6 million keys. That takes under a second, and fails at 30.
 - **That stopping at `enough` stays quick.** test/large.stet stops at 800,000 results, after 100,001 steps. That takes under a second, and fails at 30.
 - **That the three examples above print what they say,** from a project of their own (test/user.sh).

@@ -1,6 +1,6 @@
 // Checks that a step doesn't pay for the results that it leaves alone, whichever limit is full and
 // whatever finishes. Each run holds 100,000 results, and takes as many steps with one drawn
-// candidate each. That takes about 0.1 s, and looking at every result each time would take minutes.
+// candidate each. That takes under a second, and would take minutes if a step went through them.
 
 import beam { Beam, Extension, Limit, Limits, ResultLimits, State }
 import random
