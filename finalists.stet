@@ -43,10 +43,8 @@ fn Shortlist.keep(edit self, take finished: List<Sequence<S>>) -> (Size, Size) {
   @entered = add_count(@entered, newcomers.size)
   room = Limits { width: @limits.total, per_group: @limits.per_group }
   (merged, cut) = settle(edit @standings, newcomers, room)
-  proof stays_settled(members + entrants, all, @standings.members(), cut, room)
   proof members_are_numbered(all, @standings.members(), cut, room, @entered)
   spec ordered = oldest_key_first(@standings.members())
-  proof members_are_ordered(@standings.members())
   proof is_settled_in_order(all, @standings.members(), ordered, cut, room)
   proof settled_is_chosen(all, given, ordered, cut, @limits)
   proof if given.size <= Size.max_items() {
@@ -114,8 +112,8 @@ fn settle<S: State>(
 
   var lineup = Lineup.of(newcomers), merged: Size = 0, cut: Size = 0
   spec var losses = Losses<S> { merged: [], cut: [] }
-  proof nothing_is_lost_yet(all, standings.members(), old newcomers, lineup.waiting(), room)
   loop {
+    // Each finalist is a member, is waiting, or was lost for a reason that no later turn undoes.
     invariant is_under_way(all, standings.members(), lineup.waiting(), losses, room)
     invariant merged == losses.merged.size and cut == losses.cut.size
     decreases still_to_come(all, lineup.waiting())

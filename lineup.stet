@@ -76,6 +76,4 @@ internal proof fn two_sorts_give_turns<S: State>(
   require ranked.sorted((a, b) => a.total() > b.total())
   require keeps_ties(ranked, by_key, (a, b) => a.total() > b.total())
   claim is_in_turn(ranked) and is_permutation(ranked, given)
-
-  prove lists_each_key_in_order(by_key)
 }

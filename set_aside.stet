@@ -69,7 +69,6 @@ fn SetAside.keep(
     :unlimited(archive) => {
       proof keys_are_of_values(archive.by_key)
       merged = keep_finished(edit archive.by_key, edit archive.best_at, live, finishing)
-      proof keys_are_of_values(archive.by_key)
       (merged, 0)
     }
     :limited(shortlist) => {

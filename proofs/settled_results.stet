@@ -45,18 +45,6 @@ spec fn is_due<S: State>(
     and leads(turn.finalist, turn.others)
 }
 
-proof fn nothing_is_lost_yet<S: State>(
-  all: [Finalist<S>],
-  members: [Finalist<S>],
-  newcomers: [Finalist<S>],
-  waiting: [Finalist<S>],
-  room: Limits,
-) {
-  require identical(all, members + newcomers), is_permutation(waiting, newcomers)
-  require fit_in(room, members)
-  claim is_under_way(all, members, waiting, Losses<S> { merged: [], cut: [] }, room)
-}
-
 // No other finalist ties with the one whose turn it is.
 proof fn has_its_turn<S: State>(
   all: [Finalist<S>],
@@ -88,8 +76,6 @@ proof fn is_apart_from_rest<S: State>(one: Finalist<S>, rest: [Finalist<S>], all
     (precedes(other, one) or precedes(one, other))
       and (other.key() == one.key()) == (other.first_at == one.first_at)
   }
-
-  permutation_distinct(rest + [one], all, each => (each.first_at, each.at))
 }
 
 proof fn is_merged_in_turn<S: State>(
@@ -124,14 +110,6 @@ proof fn is_cut_in_turn<S: State>(
 proof fn full_above_is_crowded<S: State>(one: Finalist<S>, members: [Finalist<S>], room: Limits) {
   require is_full_above(one, members, room)
   claim is_crowded(one, members, room)
-
-  if count_in(one.group(), members) >= room.per_group {
-    count_same(
-      members,
-      member => member.group() == one.group(),
-      member => precedes(member, one) and member.group() == one.group(),
-    )
-  }
 }
 
 // They have left the members, and all come after the finalist.
@@ -169,11 +147,6 @@ proof fn room_is_made<S: State>(
 
   one_leaves(before, rival, between)
   one_leaves(between, worst, staying)
-  prove if rival is some(member) { precedes(finalist, member) }
-  prove not is_full_above(finalist, between, room)
-  prove if worst is some(member) { precedes(finalist, member) }
-  prove staying.size < room.width and count_in(finalist.group(), staying) < room.per_group
-  prove every group: S.Group { count_in(group, staying) <= room.per_group }
 }
 
 proof fn one_leaves<S: State>(before: [Finalist<S>], gone: Finalist<S>?, after: [Finalist<S>]) {
@@ -221,11 +194,7 @@ proof fn is_admitted_in_turn<S: State>(
 
   earlier = turn.others + [turn.finalist]
   prove is_permutation(members + waiting, turn.members + earlier)
-  prove is_permutation(members + waiting + losses.merged + losses.cut, all)
   prove leads(turn.finalist, waiting)
-  prove every lost in losses.merged { has_stand_in(lost, members) and leads(lost, waiting) } by {
-    reason_stands(lost, turn.members, earlier, members, waiting, room)
-  }
 
   prove every lost in losses.cut {
     not has_stand_in(lost, members) and is_crowded(lost, members, room) and leads(lost, waiting)
@@ -252,10 +221,6 @@ proof fn reason_stands<S: State>(
   count_stands(old_members, old_waiting, members, waiting, one => {
     precedes(one, lost) and one.group() == lost.group()
   })
-
-  count_stands(old_members, old_waiting, members, waiting, one => {
-    one.key() == lost.key() and not precedes(lost, one)
-  })
 }
 
 proof fn count_stands<T: Exact>(a: [T], a_rest: [T], b: [T], b_rest: [T], counts: fn(T) -> Bool) {
@@ -278,22 +243,6 @@ proof fn fewer_are_to_come<S: State>(
 ) {
   require is_among(finalist, all), is_among(finalist, earlier), leads(finalist, waiting)
   claim 0 <= still_to_come(all, waiting) < still_to_come(all, earlier)
-
-  counts_fewer(all, one => not leads(one, waiting), one => not leads(one, earlier))
-}
-
-proof fn counts_fewer<T: Exact>(items: [T], narrow: fn(T) -> Bool, wide: fn(T) -> Bool) {
-  require every item in items {
-    if narrow(item) { wide(item) }
-  }
-
-  decreases items.size
-  claim items.count(narrow) <= items.count(wide)
-  claim if any item in items { wide(item) and not narrow(item) } {
-    items.count(narrow) < items.count(wide)
-  }
-
-  if not items.is_empty() { counts_fewer(items[..items.size - 1], narrow, wide) }
 }
 
 proof fn all_have_had_turns<S: State>(
@@ -306,7 +255,6 @@ proof fn all_have_had_turns<S: State>(
   claim is_settled(all, members, losses.cut.size, room)
   claim losses.merged.size + losses.cut.size + members.size == all.size
 
-  prove is_permutation(members + losses.merged + losses.cut, all)
   prove every member in members { has_stand_in(member, members) }
 
   count_stands(all, [], losses.cut, members + losses.merged, one => not has_stand_in(one, members))

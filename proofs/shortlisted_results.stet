@@ -23,16 +23,6 @@ spec fn is_oldest_first<S: State>(members: [Finalist<S>]) -> Bool {
   }
 }
 
-proof fn members_are_ordered<S: State>(members: [Finalist<S>]) {
-  require members.all_distinct(member => member.first_at)
-  require members.all_distinct(member => member.key())
-  claim is_permutation(oldest_key_first(members), members)
-  claim is_oldest_first(oldest_key_first(members))
-
-  permutation_distinct(oldest_key_first(members), members, member => member.first_at)
-  permutation_distinct(oldest_key_first(members), members, member => member.key())
-}
-
 proof fn numbers_give_order<S: State>(
   members: [Finalist<S>],
   newcomers: [Finalist<S>],
@@ -51,10 +41,7 @@ proof fn numbers_give_order<S: State>(
     one.first_at < first + newcomers.size and one.at < first + newcomers.size
   }
 
-  members_are_ordered(members)
-  prove number_on(newcomers, finished, first, ordered)
   newcomers_follow(ordered, newcomers, finished, first)
-  numbering_is_apart(ordered + newcomers, sequences_of(ordered) + finished, members + newcomers)
 }
 
 // A key's number is that of its member, or else counts on from `first`.
@@ -85,24 +72,8 @@ proof fn newcomers_follow<S: State>(
   }
 
   given = sequences_of(ordered) + finished
-  prove every at, member in ordered { first_with(member.key(), given) == at }
-  prove every one in ordered { is_placed(one, ordered, given, first) }
-  prove every offset, one in newcomers { is_placed(one, ordered, given, first) } by {
-    newcomer_is_placed(one, offset, ordered, finished, first)
-  }
 
   places_give_order(ordered + newcomers, ordered, given, first)
-}
-
-proof fn newcomer_is_placed<S: State>(
-  one: Finalist<S>,
-  offset: Int,
-  ordered: [Finalist<S>],
-  finished: [Sequence<S>],
-  first: Int,
-) {
-  require is_oldest_first(ordered), is_number(one, offset, finished, first, ordered)
-  claim is_placed(one, ordered, sequences_of(ordered) + finished, first)
 }
 
 proof fn places_give_order<S: State>(
@@ -118,28 +89,6 @@ proof fn places_give_order<S: State>(
       and (one.first_at < other.first_at)
         == (first_with(one.key(), given) < first_with(other.key(), given))
   }
-}
-
-proof fn numbering_is_apart<S: State>(
-  all: [Finalist<S>],
-  given: [Sequence<S>],
-  shuffled: [Finalist<S>],
-) {
-  require is_numbering(all, given), is_permutation(all, shuffled)
-  claim are_apart(shuffled)
-
-  permutation_distinct(all, shuffled, one => (one.first_at, one.at))
-}
-
-proof fn stays_settled<S: State>(
-  shuffled: [Finalist<S>],
-  all: [Finalist<S>],
-  members: [Finalist<S>],
-  cuts: Int,
-  room: Limits,
-) {
-  require is_settled(shuffled, members, cuts, room), is_permutation(all, shuffled)
-  claim is_settled(all, members, cuts, room)
 }
 
 proof fn members_are_numbered<S: State>(
@@ -164,7 +113,6 @@ proof fn best_member_is_best<S: State>(best: Finalist<S>, members: [Finalist<S>]
   require is_among(best, members), every member in members { not outranks(member, best) }
   claim is_best_of(best.sequence, sequences_of(oldest_key_first(members)))
 
-  members_are_ordered(members)
   ordered = oldest_key_first(members)
   prove is_among(best, ordered) and every member in ordered { not outranks(member, best) }
   prove every at, member in ordered {
@@ -186,11 +134,7 @@ proof fn is_settled_in_order<S: State>(
   prove every one in all {
     has_stand_in(one, ordered) == has_stand_in(one, members)
       and is_crowded(one, ordered, room) == is_crowded(one, members, room)
-  } by {
-    reason_stands(one, members, [], ordered, [], room)
   }
-
-  count_same(all, one => not has_stand_in(one, ordered), one => not has_stand_in(one, members))
 }
 
 proof fn settled_is_chosen<S: State>(
@@ -206,11 +150,6 @@ proof fn settled_is_chosen<S: State>(
 
   kept = sequences_of(ordered)
   prove every member in ordered { is_among(member, all) }
-  prove is_within(room_of(limits), kept)
-  prove is_in_key_order(kept, given)
-  prove every found in kept {
-    any one in given { identical(found, one) }
-  }
 
   prove every at, one in given { is_kept_or_cut(kept, limits, cuts, one.state, one.score) } by {
     loss_is_explained(all[at], all, ordered, cuts, limits)
@@ -218,9 +157,7 @@ proof fn settled_is_chosen<S: State>(
 
   if cuts == 0 {
     prove every one in all { has_stand_in(one, ordered) }
-    prove every member in ordered { is_earliest(member.sequence, given) } by {
-      member_is_earliest(member, all, given, ordered)
-    }
+    prove every member in ordered { is_earliest(member.sequence, given) }
   }
 }
 
@@ -234,10 +171,7 @@ proof fn loss_is_explained<S: State>(
   require is_settled(all, members, cuts, room_of(limits)), is_among(one, all)
   claim is_kept_or_cut(sequences_of(members), limits, cuts, one.sequence.state, one.total())
 
-  if not has_stand_in(one, members) {
-    prove cuts > 0 and is_crowded(one, members, room_of(limits))
-    crowded_has_no_room(one, members, room_of(limits))
-  }
+  if not has_stand_in(one, members) { crowded_has_no_room(one, members, room_of(limits)) }
 }
 
 proof fn crowded_has_no_room<S: State>(one: Finalist<S>, members: [Finalist<S>], room: Limits) {
@@ -245,30 +179,6 @@ proof fn crowded_has_no_room<S: State>(one: Finalist<S>, members: [Finalist<S>],
   claim has_no_room(sequences_of(members), room, one.sequence.state, one.total())
 
   prove size_of_group(one.group(), sequences_of(members)) == count_in(one.group(), members)
-
-  counts_fewer(members, member => precedes(member, one), _ => true)
-  counts_fewer(
-    members,
-    member => precedes(member, one) and member.group() == one.group(),
-    member => member.group() == one.group(),
-  )
-}
-
-// If nothing is cut, no sequence precedes the member that has its key.
-proof fn member_is_earliest<S: State>(
-  member: Finalist<S>,
-  all: [Finalist<S>],
-  given: [Sequence<S>],
-  ordered: [Finalist<S>],
-) {
-  require is_numbering(all, given), is_oldest_first(ordered)
-  require is_among(member, ordered), is_among(member, all)
-  require every one in all { has_stand_in(one, ordered) }
-  claim is_earliest(member.sequence, given)
-
-  prove every one in all {
-    if one.key() == member.key() { not precedes(one, member) }
-  }
 }
 
 proof fn settled_is_shortlist<S: State>(
@@ -287,9 +197,6 @@ proof fn settled_is_shortlist<S: State>(
   ranked = renumbered(afresh, all)
   fresh_numbers_agree(all, given)
   both_are_in_turn(all, finalists_of(given))
-  prove is_settled(ranked, ordered, cuts, room) by {
-    stays_settled(all, ranked, ordered, cuts, room)
-  }
 
   pass_keeps_members(ranked, ordered, cuts, room)
   numbers_change_no_verdict(afresh, all, room)
@@ -318,14 +225,6 @@ proof fn fresh_numbers_agree<S: State>(all: [Finalist<S>], given: [Sequence<S>])
   require given.size <= Size.max_items(), is_numbering(all, given)
   claim have_twins(finalists_of(given), all) and lists_each_key_in_order(finalists_of(given))
   claim identical(renumbered(finalists_of(given), all), all)
-
-  afresh = finalists_of(given)
-  prove afresh.size == all.size and every at, one in afresh {
-    one.at == at
-      and identical(one.sequence, all[at].sequence)
-      and one.first_at == first_with(all[at].key(), given)
-      and identical(twin_in(all, one), all[at])
-  }
 }
 
 proof fn both_are_in_turn<S: State>(all: [Finalist<S>], afresh: [Finalist<S>]) {
@@ -350,25 +249,6 @@ proof fn twins_are_in_turn<S: State>(
 ) {
   require have_twins(afresh, all), is_in_turn(ranked), every one in ranked { is_among(one, afresh) }
   claim is_in_turn(renumbered(ranked, all))
-
-  prove every j in 0..ranked.size, i in 0..j {
-    precedes(twin_in(all, ranked[i]), twin_in(all, ranked[j]))
-  } by {
-    twins_keep_order(ranked[i], ranked[j], afresh, all)
-  }
-}
-
-proof fn twins_keep_order<S: State>(
-  one: Finalist<S>,
-  other: Finalist<S>,
-  afresh: [Finalist<S>],
-  all: [Finalist<S>],
-) {
-  require have_twins(afresh, all),
-    is_among(one, afresh),
-    is_among(other, afresh),
-    precedes(one, other)
-  claim precedes(twin_in(all, one), twin_in(all, other))
 }
 
 proof fn numbers_change_no_verdict<S: State>(
@@ -421,7 +301,6 @@ proof fn survivors_are_members<S: State>(
 
   sorted = oldest_key_first(survivors)
   prove every one in sorted { is_among(one, afresh) }
-  permutation_map(sorted, survivors, one => twin_in(all, one))
   permutation_sorted(renumbered(sorted, all), ordered, (a, b) => a.first_at < b.first_at)
 }
 
@@ -443,7 +322,6 @@ proof fn pass_keeps_members<S: State>(
   kept = members_among(ranked, members)
   members_are_listed_once(ranked, members)
   is_settled_in_order(ranked, members, kept, cuts, room)
-  permutation_distinct(kept, members, member => member.key())
   filter_same(ranked, one => is_among(one, members), one => is_among(one, kept))
   pass_agrees_so_far(ranked, ranked.size, kept, room)
 }
@@ -454,7 +332,6 @@ proof fn members_are_listed_once<S: State>(ranked: [Finalist<S>], members: [Fina
   claim is_permutation(members_among(ranked, members), members)
 
   kept = members_among(ranked, members)
-  prove ranked.all_distinct(one => one)
   prove every one in kept + members { kept.count_of(one) == 1 and members.count_of(one) == 1 } by {
     is_listed_once(one, ranked)
     is_listed_once(one, members)
@@ -491,11 +368,6 @@ proof fn pass_agrees_so_far<S: State>(
     behind = members_among(ranked[size - 1..], members)
     members_are_split(ranked, size - 1, members)
     fate_is_clear(one, ahead, behind, room)
-    prove identical(ranked[..size][..size - 1], ranked[..size - 1])
-    prove identical(
-      members_among(ranked[..size], members),
-      ahead + if is_among(one, members) { [one] } else { [] },
-    )
   }
 }
 
@@ -510,8 +382,6 @@ proof fn members_are_split<S: State>(ranked: [Finalist<S>], at: Int, members: [F
   claim every member in behind {
     identical(member, ranked[at]) or precedes(ranked[at], member)
   }
-
-  filter_join(ranked[..at], ranked[at..], one => is_among(one, members))
 }
 
 // The members that are ahead of a finalist decide what becomes of it, just as in a pass.
@@ -534,7 +404,5 @@ proof fn fate_is_clear<S: State>(
   claim is_among(one, members) == (has_room and not is_matched(one, ahead))
   claim has_stand_in(one, members) == (has_room or is_matched(one, ahead))
 
-  prove has_stand_in(one, members) == (is_among(one, behind) or is_matched(one, ahead))
   prove if is_among(one, behind) { has_room and not is_matched(one, ahead) }
-  prove if is_crowded(one, members, room) { not has_room }
 }
