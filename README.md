@@ -243,7 +243,7 @@ Of panics: searching, stepping and reading the results always end, and no index 
 
 ### Where the proofs stop
 - They are checked for sample types of state, with any scores and extensions (proved.stet). To have one checked for your own types, put a claim on your function that calls the package, as test/user.sh does. The prover then starts afresh. test/user_recursive.sh and test/user_ungrouped.sh check that it succeeds for a recursive state and an ungrouped one, and slow/user_types.sh for twelve more kinds. That last takes several minutes, so it's run by hand.
-- They take your `key`, `group` and `expand` as given, and say nothing of a call in which one of those panics or never ends, or in which memory runs out.
+- They take your `key`, `group` and `expand` as given, and say nothing of a call in which one of those panics or never ends, or in which memory runs out. If your `key` or `group` could panic, as by overflowing, a claim of your own about a search may not be proved.
 - Less is proved if your `expand` edits something, such as a cache, or uses a port, such as the clock or the network. The rules for `advance_with` still apply, and so do those that hold whatever it does. So you can claim that a result has at most `max_steps` steps, as slow/user_effects.sh does with a cache and with the clock. But nothing is then proved of the routes that `expand` offers, of when the call fails, or that `advance` and `search` take the same steps as `advance_with`. A claim of your own that needs one of those won't be proved.
 
 ## What's only tested

@@ -145,8 +145,17 @@ internal fn select<C: Contender>(take candidates: List<C>, limits: Limits) -> Se
       by_estimate: dropped.by_estimate,
     })
 
+    spec kept_before = survivors
+    spec dropped_before = dropped
     key = candidate.key()
     if scores.get(key) is some(kept_score) {
+      // The package's own types don't need this step, but a user's may (slow/user_types.sh).
+      prove any survivor in survivors {
+        survivor.key() == key
+          and survivor.total() == kept_score
+          and survivor.prospect() >= candidate.prospect()
+      }
+
       if kept_score >= candidate.total() { merged += 1 } else { dropped.by_estimate += 1 }
     } else if survivors.size == limits.width {
       dropped.by_width += 1
@@ -159,6 +168,22 @@ internal fn select<C: Contender>(take candidates: List<C>, limits: Limits) -> Se
         scores.put(key, candidate.total())
         survivors.push(candidate)
       }
+    }
+
+    // The same goes for these.
+    prove is_accounted_for(ranked[at], survivors, dropped, limits)
+    prove every earlier in ranked[..at] {
+      is_accounted_for(earlier, survivors, dropped, limits)
+    } by {
+      stays_accounted_for(
+        earlier,
+        ranked[at],
+        kept_before,
+        dropped_before,
+        survivors,
+        dropped,
+        limits,
+      )
     }
   }
 
@@ -263,4 +288,24 @@ internal spec fn verdict_on<C: Contender>(ranked: [C], limits: Limits) -> Verdic
   } else {
     Verdict { ..before, survivors: before.survivors + [last] }
   }
+}
+
+// A survivor only joins where there's room, so it takes away no reason for an earlier loss.
+proof fn stays_accounted_for<C: Contender>(
+  earlier: C,
+  latest: C,
+  old_survivors: [C],
+  old_dropped: Dropped,
+  survivors: [C],
+  dropped: Dropped,
+  limits: Limits,
+) {
+  require is_accounted_for(earlier, old_survivors, old_dropped, limits)
+  require dropped.total() >= old_dropped.total(), dropped.by_estimate >= old_dropped.by_estimate
+  require identical(survivors, old_survivors)
+    or (identical(survivors, old_survivors + [latest])
+      and old_survivors.size != limits.width
+      and count_in(latest.group(), old_survivors) != limits.per_group)
+
+  claim is_accounted_for(earlier, survivors, dropped, limits)
 }

@@ -75,6 +75,9 @@ fn SetAside.keep(
       finished = all_built(live, finishing)
       spec newcomers = finished
       (merged, cut) = shortlist.keep(finished)
+
+      // The package's own types don't need this step, but a user's may (slow/user_types.sh).
+      proof chosen_are_old_or_built(before, shortlist.results(), live, old finishing, newcomers)
       proof if cut == 0 {
         keys_keep_their_order(before, shortlist.results(), live, old finishing, newcomers)
         ties_replace_nothing(before, shortlist.results(), live, old finishing, newcomers)

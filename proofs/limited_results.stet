@@ -1,6 +1,25 @@
-// The proof that limits which cut nothing change nothing.
+// The proofs that limited results come from a step's candidates, and that limits which cut nothing
+// change nothing.
 
 part of beam
+
+proof fn chosen_are_old_or_built<S: State>(
+  before: [Sequence<S>],
+  after: [Sequence<S>],
+  live: [Sequence<S>],
+  finishing: [Candidate<S>],
+  finished: [Sequence<S>],
+) {
+  require are_built_from(finished, live, finishing)
+  require every found in after {
+    any one in before + finished { identical(found, one) }
+  }
+
+  claim every found in after {
+    (any earlier in before { identical(found, earlier) })
+      or any candidate in finishing { is_built_from(found, live, candidate) }
+  }
+}
 
 // If every key has a result, then ordering them by their first finish just adds the new ones.
 proof fn keys_keep_their_order<S: State>(

@@ -404,5 +404,27 @@ proof fn fate_is_clear<S: State>(
   claim is_among(one, members) == (has_room and not is_matched(one, ahead))
   claim has_stand_in(one, members) == (has_room or is_matched(one, ahead))
 
+  // The package's own types don't need all these steps, but a user's may (slow/user_types.sh).
+  prove has_stand_in(one, members) == (is_among(one, behind) or is_matched(one, ahead))
+  prove is_among(one, members) == is_among(one, behind)
+  counts_are_split(one, ahead, behind, room)
   prove if is_among(one, behind) { has_room and not is_matched(one, ahead) }
+}
+
+proof fn counts_are_split<S: State>(
+  one: Finalist<S>,
+  ahead: [Finalist<S>],
+  behind: [Finalist<S>],
+  room: Limits,
+) {
+  require every member in ahead { precedes(member, one) }
+  require every member in behind { not precedes(member, one) }
+
+  spec kin = count_in(one.group(), ahead)
+
+  claim if is_crowded(one, ahead + behind, room) {
+    ahead.size >= room.width or kin >= room.per_group
+  }
+
+  claim if is_among(one, behind) { kin < count_in(one.group(), ahead + behind) }
 }
