@@ -1,6 +1,6 @@
 #!/bin/sh
 # Checks that a user can prove how long the sequences of the README's first example are, even if its
-# moves edit something or use a port. It takes nearly two minutes, so the gate leaves it out, and only
+# moves edit something or use a port. It takes over a minute, so the gate leaves it out, and only
 # proves the same for proved.stet's types. After changing a proof, run it from the package's folder.
 set -eu
 
