@@ -24,7 +24,7 @@ None.
 18. Given a number of results that's enough, a search stops after the first step by which that many different keys have finished. It takes that step in full, and expands nothing more. A result that was cut counts, once for each key.
 19. A search that stops early gives exactly the outcome that it would have given without `enough`, had its limit on steps been the number that it took.
 20. On average, a step's time doesn't grow in proportion to the results that it leaves alone, whatever their limits. Searches with small limits on the results, or none, aren't slowed for that.
-21. With limits on the results, their memory doesn't grow with the number of keys or groups that have been cut.
+21. With limits on the results, their memory doesn't grow with the number of keys or groups that have been cut. Only the count for `enough` keeps such keys.
 22. No sequence of a search has more than `max_steps` steps, and I can prove that whatever my moves edit or reach.
 
 ## Other rules

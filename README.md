@@ -157,7 +157,7 @@ A cut is a drop, so it's in `dropped.total()` and makes `has_dropped()` true. To
 
 The results are indexed in blocks of up to 512, and adding a block shifts the list of them. That doesn't show below millions of results, but is up to half of the time at 10 million. A rare step is slower because a table has to grow.
 
-Between steps, at most `total` results are held, with their steps, and nothing is kept of a key or a group that's cut. Limits add about 80 bytes for each result, and 120 for each group that has one. For no limit at all, leave them out, which takes about 0.2 µs for each candidate even with a million results.
+Between steps, at most `total` results are held, with their steps, and nothing is kept of a key or a group that's cut, apart from the keys that `enough` counts. Limits add about 80 bytes for each result, and 120 for each group that has one. For no limit at all, leave them out, which takes about 0.2 µs for each candidate even with a million results.
 
 ## Stopping once there are enough results
 If you only want a handful of results, give `search` the number that's `enough`, which is at least 1. This program looks for a way to stop 3, first with `enough` and then without:
