@@ -2,53 +2,43 @@
 // been.
 
 import beam { Beam, Dropped, Extension, Limit, Limits, Outcome, ResultLimits, ScoreOverflow, State }
-import ./roads { Place, described, offering, roads_from, start, wide }
+import ./notation { Place, Recorder, Run, described, offering, run, start, step, wide }
 
 const highest = Int.max_value()
 const lowest = Int.min_value()
 
-fn step(edit searched: Beam<Place>, roads: Str) {
-  searched.advance(place => roads_from(place, roads))
-}
-
-fn search_roads(roads: Str, width: Limit, remembers: Bool = false) -> Outcome<Place> {
-  beam.search(start, wide(width), 10, place => roads_from(place, roads), remembers: remembers)
-}
-
 test "an estimate steers the beam, and stays out of the score" {
   roads = "S: a -1 (-10), b -3 (-2); a: G! -10; b: G! -2"
   var searched = Beam.new(start, wide(1))
-  expect described(searched.live) == "S 0 [0]"
+  expect described(searched.live) == "S 0"
   step(edit searched, roads)
   expect described(searched.live) == "b -3 [-5]" and searched.dropped == Dropped { by_width: 1 }
 
-  finished = search_roads(roads, 1).finished
-  expect described(finished) == "G -5 [-5]"
+  finished = run(roads, width: 1).outcome.finished
+  expect described(finished) == "b>G -5"
   expect finished[0].steps().map(taken => taken.score) == [-3, -2]
-  expect described(search_roads("S: a -1, b -3; a: G! -10; b: G! -2", 1).finished) == "G -11 [-11]"
+  expect described(run("S: a -1, b -3; a: G! -10; b: G! -2", width: 1).outcome.finished)
+    == "a>G -11"
 }
 
 test "what's live is ranked and expanded by outlook, and the results are ranked by score" {
-  var searched = Beam.new(start, Limits { width: 3, per_group: 2 }), asked = List<Text>()
-  step(edit searched, "S: a -1 (-9), b -5 (-1), c -2 (-4), d/Y -4 (-20), F! -7 (100), H! -6 (-100)")
-  expect described(searched.live) == "b -5 [-6], c -2 [-6], d -4 [-24]"
+  var searched = Beam.new(start, Limits { width: 3, per_group: 2 })
+  step(edit searched, "S: a -1 (-9), b -5 (-1), c -2 (-4), d/y -4 (-20), F! -7 (100), H! -6 (-100)")
+  expect described(searched.live) == "b -5 [-6], c -2 [-6], d/y -4 [-24]"
   expect described(searched.outcome().unfinished) == described(searched.live)
   expect searched.dropped == Dropped { by_group: 1 }
-  expect described(searched.finished()) == "H -6 [-6], F -7 [-7]"
+  expect described(searched.finished()) == "H -6, F -7"
   expect searched.best()?.state.name == "H"
 
-  searched.advance(place => {
-    asked.push(place.name)
-    []
-  })
-
-  expect asked == ["b", "c", "d"]
+  var recorder = Recorder { roads: "" }
+  searched.advance(place => recorder.expand(place))
+  expect recorder.asked == ["b", "c", "d"]
 }
 
 test "a candidate that gives way to a lower score with its key is dropped by estimate" {
   var searched = Beam.new(start, wide(each(3, 1)))
   step(edit searched, "S: a -5, a -2 (-9), a -5 (-1)")
-  expect described(searched.live) == "a -5 [-5]"
+  expect described(searched.live) == "a -5"
   expect searched.merged == 1 and searched.dropped == Dropped { by_estimate: 1 }
   expect searched.dropped.total() == 1 and searched.outcome().has_dropped()
 }
@@ -57,13 +47,13 @@ test "an earlier step's estimate doesn't count, except that a tie goes to the be
   var searched = Beam.new(start, wide(3))
   step(edit searched, "S: a 0 (-100), b -1 (100)")
   step(edit searched, "a: c -1, d 0; b: e 0")
-  expect described(searched.live) == "d 0 [0], e -1 [-1], c -1 [-1]"
+  expect described(searched.live) == "a>d 0, b>e -1, a>c -1"
 }
 
 test "results are merged and cut by score, whatever their estimates" {
   var searched = Beam.new(start, wide(1), ResultLimits { total: 1, per_group: 1 })
   step(edit searched, "S: F! 2 (100), G! 1 (100), G! 3 (-100)")
-  expect described(searched.finished()) == "G 3 [3]"
+  expect described(searched.finished()) == "G 3"
   expect searched.merged == 1 and searched.dropped == Dropped { cut: 1 }
 }
 
@@ -75,11 +65,11 @@ test "an outlook that overflows fails the step, even if its candidate would have
     step_score: -9223372036854775808,
   }
 
-  expect described(searched.live) == "a -1 [-1]" and searched.finished().is_empty()
+  expect described(searched.live) == "a -1" and searched.finished().is_empty()
 }
 
 test "an estimate can't make up for a score that overflows" {
-  expect search_roads("S: a {highest}; a: b 1 (-5)", 1) fails ScoreOverflow { step_score: 1, .. }
+  expect run("S: a {highest}; a: b 1 (-5)", width: 1) fails ScoreOverflow { step_score: 1, .. }
 }
 
 fn remembering(width: Limit) -> Beam<Place> { Beam.new(start, wide(width), remembers: true) }
@@ -90,56 +80,52 @@ test "remembering gets the beam out of a cycle" {
   for _ in 0..3 { step(edit searched, roads) }
   expect searched.live.is_empty() and searched.repeats == 2 and searched.outcome().repeats == 2
 
-  outcome = search_roads(roads, 1, remembers: true)
-  expect described(outcome.finished) == "G -7 [-7]"
+  outcome = run(roads, width: 1, remembers: true).outcome
+  expect described(outcome.finished) == "a>b>G -7"
   expect outcome.repeats == 2 and outcome.merged == 0 and not outcome.has_dropped()
 
-  forgetful = search_roads(roads, 1)
+  forgetful = run(roads, width: 1).outcome
   expect forgetful.finished.is_empty() and forgetful.repeats == 0
   expect forgetful.dropped == Dropped { by_width: 5 }
 }
 
 test "a key can come again if it was dropped, if it scores higher or if it finishes" {
-  roads = "S: a -5, b -1, c -9; b: a -1; a: c -10; c: a/Y 13, a! 0"
+  roads = "S: a -5, b -1, c -9; b: a -1; a: c -10; c: a/y 13, a! 0"
   var searched = remembering(2)
   step(edit searched, roads)
-  expect described(searched.live) == "b -1 [-1], a -5 [-5]"
+  expect described(searched.live) == "b -1, a -5"
   step(edit searched, roads)
-  expect described(searched.live) == "a -2 [-2], c -15 [-15]"
+  expect described(searched.live) == "b>a -2, a>c -15"
   step(edit searched, roads)
-  expect described(searched.live) == "c -12 [-12]"
-  expect described(searched.finished()) == "a -15 [-15]"
+  expect described(searched.live) == "b>a>c -12"
+  expect described(searched.finished()) == "a>c>a -15"
   expect searched.repeats == 1 and searched.merged == 0
   expect searched.dropped == Dropped { by_width: 1 }
 }
 
 test "a key is expanded again when its score improves" {
-  var asked = List<Text>()
-  outcome = beam.search(start, wide(8), 10, place => {
-    asked.push(place.name)
-    roads_from(place, "S: a -5, b -1; b: a -1; a: G! -1")
-  }, remembers: true)
-
-  expect asked == ["S", "b", "a", "a"] and described(outcome.finished) == "G -3 [-3]"
+  Run { outcome, expanded } = run("S: a -5, b -1; b: a -1; a: G! -1", width: 8, remembers: true)
+  expect expanded == "S b a a" and described(outcome.finished) == "b>a>G -3"
   expect outcome.merged == 1 and outcome.repeats == 0 and not outcome.has_dropped()
 }
 
 test "a step that fails remembers nothing, and a repeat's outlook can fail one" {
   var searched = remembering(2)
   expect searched.advance_with([offering("a 1, b 1 ({highest})")]) fails ScoreOverflow { .. }
-  expect described(searched.live) == "S 0 [0]"
+  expect described(searched.live) == "S 0"
 
   searched.advance_with([offering("a 1, G! 1 ({highest})")])
-  expect described(searched.live) == "a 1 [1]" and described(searched.finished()) == "G 1 [1]"
+  expect described(searched.live) == "a 1" and described(searched.finished()) == "G 1"
   expect searched.repeats == 0
 
   expect searched.advance_with([offering("S -2 ({lowest}), c 0")]) fails ScoreOverflow { .. }
   searched.advance_with([offering("S -1 ({lowest}), c 0")])
-  expect described(searched.live) == "c 1 [1]" and searched.repeats == 1
+  expect described(searched.live) == "a>c 1" and searched.repeats == 1
 }
 
 test "estimates play no part in what's a repeat, and repeats don't merge" {
-  outcome = search_roads("S: a 1 (-9), b 0 (9); a: b 0 (-9); b: a 0 (9), a 0 (9)", 2, true)
+  outcome =
+    run("S: a 1 (-9), b 0 (9); a: b 0 (-9); b: a 0 (9), a 0 (9)", width: 2, remembers: true).outcome
   expect outcome.repeats == 4 and outcome.merged == 0 and not outcome.has_dropped()
 }
 
@@ -147,12 +133,12 @@ test "a key that only finished isn't remembered" {
   var searched = remembering(1)
   step(edit searched, "S: a! 5, b 0")
   step(edit searched, "b: a 0")
-  expect described(searched.live) == "a 0 [0]" and searched.repeats == 0
+  expect described(searched.live) == "b>a 0" and searched.repeats == 0
 }
 
 test "only the limit on steps ends a cycle that gains" {
-  outcome = search_roads("S: S 1", 1, remembers: true)
-  expect described(outcome.unfinished) == "S 10 [10]" and outcome.repeats == 0
+  outcome = run("S: S 1", width: 1, remembers: true).outcome
+  expect described(outcome.unfinished) == "S>S>S>S>S>S>S>S>S>S 10" and outcome.repeats == 0
 }
 
 // The README warns of this.
