@@ -247,11 +247,11 @@ Of panics: searching, stepping and reading the results always end, and no index 
 - Less is proved if your `expand` edits something, such as a cache, or uses a port, such as the clock or the network. The rules for `advance_with` still apply, and so do those that hold whatever it does. So you can claim that a result has at most `max_steps` steps, as slow/user_effects.sh does with a cache and with the clock. But nothing is then proved of the routes that `expand` offers, of when the call fails, or that `advance` and `search` take the same steps as `advance_with`. A claim of your own that needs one of those won't be proved.
 
 ## What's only tested
-- **That a branch that dies or is cut is freed, along with its key and its group, and that prefixes are shared.** tests/memory.tests runs searches, including one that remembers, under a memory limit that's far below what they handle.
-- **That a search moves the states and labels that you give it,** and never copies them (tests/memory.tests).
+- **That a branch that dies or is cut is freed, along with its key and its group, and that prefixes are shared.** tests/allocation.tests runs searches, including one that remembers, under a memory limit that's far below what they handle.
+- **That a search moves the states and labels that you give it,** and never copies them (tests/allocation.tests).
 - **That `search` makes the same calls of `expand` as stepping a beam would,** and none once it has found enough. tests/model.tests compares it with a plain model, and with trying every sequence. It also compares steps of up to thousands of candidates with that model.
 - **That result limits don't change the step at which a search has found enough** (tests/model.tests and tests/enough.tests).
-- **That a `ScoreOverflow` holds the two numbers that didn't add up** (beam.tests and tests/routes.tests).
+- **That a `ScoreOverflow` holds the two numbers that didn't add up** (beam.tests and tests/estimates.tests).
 - **That large searches work in a built program.** test/large.stet runs a width of 100,000, 50,000 extensions for each state, and a million steps. It prints their times, and nothing checks those.
 - **That `best()` stays quick.** test/large.stet calls it after each of 200,000 steps in which 1.6 million sequences finish, with and without result limits. Each run takes under a second, and fails at 30.
 - **That steps stay quick under large limits on the results.** test/many_results.stet runs searches in which 160,000 sequences finish, and test/step_time.stet steps a beam that holds 100,000 results, under each mix of full and roomy limits. Each run takes under a second, and fails at 10.

@@ -146,3 +146,10 @@ test "a search whose score overflows says which sum didn't fit" {
   expect "{ScoreOverflow { sequence_score: 7, step_score: 2 }}"
     == "a step of 2 after a score of 7 doesn't fit in an Int"
 }
+
+test "the records can be built without the fields that only an option needs" {
+  extension = Extension { label: "a", score: 1, state: start, is_finished: false }
+  dropped = Dropped { by_width: 1, by_group: 2, cut: 3 }
+  outcome = Outcome<Place> { finished: [], unfinished: [], merged: 0, dropped }
+  expect extension.estimate == 0 and outcome.dropped.total() == 6 and outcome.repeats == 0
+}

@@ -17,26 +17,26 @@ test "a search stops after the first step by which it has enough, and drops noth
   expect described(two.outcome.unfinished) == "a>b -2"
 }
 
-test "it ends with too few results if nothing can go on" {
+test "a search ends with too few results if nothing can go on" {
   Run { outcome, expanded } =
     run(improving, width: 2, enough: each(none, some(4), some(Int.max_value())))
   expect described(outcome.finished) == "a>b>H -3, a>G -6, F -9"
   expect expanded == "S a b" and outcome.unfinished.is_empty() and not outcome.has_dropped()
 }
 
-test "or if the steps run out" {
+test "a search ends with too few results if its steps run out" {
   outcome = run(improving, width: 2, max_steps: 1, enough: 2).outcome
   expect described(outcome.finished) == "F -9" and described(outcome.unfinished) == "a -1"
 }
 
-test "the last step is taken in full" {
+test "the step in which a search finds enough is taken in full" {
   Run { outcome, expanded } =
     run("S: F! -3, G! -1, H! -2, a -1, b -2; a: J! 0", width: 1, enough: 2)
   expect expanded == "S" and described(outcome.finished) == "G -1, H -2, F -3"
   expect described(outcome.unfinished) == "a -1" and outcome.dropped == Dropped { by_width: 1 }
 }
 
-test "sequences that finish with one key count once" {
+test "sequences that finish with one key count once toward enough" {
   roads = "S: a -1, F! -9, F! -8; a: b -1, F! -2; b: c -1, G! -4; c: H! 0"
   Run { outcome, expanded } = run(roads, width: 2, enough: 2)
   expect expanded == "S a b" and described(outcome.finished) == "a>F -3, a>b>G -6"
@@ -51,7 +51,7 @@ test "a search fails if its last step does, but not for a step that it doesn't t
   expect run(roads, width: 2, enough: 2) fails ScoreOverflow { sequence_score: 1, .. }
 }
 
-test "it stops in the same way with estimates and remembering" {
+test "a search with estimates and remembering stops when it has enough" {
   roads = "S: a -1 (-9), b -3 (-1); b: S -1, G! -2, c -1 (-1); a: d -1 (-8); c: H! 0"
   Run { outcome, expanded } = run(roads, width: 2, remembers: true, enough: 1)
   expect expanded == "S b a" and described(outcome.finished) == "b>G -5"
@@ -61,13 +61,13 @@ test "it stops in the same way with estimates and remembering" {
 
 const only_one = ResultLimits { total: 1, per_group: 1 }
 
-test "a result that's cut has still been found" {
+test "a result that's cut still counts toward enough" {
   Run { outcome, expanded } = run(improving, width: 2, result_limits: only_one, enough: 2)
   expect expanded == "S a" and described(outcome.finished) == "a>G -6"
   expect outcome.dropped == Dropped { cut: 1 }
 }
 
-test "a key that's cut and finishes again still counts once" {
+test "a key that's cut and finishes again counts once toward enough" {
   roads = "S: a 0, F! -1, G! -2; a: b 0, G! 0; b: c 0, H! -5; c: J! 0"
   Run { outcome, expanded } = run(roads, width: 2, result_limits: only_one, enough: 3)
   expect expanded == "S a b" and described(outcome.finished) == "a>G 0"

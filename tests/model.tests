@@ -208,7 +208,7 @@ test "a beam agrees with the model after every step" (
 // With few groups and scores, keys often change groups in the step that pushes other results out.
 data Finish { id: Id, family: Family, points: Points }
 
-test "so does one in which most candidates finish, step after step" (
+test "a beam in which most candidates finish agrees with the model after every step" (
   rounds: [[Finish; 5]; 8],
   gain: Ending,
   quota: Quota,
@@ -320,14 +320,14 @@ test "steps of thousands of candidates agree with the model" {
   expect model.merged > 0 and model.dropped.by_width > 0 and model.dropped.by_group > 0
 }
 
-test "so do steps that cut hundreds of results" {
+test "steps that cut hundreds of results agree with the model" {
   result_limits = ResultLimits { total: 100, per_group: 7 }
   shape = Shape { width: 150, per_group: 20, branches: 40, keys: 400, groups: 17, result_limits }
   model = compare_steps(shape, scale: each(1, (1 << 58) + 1), seed: 1)
   expect model.finished.size == 100 and model.dropped.cut > 500
 }
 
-test "so do such steps with estimates, remembering or both" {
+test "large steps with estimates, remembering or both agree with the model" {
   remedies = each(
     Remedies { has_estimates: true },
     Remedies { remembers: true },
@@ -343,7 +343,7 @@ test "so do such steps with estimates, remembering or both" {
 
 type Few = Int where 1 <= it <= 40
 
-test "so do steps of any shape in between" (
+test "steps of any moderate shape agree with the model" (
   width: Few,
   per_group: Few,
   branches: Few,

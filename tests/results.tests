@@ -113,7 +113,7 @@ test "a key that was cut counts as new if it finishes again" {
   expect_counts(searched, merged: 0, cut: 2)
 }
 
-test "within a step too, a key's first sequence gives it its place, however it scores" {
+test "a key's first sequence in a step gives it its place among ties, however it scores" {
   var searched = limited(1, 1)
   finish(edit searched, "a! 1, b! 5, a! 5")
   expect results(searched) == "a 5"
@@ -136,7 +136,7 @@ test "what's cut doesn't come back when a key leaves its group, so a worse one c
   expect_counts(searched, merged: 1, cut: 1)
 }
 
-test "the largest limits and the extreme scores are like any others" {
+test "the largest result limits and the extreme scores are like any others" {
   var searched = limited(Int.max_value(), Int.max_value())
   finish(edit searched, "a! {Int.min_value()}")
   expect best(searched) == "a {Int.min_value()}"

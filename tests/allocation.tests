@@ -67,7 +67,7 @@ fn wander(node: Node) -> List<Extension<Node>> {
   [Extension { ..heavy(node, 0, 0, 1), label: "" }, heavy(node, node.depth + 1, 1, 0)]
 }
 
-test "so does one that remembers their keys" {
+test "a search that remembers frees the branches that die" {
   outcome = tasks.isolated(
     limits: memory_limit,
     () => beam.search(root, limits, steps, wander, remembers: true),
@@ -89,7 +89,7 @@ fn step_by_hand(keeps_earlier: Bool) -> Int {
   earlier.size
 }
 
-test "so does a beam that's stepped by hand" {
+test "a beam that's stepped by hand frees the branches that die" {
   expect tasks.isolated(limits: memory_limit, () => step_by_hand(keeps_earlier: false)) == 0
 }
 
@@ -125,7 +125,7 @@ test "a search frees the results that it cuts" {
   expect outcome.dropped.cut == 4 * steps - 2
 }
 
-test "so does one that counts them, until it has found enough" {
+test "a search that counts toward enough frees the results that it cuts" {
   outcome = tasks.isolated(
     limits: memory_limit,
     () => beam.search(root, limits, 2 * steps, bear, few_results, enough: 4 * steps),
@@ -151,7 +151,7 @@ test "nothing is left of a key that's cut" {
   expect outcome.dropped.cut == 99_999
 }
 
-test "nor of a group, or a result that's replaced, however many have had their turn" {
+test "nothing is left of a group that's cut, or of a result that's replaced" {
   keys = each(200, 100_000)
   outcome = tasks.isolated(
     limits: memory_limit,
