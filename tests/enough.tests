@@ -73,3 +73,9 @@ test "a key that's cut and finishes again counts once toward enough" {
   expect expanded == "S a b" and described(outcome.finished) == "a>G 0"
   expect outcome.dropped == Dropped { cut: 3 }
 }
+
+test "a search with one goal key never has enough of 2, and takes all its steps" {
+  outcome = run("a -1, G! -1", width: 8, max_steps: 5, enough: 2).outcome
+  expect described(outcome.finished) == "G -1" and described(outcome.unfinished) == "a>a>a>a>a -5"
+  expect outcome.merged == 4 and outcome.repeats == 0 and not outcome.has_dropped()
+}

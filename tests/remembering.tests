@@ -1,7 +1,7 @@
 // Examples of a beam that remembers where it has been.
 
-import beam { Beam, Dropped, Limit, ScoreOverflow }
-import ./notation { Place, Run, described, offering, run, start, step, wide }
+import beam { Beam, Dropped, Limit, ResultLimits, ScoreOverflow }
+import ./notation { Place, Run, described, description_of, offering, run, start, step, wide }
 
 const highest = Int.max_value()
 const lowest = Int.min_value()
@@ -81,4 +81,33 @@ test "remembering misses a door that opens later, if the key leaves out the step
   var searched = Beam.new(start, wide(2), remembers: remembers)
   for roads in ["S: S -1", "S: G! -1"] { step(edit searched, roads) }
   expect searched.finished().is_empty() == remembers and not searched.outcome().has_dropped()
+}
+
+test "a score that was dropped by estimate isn't remembered" {
+  var searched = remembering(8)
+  step(edit searched, "S: a -5, a -2 (-9)")
+  expect described(searched.live) == "a -5" and searched.dropped == Dropped { by_estimate: 1 }
+  step(edit searched, "a: a 1")
+  expect described(searched.live) == "a>a -4" and searched.dropped == Dropped { by_estimate: 1 }
+  expect searched.repeats == 0 and searched.merged == 0
+}
+
+test "a sequence can finish at the start's key, where going on would be a repeat" {
+  outcome = run("S: S! 0, S 0", width: 8, max_steps: 10, remembers: true).outcome
+  expect outcome.finished is [only] and description_of(only) == "S 0" and only.size == 1
+  expect outcome.unfinished.is_empty()
+  expect outcome.repeats == 1 and outcome.merged == 0 and not outcome.has_dropped()
+}
+
+test "a copy of a beam has a memory and results of its own" {
+  var original = Beam.new(start, wide(8), ResultLimits { total: 1, per_group: 1 }, remembers: true)
+  step(edit original, "S: F! -5, a -1")
+  var copied = copy original
+  step(edit original, "a: G! -1, b -1")
+  step(edit copied, "a: H! -9, b -1")
+  expect described(original.finished()) == "a>G -2" and described(copied.finished()) == "F -5"
+  for searched in [original, copied] {
+    expect described(searched.live) == "a>b -2" and searched.dropped == Dropped { cut: 1 }
+    expect searched.repeats == 0 and searched.merged == 0
+  }
 }

@@ -144,3 +144,19 @@ test "the largest result limits and the extreme scores are like any others" {
   expect results(searched) == "on>b {Int.max_value()}, a {Int.min_value()}"
   expect_counts(searched, merged: 0, cut: 0)
 }
+
+test "a key that leaves its group makes room for one that joins it in the same step" {
+  roads = "S: F! 5, G! 3, a 0; a: H! 9, F/y! 7"
+  outcome = run(roads, width: 8, result_limits: ResultLimits { total: 3, per_group: 2 }).outcome
+  expect described(outcome.finished) == "a>H 9, a>F/y 7, G 3"
+  expect outcome.merged == 1 and outcome.repeats == 0 and not outcome.has_dropped()
+}
+
+test "a step that fails gives no key a place among the results that tie" {
+  result_limits = each(none, some(ResultLimits { total: 2, per_group: 2 }))
+  var searched = Beam.new(start, wide(8), result_limits)
+  expect step(edit searched, "F! 0, a {Int.max_value()} (1)") fails ScoreOverflow { .. }
+  step(edit searched, "G! 0, F! 0")
+  expect results(searched) == "G 0, F 0" and best(searched) == "G 0" and searched.repeats == 0
+  expect_counts(searched, merged: 0, cut: 0)
+}
