@@ -9,12 +9,13 @@ part proofs/settled_results, proofs/shortlisted_results
 import ./count { add_count }
 import ./lineup { Lineup, is_in_turn, lists_each_key_in_order, two_sorts_give_turns }
 import ./selection {
-  Candidate, Contender, Selection, best_first, count_in, is_ranked_without_duplicates,
-  is_crowded_out, is_matched, is_represented, rank_of, select, verdict_on,
+  Candidate, Contender, Selection, best_first, size_of_group_among, is_ranked_without_duplicates,
+  has_no_room_among, has_match_among, has_rival_among, rank_of, select, verdict_on,
 }
 import ./sequence { starting_at }
 import ./standings {
-  Finalist, Standings, is_among, is_full_above, is_in_the_way, listed, outranks, precedes,
+  Finalist, Standings, is_among, has_no_room_in_standings, is_in_the_way, listed, outranks,
+  precedes,
 }
 import ./state
 
@@ -574,7 +575,7 @@ pub spec fn is_kept_or_dropped<S: State>(
   outlook: Int,
 ) -> Bool {
   (has_rival(live, reached, outlook) and (has_match(live, reached, score) or drops > 0))
-    or (drops > 0 and is_outranked(live, limits, reached, outlook))
+    or (drops > 0 and has_no_room_in_beam(live, limits, reached, outlook))
 }
 
 spec fn size_of_group<S: State>(group: S.Group, sequences: [Sequence<S>]) -> Int {
@@ -627,7 +628,7 @@ pub spec fn has_no_room<S: State>(
 }
 
 // The beam, or this state's group, is full of sequences that have at least this outlook.
-pub spec fn is_outranked<S: State>(
+pub spec fn has_no_room_in_beam<S: State>(
   live: [Sequence<S>],
   limits: Limits,
   reached: S,
@@ -638,6 +639,16 @@ pub spec fn is_outranked<S: State>(
     or (size_of_group(group, live) == limits.per_group and every kept in live {
       if kept.state.group() == group { kept.outlook >= outlook }
     })
+}
+
+// An earlier name for the same, which users' claims may have.
+pub spec fn is_outranked<S: State>(
+  live: [Sequence<S>],
+  limits: Limits,
+  reached: S,
+  outlook: Int,
+) -> Bool {
+  has_no_room_in_beam(live, limits, reached, outlook)
 }
 
 pub spec fn is_extended<S: State>(

@@ -68,9 +68,9 @@ fn candidates_from<S: State>(
 }
 
 fn count_extensions<S: State>(extensions: [List<Extension<S>>]) -> Size {
-  var total: Size = 0
-  for offered in extensions { total = add_count(total, offered.size) }
-  total
+  var count: Size = 0
+  for offered in extensions { count = add_count(count, offered.size) }
+  count
 }
 
 fn add_score(sequence_score: Int, step_score: Int) -> Int fails ScoreOverflow {
@@ -327,7 +327,7 @@ spec fn with_new_keys<S: State>(keys: [S.Identity], finishing: [Candidate<S>]) -
 proof fn groups_are_kept<S: State>(live: [Sequence<S>], survivors: [Candidate<S>], limits: Limits) {
   require live.size == survivors.size, survivors.size <= limits.width
   require every at in 0..live.size { identical(live[at].state, survivors[at].state) }
-  require every group: S.Group { count_in(group, survivors) <= limits.per_group }
+  require every group: S.Group { size_of_group_among(group, survivors) <= limits.per_group }
   claim is_within(limits, live)
 }
 
@@ -344,17 +344,21 @@ proof fn reasons_are_kept<S: State>(
     identical(live[at].state, survivors[at].state) and live[at].score == survivors[at].score
   }
 
-  claim if is_matched(candidate, survivors) { has_match(live, candidate.state, candidate.score) }
-  claim if is_represented(candidate, survivors) {
+  claim if has_match_among(candidate, survivors) {
+    has_match(live, candidate.state, candidate.score)
+  }
+
+  claim if has_rival_among(candidate, survivors) {
     has_rival(live, candidate.state, candidate.outlook)
   }
 
-  claim if is_crowded_out(candidate, survivors, limits) {
-    is_outranked(live, limits, candidate.state, candidate.outlook)
+  claim if has_no_room_among(candidate, survivors, limits) {
+    has_no_room_in_beam(live, limits, candidate.state, candidate.outlook)
   }
 
   // The group has as many members as it had.
-  prove size_of_group(candidate.state.group(), live) == count_in(candidate.state.group(), survivors)
+  prove size_of_group(candidate.state.group(), live)
+    == size_of_group_among(candidate.state.group(), survivors)
 }
 
 // A stable sort by score puts the first of the best results first.

@@ -128,7 +128,7 @@ fn settle<S: State>(
       merged = add_count(merged, 1)
       proof is_merged_in_turn(all, turn, losses, room)
       spec losses = Losses { ..losses, merged: losses.merged + [turn.finalist] }
-    } else if standings.crowds_out(finalist, room) {
+    } else if standings.has_no_room_for(finalist, room) {
       cut = add_count(cut, 1)
       proof is_cut_in_turn(all, turn, losses, room)
       spec losses = Losses { ..losses, cut: losses.cut + [turn.finalist] }
@@ -279,7 +279,7 @@ spec fn is_number<S: State>(
     }
 }
 
-// The members fit, and each of `all` that has no stand-in among them was crowded out and counted.
+// The members fit, and each of `all` that has no stand-in among them had no room, and was counted.
 spec fn is_settled<S: State>(
   all: [Finalist<S>],
   members: [Finalist<S>],
@@ -290,12 +290,15 @@ spec fn is_settled<S: State>(
 
   fit_in(room, members)
     and (every member in members { is_among(member, all) })
-    and (every one in all { has_stand_in(one, members) or is_crowded(one, members, room) })
+    and (every one in all {
+      has_stand_in(one, members) or has_no_room_in_turn(one, members, room)
+    })
     and cuts == all.count(one => not has_stand_in(one, members))
 }
 
 spec fn fit_in<S: State>(room: Limits, members: [Finalist<S>]) -> Bool {
-  members.size <= room.width and every group: S.Group { count_in(group, members) <= room.per_group }
+  members.size <= room.width
+    and every group: S.Group { size_of_group_among(group, members) <= room.per_group }
 }
 
 // It's a member, or one with its key precedes it.
@@ -305,8 +308,13 @@ spec fn has_stand_in<S: State>(finalist: Finalist<S>, members: [Finalist<S>]) ->
   }
 }
 
-// The members that precede it fill the whole, or its group's share.
-spec fn is_crowded<S: State>(finalist: Finalist<S>, members: [Finalist<S>], room: Limits) -> Bool {
+// The members that precede it fill the whole, or its group's share. Unlike
+// `has_no_room_in_standings`, it ignores any members that come after it.
+spec fn has_no_room_in_turn<S: State>(
+  finalist: Finalist<S>,
+  members: [Finalist<S>],
+  room: Limits,
+) -> Bool {
   members.count(member => precedes(member, finalist)) >= room.width
     or members.count(member => precedes(member, finalist) and member.group() == finalist.group())
       >= room.per_group
@@ -324,13 +332,15 @@ spec fn may_be_admitted<S: State>(
   members: [Finalist<S>],
   room: Limits,
 ) -> Bool {
-  fit_in(room, members) and not is_full_above(finalist, members, room) and every member in members {
-    if member.key() == finalist.key() {
-      precedes(finalist, member)
-    } else {
-      member.first_at != finalist.first_at
+  fit_in(room, members)
+    and not has_no_room_in_standings(finalist, members, room)
+    and every member in members {
+      if member.key() == finalist.key() {
+        precedes(finalist, member)
+      } else {
+        member.first_at != finalist.first_at
+      }
     }
-  }
 }
 
 // The same finalists are in or waiting, and any that has begun to wait comes after this one.

@@ -20,7 +20,7 @@ internal fn Lineup.of(take finalists: List<Finalist<S>>) -> Lineup<S> {
   spec given = finalists
   finalists.sort_by_int(finalist => finalist.first_at)
   spec by_key = finalists
-  finalists.sort_by_int(finalist => rank_of(finalist.total()))
+  finalists.sort_by_int(finalist => rank_of(finalist.score()))
   proof two_sorts_give_turns(given, by_key, finalists)
   finalists.reverse()
   Lineup { newcomers: finalists, latecomers: Heap() }
@@ -73,7 +73,7 @@ internal proof fn two_sorts_give_turns<S: State>(
   require lists_each_key_in_order(given)
   require by_key.sorted((a, b) => a.first_at < b.first_at)
   require keeps_ties(by_key, given, (a, b) => a.first_at < b.first_at)
-  require ranked.sorted((a, b) => a.total() > b.total())
-  require keeps_ties(ranked, by_key, (a, b) => a.total() > b.total())
+  require ranked.sorted((a, b) => a.score() > b.score())
+  require keeps_ties(ranked, by_key, (a, b) => a.score() > b.score())
   claim is_in_turn(ranked) and is_permutation(ranked, given)
 }

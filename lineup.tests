@@ -22,7 +22,7 @@ test "finalists go by score, then by their key's first finish, and then by their
     if is_late { late.push(finalist) } else { early.push(finalist) }
   }
 
-  expected = (early + late).sorted_by(one => (-one.total(), one.first_at, one.at))
+  expected = (early + late).sorted_by(one => (-one.score(), one.first_at, one.at))
   var lineup = Lineup.of(early)
   for finalist in late { lineup.add(finalist) }
   for finalist in expected { expect lineup.next()?.at == finalist.at }

@@ -473,9 +473,9 @@ pub fn advance_watched(edit searched: Beam<Sample>, moves: Moves, edit asked: Li
 }
 
 // The claims above allow `add_count` to panic. It only does once a count would pass 2^56.
-pub fn add_any(total: Size, more: Size) -> Size {
-  require total + more <= 1 << 56
+pub fn add_any(so_far: Size, more: Size) -> Size {
+  require so_far + more <= 1 << 56
   claim never panics
 
-  count.add_count(total, more)
+  count.add_count(so_far, more)
 }

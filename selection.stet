@@ -35,10 +35,10 @@ internal trait Contender: Owned + Copy {
   group(self) -> Self.Group uses nothing
 
   // The score of the whole sequence.
-  total(self) -> Int uses nothing
+  score(self) -> Int uses nothing
 
   // What it's ranked by, which is that score plus any estimate of what's still to come.
-  prospect(self) -> Int uses nothing
+  outlook(self) -> Int uses nothing
 }
 
 // A sequence that isn't built yet. Most are dropped, so it only has the position of its parent in
@@ -55,20 +55,23 @@ internal data Candidate<S: State> {
 pub Candidate<S: State> is Contender {
   fn key(self) -> S.Identity { @state.key() }
   fn group(self) -> S.Group { @state.group() }
-  fn total(self) -> Int { @score }
-  fn prospect(self) -> Int { @outlook }
+  fn score(self) -> Int { @score }
+  fn outlook(self) -> Int { @outlook }
 }
 
 internal data Selection<C: Contender> { survivors: List<C>, merged: Size, dropped: Dropped }
 
-// Goes through the candidates from the best prospect to the worst, and keeps each one that there's
+// Goes through the candidates from the best outlook to the worst, and keeps each one that there's
 // room for. Of two that tie, the earlier one goes first.
 //
 // Merging isn't a pass of its own, since one key may turn up in several groups. If the best of them
 // were then dropped from a full group, the others would have been lost for nothing.
 internal fn select<C: Contender>(take candidates: List<C>, limits: Limits) -> Selection<C> {
   claim result.survivors.size <= limits.width
-  claim every group: C.Group { count_in(group, result.survivors) <= limits.per_group }
+  claim every group: C.Group {
+    size_of_group_among(group, result.survivors) <= limits.per_group
+  }
+
   claim is_ranked_without_duplicates(result.survivors)
   claim every survivor in result.survivors {
     any candidate in old candidates { identical(survivor, candidate) }
@@ -84,8 +87,8 @@ internal fn select<C: Contender>(take candidates: List<C>, limits: Limits) -> Se
   // Whatever the limits are, nobody loses out to a worse member of their own group.
   claim every candidate in old candidates {
     every survivor in result.survivors {
-      if survivor.group() == candidate.group() and survivor.prospect() < candidate.prospect() {
-        is_represented(candidate, result.survivors)
+      if survivor.group() == candidate.group() and survivor.outlook() < candidate.outlook() {
+        has_rival_among(candidate, result.survivors)
       }
     }
   }
@@ -98,10 +101,10 @@ internal fn select<C: Contender>(take candidates: List<C>, limits: Limits) -> Se
   claim result.dropped.by_estimate == verdict.by_estimate and result.dropped.cut == 0
 
   spec given = candidates
-  candidates.sort_by_int(candidate => rank_of(candidate.prospect()))
+  candidates.sort_by_int(candidate => rank_of(candidate.outlook()))
   spec ranked = candidates
   prove identical(ranked, best_first(given)) by {
-    stable_sorts_agree(ranked, best_first(given), given, (a, b) => a.prospect() > b.prospect())
+    stable_sorts_agree(ranked, best_first(given), given, (a, b) => a.outlook() > b.outlook())
   }
 
   var survivors = List<C>(), merged: Size = 0, dropped = Dropped {}
@@ -116,20 +119,20 @@ internal fn select<C: Contender>(take candidates: List<C>, limits: Limits) -> Se
       scores.has(key) == any survivor in survivors { survivor.key() == key }
     }
 
-    invariant every survivor in survivors { scores.get(survivor.key()) == survivor.total() }
+    invariant every survivor in survivors { scores.get(survivor.key()) == survivor.score() }
 
     invariant every group: C.Group {
-      (group_sizes.get(group) else 0) == count_in(group, survivors)
+      (group_sizes.get(group) else 0) == size_of_group_among(group, survivors)
     }
 
-    invariant every group: C.Group { count_in(group, survivors) <= limits.per_group }
+    invariant every group: C.Group { size_of_group_among(group, survivors) <= limits.per_group }
     invariant is_ranked_without_duplicates(survivors)
     invariant every survivor in survivors {
       any earlier in ranked[..at] { identical(survivor, earlier) }
     }
 
     invariant every survivor in survivors {
-      every later in ranked[at..] { survivor.prospect() >= later.prospect() }
+      every later in ranked[at..] { survivor.outlook() >= later.outlook() }
     }
 
     invariant every earlier in ranked[..at] {
@@ -152,11 +155,11 @@ internal fn select<C: Contender>(take candidates: List<C>, limits: Limits) -> Se
       // The package's own types don't need this step, but a user's may (slow/user_types.sh).
       prove any survivor in survivors {
         survivor.key() == key
-          and survivor.total() == kept_score
-          and survivor.prospect() >= candidate.prospect()
+          and survivor.score() == kept_score
+          and survivor.outlook() >= candidate.outlook()
       }
 
-      if kept_score >= candidate.total() { merged += 1 } else { dropped.by_estimate += 1 }
+      if kept_score >= candidate.score() { merged += 1 } else { dropped.by_estimate += 1 }
     } else if survivors.size == limits.width {
       dropped.by_width += 1
     } else {
@@ -165,7 +168,7 @@ internal fn select<C: Contender>(take candidates: List<C>, limits: Limits) -> Se
         dropped.by_group += 1
       } else {
         group_size += 1
-        scores.put(key, candidate.total())
+        scores.put(key, candidate.score())
         survivors.push(candidate)
       }
     }
@@ -193,17 +196,17 @@ internal fn select<C: Contender>(take candidates: List<C>, limits: Limits) -> Se
 // A sort key that puts the highest score first. Plain negation would overflow on the lowest Int.
 internal fn rank_of(score: Int) -> Int { -1 - score }
 
-// The claims above are written in terms of these definitions.
+// The claims above are written in terms of these definitions. One whose name ends in `_among` says
+// of contenders what the one without that ending says of sequences.
 
-internal spec fn count_in<C: Contender>(group: C.Group, survivors: [C]) -> Int {
+internal spec fn size_of_group_among<C: Contender>(group: C.Group, survivors: [C]) -> Int {
   survivors.count(survivor => survivor.group() == group)
 }
 
 internal spec fn is_ranked_without_duplicates<C: Contender>(survivors: [C]) -> Bool {
   every j in 0..survivors.size {
     every i in 0..j {
-      survivors[i].prospect() >= survivors[j].prospect()
-        and survivors[i].key() != survivors[j].key()
+      survivors[i].outlook() >= survivors[j].outlook() and survivors[i].key() != survivors[j].key()
     }
   }
 }
@@ -216,43 +219,43 @@ internal spec fn is_accounted_for<C: Contender>(
   dropped: Dropped,
   limits: Limits,
 ) -> Bool {
-  (is_represented(candidate, survivors)
-      and (is_matched(candidate, survivors) or dropped.by_estimate > 0))
-    or (dropped.total() > 0 and is_crowded_out(candidate, survivors, limits))
+  (has_rival_among(candidate, survivors)
+      and (has_match_among(candidate, survivors) or dropped.by_estimate > 0))
+    or (dropped.total() > 0 and has_no_room_among(candidate, survivors, limits))
 }
 
-// The candidate survived, or one with its key and at least its prospect did.
-internal spec fn is_represented<C: Contender>(candidate: C, survivors: [C]) -> Bool {
+// The candidate survived, or one with its key and at least its outlook did.
+internal spec fn has_rival_among<C: Contender>(candidate: C, survivors: [C]) -> Bool {
   any survivor in survivors {
-    survivor.key() == candidate.key() and survivor.prospect() >= candidate.prospect()
+    survivor.key() == candidate.key() and survivor.outlook() >= candidate.outlook()
   }
 }
 
 // The candidate survived, or one with its key and at least its score did.
-internal spec fn is_matched<C: Contender>(candidate: C, survivors: [C]) -> Bool {
+internal spec fn has_match_among<C: Contender>(candidate: C, survivors: [C]) -> Bool {
   any survivor in survivors {
-    survivor.key() == candidate.key() and survivor.total() >= candidate.total()
+    survivor.key() == candidate.key() and survivor.score() >= candidate.score()
   }
 }
 
 // The beam, or the candidate's group, is full of survivors that are at least as good.
-internal spec fn is_crowded_out<C: Contender>(
+internal spec fn has_no_room_among<C: Contender>(
   candidate: C,
   survivors: [C],
   limits: Limits,
 ) -> Bool {
   group = candidate.group()
   (survivors.size == limits.width
-      and every survivor in survivors { survivor.prospect() >= candidate.prospect() })
-    or (count_in(group, survivors) == limits.per_group and every survivor in survivors {
-      if survivor.group() == group { survivor.prospect() >= candidate.prospect() }
+      and every survivor in survivors { survivor.outlook() >= candidate.outlook() })
+    or (size_of_group_among(group, survivors) == limits.per_group and every survivor in survivors {
+      if survivor.group() == group { survivor.outlook() >= candidate.outlook() }
     })
 }
 
 // Two of the candidates have one key, and differ in what they expect is still to come.
 internal spec fn has_unequal_estimates<C: Contender>(candidates: [C]) -> Bool {
   any one in candidates, other in candidates {
-    one.key() == other.key() and one.prospect() - one.total() != other.prospect() - other.total()
+    one.key() == other.key() and one.outlook() - one.score() != other.outlook() - other.score()
   }
 }
 
@@ -266,7 +269,7 @@ internal spec data Verdict<C: Contender> {
 
 // Those that tie stay in their order. It avoids `rank_of`, so that a slip there would be noticed.
 internal spec fn best_first<C: Contender>(candidates: [C]) -> [C] {
-  candidates.sorted_by(candidate => -1 - candidate.prospect())
+  candidates.sorted_by(candidate => -1 - candidate.outlook())
 }
 
 // What becomes of the candidates if they're taken one at a time, in this order.
@@ -277,13 +280,13 @@ internal spec fn verdict_on<C: Contender>(ranked: [C], limits: Limits) -> Verdic
   last = ranked.last()
     else return Verdict { survivors: [], merged: 0, by_width: 0, by_group: 0, by_estimate: 0 }
   before = verdict_on(ranked[..ranked.size - 1], limits)
-  if is_matched(last, before.survivors) {
+  if has_match_among(last, before.survivors) {
     Verdict { ..before, merged: before.merged + 1 }
   } else if before.survivors.any(survivor => survivor.key() == last.key()) {
     Verdict { ..before, by_estimate: before.by_estimate + 1 }
   } else if before.survivors.size >= limits.width {
     Verdict { ..before, by_width: before.by_width + 1 }
-  } else if count_in(last.group(), before.survivors) >= limits.per_group {
+  } else if size_of_group_among(last.group(), before.survivors) >= limits.per_group {
     Verdict { ..before, by_group: before.by_group + 1 }
   } else {
     Verdict { ..before, survivors: before.survivors + [last] }
@@ -305,7 +308,7 @@ proof fn stays_accounted_for<C: Contender>(
   require identical(survivors, old_survivors)
     or (identical(survivors, old_survivors + [latest])
       and old_survivors.size != limits.width
-      and count_in(latest.group(), old_survivors) != limits.per_group)
+      and size_of_group_among(latest.group(), old_survivors) != limits.per_group)
 
   claim is_accounted_for(earlier, survivors, dropped, limits)
 }

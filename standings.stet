@@ -2,7 +2,7 @@
 // them all or of a group can be found, in time that grows with the logarithm of their number.
 
 import sorted { Entry, SortedMap }
-import ./selection { Contender, Limits, count_in, rank_of }
+import ./selection { Contender, Limits, size_of_group_among, rank_of }
 import ./sequence { Sequence }
 import ./state { State }
 
@@ -13,21 +13,21 @@ internal data Finalist<S: State> { sequence: Sequence<S>, first_at: Size, at: Si
 pub Finalist<S: State> is Contender {
   fn key(self) -> S.Identity { @sequence.state.key() }
   fn group(self) -> S.Group { @sequence.state.group() }
-  fn total(self) -> Int { @sequence.score }
-  fn prospect(self) -> Int { @sequence.score }
+  fn score(self) -> Int { @sequence.score }
+  fn outlook(self) -> Int { @sequence.score }
 }
 
 // The better score goes first, then the key that first finished, and then the earlier sequence.
 internal fn precedes<S: State>(one: Finalist<S>, other: Finalist<S>) -> Bool {
-  one.total() > other.total()
-    or (one.total() == other.total()
+  one.score() > other.score()
+    or (one.score() == other.score()
       and (one.first_at < other.first_at or (one.first_at == other.first_at and one.at < other.at)))
 }
 
 // The same order, among finalists whose keys are different.
 type Rank = (Int, Int)
 
-fn Finalist.rank(self) -> Rank { (rank_of(@total()), @first_at) }
+fn Finalist.rank(self) -> Rank { (rank_of(@score()), @first_at) }
 
 internal type Standings<S: State> {
   by_key: Map<S.Identity, Finalist<S>>,
@@ -43,7 +43,7 @@ internal type Standings<S: State> {
     if @by_rank.get(rank) is some(key) { @by_key.get(key)?.rank() == rank }
   }
   claim every group: S.Group {
-    @by_group.size_of(group) == count_in(group, @by_key.values())
+    @by_group.size_of(group) == size_of_group_among(group, @by_key.values())
   }
   claim are_grouped(@by_key, @by_group)
 
@@ -72,8 +72,8 @@ internal fn Standings.best(self) -> read Finalist<S>? {
 }
 
 // Whether members that outrank the finalist fill the whole, or its group's share.
-internal fn Standings.crowds_out(self, finalist: Finalist<S>, room: Limits) -> Bool {
-  claim result == is_full_above(finalist, @members(), room)
+internal fn Standings.has_no_room_for(self, finalist: Finalist<S>, room: Limits) -> Bool {
+  claim result == has_no_room_in_standings(finalist, @members(), room)
 
   @in_the_way(finalist.group(), room) is some(worst) and worst.key < finalist.rank()
 }
@@ -193,16 +193,16 @@ internal spec fn listed<S: State>(finalist: Finalist<S>?) -> [Finalist<S>] {
 
 // It precedes the other, and not just by having finished earlier with the same key.
 internal spec fn outranks<S: State>(one: Finalist<S>, other: Finalist<S>) -> Bool {
-  one.total() > other.total() or (one.total() == other.total() and one.first_at < other.first_at)
+  one.score() > other.score() or (one.score() == other.score() and one.first_at < other.first_at)
 }
 
 // The finalist's share is full of members that outrank it, or else the whole is.
-internal spec fn is_full_above<S: State>(
+internal spec fn has_no_room_in_standings<S: State>(
   finalist: Finalist<S>,
   members: [Finalist<S>],
   room: Limits,
 ) -> Bool {
-  if count_in(finalist.group(), members) >= room.per_group {
+  if size_of_group_among(finalist.group(), members) >= room.per_group {
     every member in members {
       if member.group() == finalist.group() { outranks(member, finalist) }
     }
@@ -217,7 +217,7 @@ internal spec fn is_in_the_way<S: State>(
   members: [Finalist<S>],
   room: Limits,
 ) -> Bool {
-  is_share_full = count_in(group, members) >= room.per_group
+  is_share_full = size_of_group_among(group, members) >= room.per_group
   worst = found else return not is_share_full and members.size < room.width
   is_among(worst, members)
     and (if is_share_full { worst.group() == group } else { members.size >= room.width })

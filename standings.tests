@@ -32,7 +32,7 @@ test "standings agree with a sorted list" (changes: List<Change>, total: Few, pe
     if not only_removes {
       real.add(finalist_of(token, score, at))
       model.push(finalist_of(token, score, at))
-      model.sort_by(member => -member.total())
+      model.sort_by(member => -member.score())
     }
 
     expect number_of(real.best()) == number_of(model.first())
@@ -42,8 +42,8 @@ test "standings agree with a sorted list" (changes: List<Change>, total: Few, pe
       var roomier = copy real
       expect roomier.make_room(family, room)?.at == number_of(full.last())
       latest = finalist_of(Token { id: 0, family }, score, at + 1)
-      expect real.crowds_out(latest, room)
-        == (full.last() is some(worst) and worst.total() >= score)
+      expect real.has_no_room_for(latest, room)
+        == (full.last() is some(worst) and worst.score() >= score)
     }
   }
 

@@ -26,7 +26,9 @@ spec fn is_under_way<S: State>(
     and fit_in(room, members)
     and (every lost in losses.merged { has_stand_in(lost, members) and leads(lost, waiting) })
     and every lost in losses.cut {
-      not has_stand_in(lost, members) and is_crowded(lost, members, room) and leads(lost, waiting)
+      not has_stand_in(lost, members)
+        and has_no_room_in_turn(lost, members, room)
+        and leads(lost, waiting)
     }
 }
 
@@ -98,18 +100,22 @@ proof fn is_cut_in_turn<S: State>(
   room: Limits,
 ) {
   require is_due(all, turn, losses, room), not has_stand_in(turn.finalist, turn.members)
-  require is_full_above(turn.finalist, turn.members, room)
+  require has_no_room_in_standings(turn.finalist, turn.members, room)
 
   spec more = Losses { ..losses, cut: losses.cut + [turn.finalist] }
 
   claim is_under_way(all, turn.members, turn.others, more, room)
 
-  full_above_is_crowded(turn.finalist, turn.members, room)
+  no_room_in_standings_is_none_in_turn(turn.finalist, turn.members, room)
 }
 
-proof fn full_above_is_crowded<S: State>(one: Finalist<S>, members: [Finalist<S>], room: Limits) {
-  require is_full_above(one, members, room)
-  claim is_crowded(one, members, room)
+proof fn no_room_in_standings_is_none_in_turn<S: State>(
+  one: Finalist<S>,
+  members: [Finalist<S>],
+  room: Limits,
+) {
+  require has_no_room_in_standings(one, members, room)
+  claim has_no_room_in_turn(one, members, room)
 }
 
 // They have left the members, and all come after the finalist.
@@ -156,8 +162,8 @@ proof fn one_leaves<S: State>(before: [Finalist<S>], gone: Finalist<S>?, after: 
   claim every member in before { is_among(member, after) or identical(gone, some(member)) }
   claim before.size == after.size + Int(gone is not none)
   claim every group: S.Group {
-    count_in(group, before)
-      == count_in(group, after) + Int(gone is some(member) and member.group() == group)
+    size_of_group_among(group, before)
+      == size_of_group_among(group, after) + Int(gone is some(member) and member.group() == group)
   }
 }
 
@@ -197,7 +203,9 @@ proof fn is_admitted_in_turn<S: State>(
   prove leads(turn.finalist, waiting)
 
   prove every lost in losses.cut {
-    not has_stand_in(lost, members) and is_crowded(lost, members, room) and leads(lost, waiting)
+    not has_stand_in(lost, members)
+      and has_no_room_in_turn(lost, members, room)
+      and leads(lost, waiting)
   } by {
     reason_stands(lost, turn.members, earlier, members, waiting, room)
   }
@@ -215,7 +223,7 @@ proof fn reason_stands<S: State>(
   require is_permutation(members + waiting, old_members + old_waiting)
   require leads(lost, old_waiting), leads(lost, waiting)
   claim has_stand_in(lost, members) == has_stand_in(lost, old_members)
-  claim is_crowded(lost, members, room) == is_crowded(lost, old_members, room)
+  claim has_no_room_in_turn(lost, members, room) == has_no_room_in_turn(lost, old_members, room)
 
   count_stands(old_members, old_waiting, members, waiting, one => precedes(one, lost))
   count_stands(old_members, old_waiting, members, waiting, one => {

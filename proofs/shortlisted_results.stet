@@ -133,7 +133,7 @@ proof fn is_settled_in_order<S: State>(
 
   prove every one in all {
     has_stand_in(one, ordered) == has_stand_in(one, members)
-      and is_crowded(one, ordered, room) == is_crowded(one, members, room)
+      and has_no_room_in_turn(one, ordered, room) == has_no_room_in_turn(one, members, room)
   }
 }
 
@@ -169,16 +169,23 @@ proof fn loss_is_explained<S: State>(
   limits: ResultLimits,
 ) {
   require is_settled(all, members, cuts, room_of(limits)), is_among(one, all)
-  claim is_kept_or_cut(sequences_of(members), limits, cuts, one.sequence.state, one.total())
+  claim is_kept_or_cut(sequences_of(members), limits, cuts, one.sequence.state, one.score())
 
-  if not has_stand_in(one, members) { crowded_has_no_room(one, members, room_of(limits)) }
+  if not has_stand_in(one, members) {
+    no_room_in_turn_is_none_in_results(one, members, room_of(limits))
+  }
 }
 
-proof fn crowded_has_no_room<S: State>(one: Finalist<S>, members: [Finalist<S>], room: Limits) {
-  require is_crowded(one, members, room), fit_in(room, members)
-  claim has_no_room(sequences_of(members), room, one.sequence.state, one.total())
+proof fn no_room_in_turn_is_none_in_results<S: State>(
+  one: Finalist<S>,
+  members: [Finalist<S>],
+  room: Limits,
+) {
+  require has_no_room_in_turn(one, members, room), fit_in(room, members)
+  claim has_no_room(sequences_of(members), room, one.sequence.state, one.score())
 
-  prove size_of_group(one.group(), sequences_of(members)) == count_in(one.group(), members)
+  prove size_of_group(one.group(), sequences_of(members))
+    == size_of_group_among(one.group(), members)
 }
 
 proof fn settled_is_shortlist<S: State>(
@@ -284,9 +291,9 @@ proof fn twins_are_judged_alike<S: State>(
 
   spec twins = renumbered(survivors, all)
 
-  claim is_matched(twin_in(all, last), twins) == is_matched(last, survivors)
+  claim has_match_among(twin_in(all, last), twins) == has_match_among(last, survivors)
   claim twins.any(one => one.key() == last.key()) == survivors.any(one => one.key() == last.key())
-  claim count_in(last.group(), twins) == count_in(last.group(), survivors)
+  claim size_of_group_among(last.group(), twins) == size_of_group_among(last.group(), survivors)
 }
 
 proof fn survivors_are_members<S: State>(
@@ -352,7 +359,10 @@ proof fn pass_agrees_so_far<S: State>(
   require 0 <= size <= ranked.size, is_in_turn(ranked), fit_in(room, members)
   require identical(members, members_among(ranked, members))
   require members.all_distinct(member => member.key())
-  require every one in ranked { has_stand_in(one, members) or is_crowded(one, members, room) }
+  require every one in ranked {
+    has_stand_in(one, members) or has_no_room_in_turn(one, members, room)
+  }
+
   decreases size
 
   spec verdict = verdict_on(ranked[..size], room)
@@ -396,19 +406,20 @@ proof fn fate_is_clear<S: State>(
   require fit_in(room, members), members.all_distinct(member => member.key())
   require every member in ahead { precedes(member, one) }
   require every member in behind { identical(member, one) or precedes(one, member) }
-  require has_stand_in(one, members) or is_crowded(one, members, room)
+  require has_stand_in(one, members) or has_no_room_in_turn(one, members, room)
 
-  spec has_room = ahead.size < room.width and count_in(one.group(), ahead) < room.per_group
+  spec has_room =
+    ahead.size < room.width and size_of_group_among(one.group(), ahead) < room.per_group
 
-  claim ahead.any(member => member.key() == one.key()) == is_matched(one, ahead)
-  claim is_among(one, members) == (has_room and not is_matched(one, ahead))
-  claim has_stand_in(one, members) == (has_room or is_matched(one, ahead))
+  claim ahead.any(member => member.key() == one.key()) == has_match_among(one, ahead)
+  claim is_among(one, members) == (has_room and not has_match_among(one, ahead))
+  claim has_stand_in(one, members) == (has_room or has_match_among(one, ahead))
 
   // The package's own types don't need all these steps, but a user's may (slow/user_types.sh).
-  prove has_stand_in(one, members) == (is_among(one, behind) or is_matched(one, ahead))
+  prove has_stand_in(one, members) == (is_among(one, behind) or has_match_among(one, ahead))
   prove is_among(one, members) == is_among(one, behind)
   counts_are_split(one, ahead, behind, room)
-  prove if is_among(one, behind) { has_room and not is_matched(one, ahead) }
+  prove if is_among(one, behind) { has_room and not has_match_among(one, ahead) }
 }
 
 proof fn counts_are_split<S: State>(
@@ -420,11 +431,11 @@ proof fn counts_are_split<S: State>(
   require every member in ahead { precedes(member, one) }
   require every member in behind { not precedes(member, one) }
 
-  spec kin = count_in(one.group(), ahead)
+  spec kin = size_of_group_among(one.group(), ahead)
 
-  claim if is_crowded(one, ahead + behind, room) {
+  claim if has_no_room_in_turn(one, ahead + behind, room) {
     ahead.size >= room.width or kin >= room.per_group
   }
 
-  claim if is_among(one, behind) { kin < count_in(one.group(), ahead + behind) }
+  claim if is_among(one, behind) { kin < size_of_group_among(one.group(), ahead + behind) }
 }

@@ -35,5 +35,10 @@ pub fn steps_taken(value: Int, enough: beam.Limit?) -> Int {
   limits = Limits { width: 12, per_group: 8 }
   beam.search(Number { value }, limits, 30, moves, enough: enough).unfinished.last()?.size else 30
 }
+
+// A definition that was renamed keeps its earlier name too, for the claims that have it.
+pub proof fn a_beam_with_room_outranks_nothing(limits: Limits, reached: Number, outlook: Int) {
+  claim not beam.is_outranked([], limits, reached, outlook)
+}
 END
 stet prove --thorough
