@@ -2,21 +2,20 @@
 
 pub module
 
-part candidates, enough, finalists, memory, routes, set_aside
+part candidates, enough, memory, routes
+part results/shortlist, results/store
 part proofs/real_results, proofs/best_results, proofs/remembered_results, proofs/limited_results
 part proofs/settled_results, proofs/shortlisted_results
 
 import ./count { add_count }
-import ./lineup { Lineup, is_in_turn, lists_each_key_in_order, two_sorts_give_turns }
+import ./results/finalist { Finalist, is_among, listed, outranks, precedes }
+import ./results/lineup { Lineup, is_in_turn, lists_each_key_in_order, two_sorts_give_turns }
+import ./results/standings { Standings, has_no_room_in_standings, is_in_the_way }
 import ./selection {
-  Candidate, Contender, Selection, best_first, size_of_group_among, is_ranked_without_duplicates,
-  has_no_room_among, has_match_among, has_rival_among, rank_of, select, verdict_on,
+  Candidate, Contender, Selection, best_first, has_match_among, has_no_room_among, has_rival_among,
+  is_ranked_without_duplicates, rank_of, select, size_of_group_among, verdict_on,
 }
 import ./sequence { starting_at }
-import ./standings {
-  Finalist, Standings, is_among, has_no_room_in_standings, is_in_the_way, listed, outranks,
-  precedes,
-}
 import ./state
 
 pub trait State = state.State
@@ -25,6 +24,14 @@ pub type Step<Label: Owned> = sequence.Step<Label>
 pub type Limit = selection.Limit
 pub type Limits = selection.Limits
 pub type Dropped = selection.Dropped
+
+// These are independent of the beam's limits, and never affect what's in the beam.
+pub data ResultLimits {
+  // The most finished sequences that are kept.
+  total: Limit,
+  // The most of those that are in one group. It has no effect unless it's less than the total.
+  per_group: Limit,
+}
 
 // One way to go on from a state.
 pub data Extension<S: State> {
@@ -205,15 +212,15 @@ pub type Beam<S: State> {
   pub readonly repeats: Size,
   // If it remembers, the highest score with which each key has been live.
   memory: Map<S.Identity, Int>,
-  set_aside: SetAside<S>,
+  store: ResultStore<S>,
   // Only claims read this. It lets them bound a sequence's size without following `expand`.
   steps: Size,
 }
-  claim have_sizes(@steps, @live, @set_aside.results())
+  claim have_sizes(@steps, @live, @store.results())
   claim is_within(@limits, @live)
   claim is_ranked_by_outlook(@live)
-  claim @set_aside.limits() == @result_limits
-  claim obeys(@result_limits, @set_aside.results(), @dropped)
+  claim @store.limits() == @result_limits
+  claim obeys(@result_limits, @store.results(), @dropped)
   claim if @remembers {
     are_memorized(@live, @memory)
   } else {
@@ -253,7 +260,7 @@ pub fn Beam.new(
     dropped: Dropped {},
     repeats: 0,
     memory,
-    set_aside: SetAside.new(result_limits),
+    store: ResultStore.new(result_limits),
     steps: 0,
   }
 }
@@ -402,7 +409,7 @@ pub fn Beam.advance_with(edit self, take extensions: List<List<Extension<S>>>) f
   // Only this can fail, so it comes before any change.
   (continuing, finishing) = candidates_from(@live, extensions)
 
-  (merged_results, cut) = @set_aside.keep(@live, finishing)
+  (merged_results, cut) = @store.keep(@live, finishing)
   @merged = add_count(@merged, merged_results)
   @dropped.cut = add_count(@dropped.cut, cut)
   (fresh, repeats) = without_repeats(@memory, continuing)
@@ -445,7 +452,7 @@ pub fn Beam.finished(self) -> List<Sequence<S>> {
   claim is_permutation(result, @results()) and is_ranked_and_distinct(result)
   claim keeps_ties(result, @results(), (a, b) => a.score > b.score)
 
-  by_rank(@set_aside.list())
+  by_rank(@store.list())
 }
 
 fn by_rank<S: State>(take sequences: List<Sequence<S>>) -> List<Sequence<S>> {
@@ -464,7 +471,7 @@ pub fn Beam.best(self) -> Sequence<S>? {
     best_ranks_first(@finished(), @results(), at)
   }
 
-  @set_aside.best()
+  @store.best()
 }
 
 // Returns the results so far. The beam can still be advanced.
@@ -495,8 +502,8 @@ fn Beam.into_outcome(take self) -> Outcome<S> {
 
   spec results = @results()
   spec copied = @finished()
-  Beam { live, merged, dropped, repeats, set_aside, .. } = take self
-  moved = set_aside.into_list()
+  Beam { live, merged, dropped, repeats, store, .. } = take self
+  moved = store.into_list()
   finished = by_rank(moved)
 
   // Without this step the proof needs a long search, which each user's would repeat.
@@ -512,7 +519,7 @@ pub spec fn depth_of<S: State>(outcome: Outcome<S>, max_steps: Size) -> Size {
 }
 
 // The finished sequences, in the order in which their keys first finished.
-pub spec fn Beam.results(self) -> [Sequence<S>] { @set_aside.results() }
+pub spec fn Beam.results(self) -> [Sequence<S>] { @store.results() }
 
 pub spec fn Beam.cuts_since(self, earlier: Beam<S>) -> Int { @dropped.cut - earlier.dropped.cut }
 

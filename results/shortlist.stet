@@ -2,14 +2,6 @@
 
 part of beam
 
-// These are independent of the beam's limits, and never affect what's in the beam.
-pub data ResultLimits {
-  // The most finished sequences that are kept.
-  total: Limit,
-  // The most of those that are in one group. It has no effect unless it's less than the total.
-  per_group: Limit,
-}
-
 // Results that have limits.
 type Shortlist<S: State> {
   limits: ResultLimits,

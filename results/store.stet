@@ -1,8 +1,14 @@
-// Holds a beam's results, in one way if they have limits and in a quicker one if they don't.
+// Holds a beam's results. This file is the way into the folder, whose types fit together like this:
+// - A Beam has a ResultStore, which is an Archive or a Shortlist.
+// - An Archive holds results that have no limits. It only needs a Map, which is quicker.
+// - A Shortlist holds results that have limits, and decides which are kept, merged or cut.
+// - It numbers each sequence that finishes, to settle ties, and that makes it a Finalist.
+// - Its Standings hold the finalists that are results now, which are called its members.
+// - During a step, a Lineup holds the finalists that are waiting for their turn at a place.
 
 part of beam
 
-type SetAside<S: State> = unlimited(Archive<S>) | limited(Shortlist<S>)
+type ResultStore<S: State> = unlimited(Archive<S>) | limited(Shortlist<S>)
 
 // A result for every key that has finished.
 type Archive<S: State> {
@@ -14,7 +20,7 @@ type Archive<S: State> {
   claim is_keyed(@by_key)
   claim is_best_at(@best_at, @by_key.values())
 
-fn SetAside.new(limits: ResultLimits?) -> SetAside<S> {
+fn ResultStore.new(limits: ResultLimits?) -> ResultStore<S> {
   claim result.limits() == limits and result.results().is_empty()
 
   given = limits else return :unlimited(Archive { by_key: Map(), best_at: 0 })
@@ -23,7 +29,7 @@ fn SetAside.new(limits: ResultLimits?) -> SetAside<S> {
 
 // Takes in a step's candidates that finish. Returns how many sequences were merged and how many
 // were cut, whether old or new.
-fn SetAside.keep(
+fn ResultStore.keep(
   edit self,
   live: [Sequence<S>],
   take finishing: List<Candidate<S>>,
@@ -89,7 +95,7 @@ fn SetAside.keep(
 }
 
 // Returns a copy of the first result that has the highest score.
-fn SetAside.best(self) -> Sequence<S>? {
+fn ResultStore.best(self) -> Sequence<S>? {
   claim is_best_of(result, @results())
 
   match self {
@@ -103,7 +109,7 @@ fn SetAside.best(self) -> Sequence<S>? {
 }
 
 // Returns copies of the results, in the order in which their keys first finished.
-fn SetAside.list(self) -> List<Sequence<S>> {
+fn ResultStore.list(self) -> List<Sequence<S>> {
   claim identical(result, @results())
 
   match self {
@@ -113,7 +119,7 @@ fn SetAside.list(self) -> List<Sequence<S>> {
 }
 
 // The same, but it moves them.
-fn SetAside.into_list(take self) -> List<Sequence<S>> {
+fn ResultStore.into_list(take self) -> List<Sequence<S>> {
   claim identical(result, (old self).results())
 
   match take self {
@@ -124,12 +130,12 @@ fn SetAside.into_list(take self) -> List<Sequence<S>> {
 
 // The claims above are written in terms of these definitions.
 
-spec fn SetAside.limits(self) -> ResultLimits? {
+spec fn ResultStore.limits(self) -> ResultLimits? {
   if self is :limited(shortlist) { shortlist.limits } else { none }
 }
 
 // The results, in the order in which their keys first finished.
-spec fn SetAside.results(self) -> [Sequence<S>] {
+spec fn ResultStore.results(self) -> [Sequence<S>] {
   opaque
 
   claim result.all_distinct(found => found.state.key())

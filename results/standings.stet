@@ -2,34 +2,11 @@
 // them all or of a group can be found, in time that grows with the logarithm of their number.
 
 import sorted { Entry, SortedMap }
-import ./selection { Contender, Limits, size_of_group_among, rank_of }
-import ./sequence { Sequence }
-import ./state { State }
+import ../selection { Limits, size_of_group_among }
+import ../state { State }
+import ./finalist { Finalist, Rank, is_among, listed, outranks }
 
-// A finished sequence. Those are numbered in the order in which they finish: `at` is this one's
-// number, and `first_at` is that of the one which gave its key a place in that order.
-internal data Finalist<S: State> { sequence: Sequence<S>, first_at: Size, at: Size }
-
-pub Finalist<S: State> is Contender {
-  fn key(self) -> S.Identity { @sequence.state.key() }
-  fn group(self) -> S.Group { @sequence.state.group() }
-  fn score(self) -> Int { @sequence.score }
-  fn outlook(self) -> Int { @sequence.score }
-}
-
-// The better score goes first, then the key that first finished, and then the earlier sequence.
-internal fn precedes<S: State>(one: Finalist<S>, other: Finalist<S>) -> Bool {
-  one.score() > other.score()
-    or (one.score() == other.score()
-      and (one.first_at < other.first_at or (one.first_at == other.first_at and one.at < other.at)))
-}
-
-// The same order, among finalists whose keys are different.
-type Rank = (Int, Int)
-
-fn Finalist.rank(self) -> Rank { (rank_of(@score()), @first_at) }
-
-internal type Standings<S: State> {
+pub type Standings<S: State> {
   by_key: Map<S.Identity, Finalist<S>>,
   by_rank: SortedMap<Rank, S.Identity>,
   by_group: Groups<S.Group, S.Identity>,
@@ -47,13 +24,13 @@ internal type Standings<S: State> {
   }
   claim are_grouped(@by_key, @by_group)
 
-internal fn Standings.new() -> Standings<S> {
+pub fn Standings.new() -> Standings<S> {
   claim result.members().is_empty()
 
   Standings { by_key: Map(), by_rank: SortedMap.new(), by_group: Groups { ranks: Map() } }
 }
 
-internal fn Standings.get(self, key: S.Identity) -> read Finalist<S>? {
+pub fn Standings.get(self, key: S.Identity) -> read Finalist<S>? {
   claim if result is some(member) { member.key() == key and is_among(member, @members()) }
   claim every member in @members() {
     if member.key() == key { result is some(found) and identical(found, member) }
@@ -62,7 +39,7 @@ internal fn Standings.get(self, key: S.Identity) -> read Finalist<S>? {
   @by_key.get(key)
 }
 
-internal fn Standings.best(self) -> read Finalist<S>? {
+pub fn Standings.best(self) -> read Finalist<S>? {
   claim (result is none) == @members().is_empty()
   claim if result is some(best) {
     is_among(best, @members()) and every member in @members() { not outranks(member, best) }
@@ -72,14 +49,14 @@ internal fn Standings.best(self) -> read Finalist<S>? {
 }
 
 // Whether members that outrank the finalist fill the whole, or its group's share.
-internal fn Standings.has_no_room_for(self, finalist: Finalist<S>, room: Limits) -> Bool {
+pub fn Standings.has_no_room_for(self, finalist: Finalist<S>, room: Limits) -> Bool {
   claim result == has_no_room_in_standings(finalist, @members(), room)
 
   @in_the_way(finalist.group(), room) is some(worst) and worst.key < finalist.rank()
 }
 
 // Removes and returns a member, if there's no room for one more of this group otherwise.
-internal fn Standings.make_room(edit self, group: S.Group, room: Limits) -> Finalist<S>? {
+pub fn Standings.make_room(edit self, group: S.Group, room: Limits) -> Finalist<S>? {
   claim is_permutation(@members() + listed(result), (old self).members())
   claim is_in_the_way(result, group, (old self).members(), room)
 
@@ -103,7 +80,7 @@ fn Standings.in_the_way(self, group: S.Group, room: Limits) -> read Entry<Rank, 
   if @by_rank.size >= room.width { @by_rank.last() } else { none }
 }
 
-internal fn Standings.add(edit self, take finalist: Finalist<S>) {
+pub fn Standings.add(edit self, take finalist: Finalist<S>) {
   proved require every member in @members() {
     member.key() != finalist.key() and member.first_at != finalist.first_at
   }
@@ -117,7 +94,7 @@ internal fn Standings.add(edit self, take finalist: Finalist<S>) {
   proof groups_follow(old @by_key, old @by_group, @by_key, @by_group, old finalist, true)
 }
 
-internal fn Standings.remove(edit self, key: S.Identity) -> Finalist<S>? {
+pub fn Standings.remove(edit self, key: S.Identity) -> Finalist<S>? {
   claim is_permutation(@members() + listed(result), (old self).members())
   claim if result is some(member) { member.key() == key }
   claim every member in @members() { member.key() != key }
@@ -130,14 +107,14 @@ internal fn Standings.remove(edit self, key: S.Identity) -> Finalist<S>? {
 }
 
 // Returns copies of the members, in no particular order.
-internal fn Standings.list(self) -> List<Finalist<S>> {
+pub fn Standings.list(self) -> List<Finalist<S>> {
   claim identical(result, @members())
 
   @by_key.values()
 }
 
 // The same, but it moves them.
-internal fn Standings.into_list(take self) -> List<Finalist<S>> {
+pub fn Standings.into_list(take self) -> List<Finalist<S>> {
   claim identical(result, (old self).members())
 
   var moved = List<Finalist<S>>()
@@ -177,27 +154,14 @@ fn enter<K: Owned + Copy>(edit index: SortedMap<Rank, K>, rank: Rank, key: K) {
 
 // The claims above are written in terms of these definitions.
 
-internal spec fn Standings.members(self) -> [Finalist<S>] {
+pub spec fn Standings.members(self) -> [Finalist<S>] {
   claim result.all_distinct(member => member.key())
 
   @by_key.values()
 }
 
-internal spec fn is_among<S: State>(finalist: Finalist<S>, finalists: [Finalist<S>]) -> Bool {
-  any other in finalists { identical(other, finalist) }
-}
-
-internal spec fn listed<S: State>(finalist: Finalist<S>?) -> [Finalist<S>] {
-  if finalist is some(one) { [one] } else { [] }
-}
-
-// It precedes the other, and not just by having finished earlier with the same key.
-internal spec fn outranks<S: State>(one: Finalist<S>, other: Finalist<S>) -> Bool {
-  one.score() > other.score() or (one.score() == other.score() and one.first_at < other.first_at)
-}
-
 // The finalist's share is full of members that outrank it, or else the whole is.
-internal spec fn has_no_room_in_standings<S: State>(
+pub spec fn has_no_room_in_standings<S: State>(
   finalist: Finalist<S>,
   members: [Finalist<S>],
   room: Limits,
@@ -211,7 +175,7 @@ internal spec fn has_no_room_in_standings<S: State>(
   }
 }
 
-internal spec fn is_in_the_way<S: State>(
+pub spec fn is_in_the_way<S: State>(
   found: Finalist<S>?,
   group: S.Group,
   members: [Finalist<S>],

@@ -1,11 +1,11 @@
 // The finalists that are waiting for their turn in a step.
 
-import ./selection { rank_of }
-import ./standings { Finalist, listed, precedes }
-import ./state { State }
+import ../selection { rank_of }
+import ../state { State }
+import ./finalist { Finalist, listed, precedes }
 
 // One heap would do, but a step in which thousands finish would take twice as long.
-internal type Lineup<S: State> {
+pub type Lineup<S: State> {
   // Those that it began with, from the last to go to the first.
   newcomers: List<Finalist<S>>,
   latecomers: Heap<Finalist<S>>,
@@ -13,7 +13,7 @@ internal type Lineup<S: State> {
   claim every j in 0..@newcomers.size, i in 0..j { not precedes(@newcomers[i], @newcomers[j]) }
   claim is_heap(@latecomers.items(), precedes)
 
-internal fn Lineup.of(take finalists: List<Finalist<S>>) -> Lineup<S> {
+pub fn Lineup.of(take finalists: List<Finalist<S>>) -> Lineup<S> {
   proved require lists_each_key_in_order(finalists)
   claim is_permutation(result.waiting(), old finalists)
 
@@ -26,14 +26,14 @@ internal fn Lineup.of(take finalists: List<Finalist<S>>) -> Lineup<S> {
   Lineup { newcomers: finalists, latecomers: Heap() }
 }
 
-internal fn Lineup.add(edit self, take finalist: Finalist<S>) {
+pub fn Lineup.add(edit self, take finalist: Finalist<S>) {
   claim is_permutation(@waiting(), (old self).waiting() + [old finalist])
 
   @latecomers.push(finalist, precedes)
 }
 
 // Removes and returns the one that precedes all the others.
-internal fn Lineup.next(edit self) -> Finalist<S>? {
+pub fn Lineup.next(edit self) -> Finalist<S>? {
   claim is_permutation(@waiting() + listed(result), (old self).waiting())
   claim if result is some(first) {
     every other in @waiting() { not precedes(other, first) }
@@ -51,21 +51,21 @@ internal fn Lineup.next(edit self) -> Finalist<S>? {
 
 // The claims above are written in terms of these definitions.
 
-internal spec fn Lineup.waiting(self) -> [Finalist<S>] { @newcomers + @latecomers.items() }
+pub spec fn Lineup.waiting(self) -> [Finalist<S>] { @newcomers + @latecomers.items() }
 
-internal spec fn lists_each_key_in_order<S: State>(finalists: [Finalist<S>]) -> Bool {
+pub spec fn lists_each_key_in_order<S: State>(finalists: [Finalist<S>]) -> Bool {
   every j in 0..finalists.size, i in 0..j {
     if finalists[i].first_at == finalists[j].first_at { finalists[i].at < finalists[j].at }
   }
 }
 
 // Each precedes all that come after it.
-internal spec fn is_in_turn<S: State>(finalists: [Finalist<S>]) -> Bool {
+pub spec fn is_in_turn<S: State>(finalists: [Finalist<S>]) -> Bool {
   every j in 0..finalists.size, i in 0..j { precedes(finalists[i], finalists[j]) }
 }
 
 // Both sorts are stable, so each breaks its ties by the order before it.
-internal proof fn two_sorts_give_turns<S: State>(
+pub proof fn two_sorts_give_turns<S: State>(
   given: [Finalist<S>],
   by_key: [Finalist<S>],
   ranked: [Finalist<S>],

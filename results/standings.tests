@@ -1,4 +1,4 @@
-import ./sequence { Step, starting_at }
+import ../sequence { Step, starting_at }
 
 // These are all small, so that keys, groups and scores often coincide.
 type Id = Int where 0 <= it < 8

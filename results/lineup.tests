@@ -1,4 +1,4 @@
-import ./sequence { Step, starting_at }
+import ../sequence { Step, starting_at }
 
 data Token {}
 
