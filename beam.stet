@@ -3,7 +3,7 @@
 pub module
 
 part candidates, enough, memory, routes
-part results/shortlist, results/store
+part results/archive, results/shortlist, results/store
 part proofs/real_results, proofs/best_results, proofs/remembered_results, proofs/limited_results
 part proofs/settled_results, proofs/shortlisted_results
 

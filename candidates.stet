@@ -1,5 +1,5 @@
-// The work of a step on either side of selection: scoring the extensions, setting aside those that
-// finish, and building the sequences that are kept.
+// The work of a step on either side of selection: scoring the extensions, and building the
+// sequences that are kept.
 
 part of beam
 
@@ -75,67 +75,6 @@ fn count_extensions<S: State>(extensions: [List<Extension<S>>]) -> Size {
 
 fn add_score(sequence_score: Int, step_score: Int) -> Int fails ScoreOverflow {
   sequence_score.checked_add(step_score) else fail ScoreOverflow { sequence_score, step_score }
-}
-
-// Keeps each candidate that beats what has finished with its key. Returns how many sequences were
-// merged away, whether old or new.
-fn keep_finished<S: State>(
-  edit set_aside: Map<S.Identity, Sequence<S>>,
-  edit best_at: Size,
-  live: [Sequence<S>],
-  take finishing: List<Candidate<S>>,
-) -> Size {
-  proved require is_keyed(set_aside) and is_best_at(best_at, set_aside.values())
-  proved require every candidate in finishing { has_parent_in(live, candidate) }
-  claim is_keyed(set_aside) and has_only_improved(old set_aside, set_aside)
-  claim every candidate in old finishing {
-    set_aside.get(candidate.state.key()) is some(kept) and kept.score >= candidate.score
-  }
-
-  claim has_only_gained(old set_aside.values(), set_aside.values(), live, old finishing)
-  claim result + set_aside.size == old set_aside.size + old finishing.size
-  claim identical(set_aside.keys(), with_new_keys(old set_aside.keys(), old finishing))
-  claim is_best_at(best_at, set_aside.values())
-
-  var merged: Size = 0
-  for at, candidate in take finishing {
-    // Without these the proof needs a long search, which each user's would repeat.
-    invariant has_only_gained(
-      old set_aside.values(),
-      set_aside.values(),
-      live,
-      (old finishing)[..at],
-    )
-      and has_only_improved(old set_aside, set_aside)
-      and identical(set_aside.keys(), with_new_keys(old set_aside.keys(), (old finishing)[..at]))
-      and every earlier in (old finishing)[..at] {
-        set_aside.get(earlier.state.key()) is some(kept) and kept.score >= earlier.score
-      }
-
-    key = candidate.state.key()
-    place = set_aside.position(key) else set_aside.size
-    if place < set_aside.size {
-      merged += 1
-      if set_aside.value_at(place).score >= candidate.score { continue }
-    }
-
-    score = candidate.score
-    set_aside[key] = built(live, candidate)
-
-    // A key that only catches up with the best still goes ahead of it, if it finished first.
-    best_score = set_aside.value_at(best_at).score
-    if score > best_score or (score == best_score and place < best_at) { best_at = place }
-  }
-
-  merged
-}
-
-fn into_results<S: State>(take set_aside: Map<S.Identity, Sequence<S>>) -> List<Sequence<S>> {
-  claim identical(result, old set_aside.values())
-
-  var moved = List<Sequence<S>>()
-  for (_, found) in take set_aside.into_list() { moved.push(found) }
-  moved
 }
 
 fn all_built<S: State>(
@@ -262,65 +201,6 @@ spec fn are_listed<S: State>(
       any candidate in continuing { stands_for(candidate, live, parent, extension) }
     }
   }
-}
-
-spec fn is_keyed<S: State>(set_aside: Map<S.Identity, Sequence<S>>) -> Bool {
-  every key, kept in set_aside { kept.state.key() == key }
-}
-
-// No result is better than the one at this position, and none before it is as good.
-spec fn is_best_at<S: State>(best_at: Int, results: [Sequence<S>]) -> Bool {
-  if results.is_empty() { return best_at == 0 }
-  0 <= best_at < results.size and every at, other in results {
-    other.score < results[best_at].score
-      or (other.score == results[best_at].score and at >= best_at)
-  }
-}
-
-spec fn has_only_improved<S: State>(
-  before: Map<S.Identity, Sequence<S>>,
-  after: Map<S.Identity, Sequence<S>>,
-) -> Bool {
-  every key, earlier in before { after.get(key) is some(kept) and kept.score >= earlier.score }
-}
-
-// Each result is as it was, or comes from a candidate that beat all before it with its key.
-spec fn has_only_gained<S: State>(
-  before: [Sequence<S>],
-  after: [Sequence<S>],
-  live: [Sequence<S>],
-  finishing: [Candidate<S>],
-) -> Bool {
-  every kept in after { is_same_or_better(kept, before, live, finishing) }
-}
-
-spec fn is_same_or_better<S: State>(
-  kept: Sequence<S>,
-  before: [Sequence<S>],
-  live: [Sequence<S>],
-  finishing: [Candidate<S>],
-) -> Bool {
-  key = kept.state.key()
-  (any earlier in before { identical(earlier, kept) }) or any at, candidate in finishing {
-    is_built_from(kept, live, candidate)
-      and (every rival in before {
-        if rival.state.key() == key { rival.score < kept.score }
-      })
-      and every rival in finishing[..at] {
-        if rival.state.key() == key { rival.score < kept.score }
-      }
-  }
-}
-
-spec fn keys_of<S: State>(results: [Sequence<S>]) -> [S.Identity] {
-  results.map(found => found.state.key())
-}
-
-// The keys, followed by each of the candidates' that isn't there yet.
-spec fn with_new_keys<S: State>(keys: [S.Identity], finishing: [Candidate<S>]) -> [S.Identity] {
-  last = finishing.last() else return keys
-  earlier = with_new_keys(keys, finishing[..finishing.size - 1])
-  if earlier.has(last.state.key()) { earlier } else { earlier + [last.state.key()] }
 }
 
 // Building the survivors doesn't change how many each group has.

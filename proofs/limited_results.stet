@@ -49,10 +49,10 @@ spec fn lists_keys_of<S: State>(keys: [S.Identity], all: [Sequence<S>], size: In
     and every j in 0..keys.size, i in 0..j { first_with(keys[i], all) < first_with(keys[j], all) }
 }
 
-proof fn keys_are_of_values<S: State>(set_aside: Map<S.Identity, Sequence<S>>) {
-  require is_keyed(set_aside)
-  claim identical(set_aside.keys(), keys_of(set_aside.values()))
-  claim set_aside.values().all_distinct(found => found.state.key())
+proof fn keys_are_of_values<S: State>(by_key: Map<S.Identity, Sequence<S>>) {
+  require is_keyed(by_key)
+  claim identical(by_key.keys(), keys_of(by_key.values()))
+  claim by_key.values().all_distinct(found => found.state.key())
 }
 
 proof fn new_keys_are_listed<S: State>(

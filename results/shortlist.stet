@@ -54,6 +54,12 @@ fn Shortlist.best(self) -> Sequence<S>? {
   best.sequence
 }
 
+fn Shortlist.list(self) -> List<Sequence<S>> { in_key_order(@standings.list()) }
+
+fn Shortlist.into_list(take self) -> List<Sequence<S>> {
+  in_key_order((take @standings).into_list())
+}
+
 // Numbers the sequences, starting at `first`. A key that has a result keeps its place in the order.
 fn numbered<S: State>(
   take finished: List<Sequence<S>>,

@@ -10,20 +10,10 @@ part of beam
 
 type ResultStore<S: State> = unlimited(Archive<S>) | limited(Shortlist<S>)
 
-// A result for every key that has finished.
-type Archive<S: State> {
-  // They're in the order in which their keys first finished.
-  by_key: Map<S.Identity, Sequence<S>>,
-  // The position of the one that ranks first, or 0 if there's none.
-  best_at: Size,
-}
-  claim is_keyed(@by_key)
-  claim is_best_at(@best_at, @by_key.values())
-
 fn ResultStore.new(limits: ResultLimits?) -> ResultStore<S> {
   claim result.limits() == limits and result.results().is_empty()
 
-  given = limits else return :unlimited(Archive { by_key: Map(), best_at: 0 })
+  given = limits else return :unlimited(Archive.new())
   :limited(Shortlist.new(given))
 }
 
@@ -74,8 +64,7 @@ fn ResultStore.keep(
   match edit self {
     :unlimited(archive) => {
       proof keys_are_of_values(archive.by_key)
-      merged = keep_finished(edit archive.by_key, edit archive.best_at, live, finishing)
-      (merged, 0)
+      (archive.keep(live, finishing), 0)
     }
     :limited(shortlist) => {
       finished = all_built(live, finishing)
@@ -99,11 +88,7 @@ fn ResultStore.best(self) -> Sequence<S>? {
   claim is_best_of(result, @results())
 
   match self {
-    :unlimited(archive) => if archive.by_key.is_empty() {
-      none
-    } else {
-      archive.by_key.value_at(archive.best_at)
-    }
+    :unlimited(archive) => archive.best()
     :limited(shortlist) => shortlist.best()
   }
 }
@@ -113,8 +98,8 @@ fn ResultStore.list(self) -> List<Sequence<S>> {
   claim identical(result, @results())
 
   match self {
-    :unlimited(archive) => archive.by_key.values()
-    :limited(shortlist) => in_key_order(shortlist.standings.list())
+    :unlimited(archive) => archive.list()
+    :limited(shortlist) => shortlist.list()
   }
 }
 
@@ -123,8 +108,8 @@ fn ResultStore.into_list(take self) -> List<Sequence<S>> {
   claim identical(result, (old self).results())
 
   match take self {
-    :unlimited(archive) => into_results(take archive.by_key)
-    :limited(shortlist) => in_key_order((take shortlist.standings).into_list())
+    :unlimited(archive) => archive.into_list()
+    :limited(shortlist) => shortlist.into_list()
   }
 }
 
@@ -150,4 +135,43 @@ spec fn ResultStore.results(self) -> [Sequence<S>] {
 spec fn is_best_of<S: State>(best: Sequence<S>?, results: [Sequence<S>]) -> Bool {
   chosen = best else return results.is_empty()
   any at, found in results { is_best_at(at, results) and identical(found, chosen) }
+}
+
+// Each result is as it was, or comes from a candidate that beat all before it with its key.
+spec fn has_only_gained<S: State>(
+  before: [Sequence<S>],
+  after: [Sequence<S>],
+  live: [Sequence<S>],
+  finishing: [Candidate<S>],
+) -> Bool {
+  every kept in after { is_same_or_better(kept, before, live, finishing) }
+}
+
+spec fn is_same_or_better<S: State>(
+  kept: Sequence<S>,
+  before: [Sequence<S>],
+  live: [Sequence<S>],
+  finishing: [Candidate<S>],
+) -> Bool {
+  key = kept.state.key()
+  (any earlier in before { identical(earlier, kept) }) or any at, candidate in finishing {
+    is_built_from(kept, live, candidate)
+      and (every rival in before {
+        if rival.state.key() == key { rival.score < kept.score }
+      })
+      and every rival in finishing[..at] {
+        if rival.state.key() == key { rival.score < kept.score }
+      }
+  }
+}
+
+spec fn keys_of<S: State>(results: [Sequence<S>]) -> [S.Identity] {
+  results.map(found => found.state.key())
+}
+
+// The keys, followed by each of the candidates' that isn't there yet.
+spec fn with_new_keys<S: State>(keys: [S.Identity], finishing: [Candidate<S>]) -> [S.Identity] {
+  last = finishing.last() else return keys
+  earlier = with_new_keys(keys, finishing[..finishing.size - 1])
+  if earlier.has(last.state.key()) { earlier } else { earlier + [last.state.key()] }
 }
