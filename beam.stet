@@ -4,8 +4,8 @@ pub module
 
 part candidates, enough, memory, routes
 part results/archive, results/shortlist, results/store
-part proofs/real_results, proofs/best_results, proofs/remembered_results, proofs/limited_results
-part proofs/settled_results, proofs/shortlisted_results
+part proofs/best_routes, proofs/building, proofs/full_pass, proofs/real_routes, proofs/remembering
+part proofs/turns, proofs/uncut_steps
 
 import ./count { add_count }
 import ./results/finalist { Finalist, is_among, listed, outranks, precedes }

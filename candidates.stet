@@ -202,48 +202,3 @@ spec fn are_listed<S: State>(
     }
   }
 }
-
-// Building the survivors doesn't change how many each group has.
-proof fn groups_are_kept<S: State>(live: [Sequence<S>], survivors: [Candidate<S>], limits: Limits) {
-  require live.size == survivors.size, survivors.size <= limits.width
-  require every at in 0..live.size { identical(live[at].state, survivors[at].state) }
-  require every group: S.Group { size_of_group_among(group, survivors) <= limits.per_group }
-  claim is_within(limits, live)
-}
-
-// Nor does it change why each of the other candidates was lost.
-proof fn reasons_are_kept<S: State>(
-  live: [Sequence<S>],
-  survivors: [Candidate<S>],
-  limits: Limits,
-  candidate: Candidate<S>,
-) {
-  require live.size == survivors.size
-  require every at in 0..live.size { live[at].outlook == survivors[at].outlook }
-  require every at in 0..live.size {
-    identical(live[at].state, survivors[at].state) and live[at].score == survivors[at].score
-  }
-
-  claim if has_match_among(candidate, survivors) {
-    has_match(live, candidate.state, candidate.score)
-  }
-
-  claim if has_rival_among(candidate, survivors) {
-    has_rival(live, candidate.state, candidate.outlook)
-  }
-
-  claim if has_no_room_among(candidate, survivors, limits) {
-    has_no_room_in_beam(live, limits, candidate.state, candidate.outlook)
-  }
-
-  // The group has as many members as it had.
-  prove size_of_group(candidate.state.group(), live)
-    == size_of_group_among(candidate.state.group(), survivors)
-}
-
-// A stable sort by score puts the first of the best results first.
-proof fn best_ranks_first<S: State>(ranked: [Sequence<S>], results: [Sequence<S>], best_at: Size) {
-  require keeps_ties(ranked, results, (a, b) => a.score > b.score), is_ranked_and_distinct(ranked)
-  require best_at < results.size, is_best_at(best_at, results)
-  claim identical(ranked.first(), some(results[best_at]))
-}

@@ -89,3 +89,9 @@ spec fn has_only_improved<S: State>(
 ) -> Bool {
   every key, earlier in before { after.get(key) is some(kept) and kept.score >= earlier.score }
 }
+
+proof fn keys_are_of_values<S: State>(by_key: Map<S.Identity, Sequence<S>>) {
+  require is_keyed(by_key)
+  claim identical(by_key.keys(), keys_of(by_key.values()))
+  claim by_key.values().all_distinct(found => found.state.key())
+}

@@ -175,3 +175,10 @@ spec fn with_new_keys<S: State>(keys: [S.Identity], finishing: [Candidate<S>]) -
   earlier = with_new_keys(keys, finishing[..finishing.size - 1])
   if earlier.has(last.state.key()) { earlier } else { earlier + [last.state.key()] }
 }
+
+// A stable sort by score puts the first of the best results first.
+proof fn best_ranks_first<S: State>(ranked: [Sequence<S>], results: [Sequence<S>], best_at: Size) {
+  require keeps_ties(ranked, results, (a, b) => a.score > b.score), is_ranked_and_distinct(ranked)
+  require best_at < results.size, is_best_at(best_at, results)
+  claim identical(ranked.first(), some(results[best_at]))
+}

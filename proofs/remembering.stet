@@ -1,5 +1,6 @@
-// The proof that a search which remembers, and drops nothing, has matched every route that
-// finishes. A repeat loses nothing, since its key was expanded earlier with at least its score.
+// The proofs about remembering. The main one is that a search which remembers, and drops nothing,
+// has matched every route that finishes. A repeat loses nothing, since its key was expanded earlier
+// with at least its score.
 
 part of beam
 
@@ -234,4 +235,23 @@ proof fn explored_routes_are_matched<S: State, E>(
       and keys_always_suffice(start, max_steps, expand) {
     matches_finished_routes(searched.results(), start, size, expand)
   }
+}
+
+// Beams that remember the same take out the same repeats.
+internal proof fn repeats_agree<S: State>(
+  one: Beam<S>,
+  other: Beam<S>,
+  extensions: [List<Extension<S>>],
+) {
+  require one.remembers_as(other)
+
+  spec unfinished = as_listed(one.live, extensions, false)
+
+  claim identical(fresh_among(unfinished, one.memory), fresh_among(unfinished, other.memory))
+
+  filter_same(
+    unfinished,
+    candidate => not recalls(one.memory, candidate.state, candidate.score),
+    candidate => not recalls(other.memory, candidate.state, candidate.score),
+  )
 }

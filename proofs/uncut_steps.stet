@@ -1,25 +1,6 @@
-// The proofs that limited results come from a step's candidates, and that limits which cut nothing
-// change nothing.
+// The proof that limits on the results change nothing in a step that cuts nothing.
 
 part of beam
-
-proof fn chosen_are_old_or_built<S: State>(
-  before: [Sequence<S>],
-  after: [Sequence<S>],
-  live: [Sequence<S>],
-  finishing: [Candidate<S>],
-  finished: [Sequence<S>],
-) {
-  require are_built_from(finished, live, finishing)
-  require every found in after {
-    any one in before + finished { identical(found, one) }
-  }
-
-  claim every found in after {
-    (any earlier in before { identical(found, earlier) })
-      or any candidate in finishing { is_built_from(found, live, candidate) }
-  }
-}
 
 // If every key has a result, then ordering them by their first finish just adds the new ones.
 proof fn keys_keep_their_order<S: State>(
@@ -47,12 +28,6 @@ spec fn lists_keys_of<S: State>(keys: [S.Identity], all: [Sequence<S>], size: In
     and (every at in 0..size { keys.has(all[at].state.key()) })
     and (every key in keys { first_with(key, all) < size })
     and every j in 0..keys.size, i in 0..j { first_with(keys[i], all) < first_with(keys[j], all) }
-}
-
-proof fn keys_are_of_values<S: State>(by_key: Map<S.Identity, Sequence<S>>) {
-  require is_keyed(by_key)
-  claim identical(by_key.keys(), keys_of(by_key.values()))
-  claim by_key.values().all_distinct(found => found.state.key())
 }
 
 proof fn new_keys_are_listed<S: State>(
@@ -116,25 +91,6 @@ proof fn tie_replaces_nothing<S: State>(
   }
 
   claim is_same_or_better(kept, before, live, finishing)
-}
-
-// Beams that remember the same take out the same repeats.
-internal proof fn repeats_agree<S: State>(
-  one: Beam<S>,
-  other: Beam<S>,
-  extensions: [List<Extension<S>>],
-) {
-  require one.remembers_as(other)
-
-  spec unfinished = as_listed(one.live, extensions, false)
-
-  claim identical(fresh_among(unfinished, one.memory), fresh_among(unfinished, other.memory))
-
-  filter_same(
-    unfinished,
-    candidate => not recalls(one.memory, candidate.state, candidate.score),
-    candidate => not recalls(other.memory, candidate.state, candidate.score),
-  )
 }
 
 // What `advance_with` claims of a step that cuts nothing leaves only one choice of results.
