@@ -184,7 +184,9 @@ pub fn search<S: State, E>(
     }
 
     spec before = beam
-    beam.advance_noting(expand, edit tally)
+    extensions = beam.expanded_by(expand)
+    tally.note(extensions)
+    beam.advance_with(extensions)
     proof children_are_real(before.live, origin, expand)
     proof explores_one_step_further(before, beam, origin, taken, max_steps, expand)
     proof if not remembers
@@ -293,7 +295,17 @@ pub fn Beam.advance<S: State, E>(edit self, expand: fn(S) -> List<Extension<S>> 
     has_lost_nothing(old self, self, expand)
   }
 
-  @advance_with(@live.map(parent => expand(parent.state)))
+  @advance_with(@expanded_by(expand))
+}
+
+// Returns a list of extensions for each live sequence.
+fn Beam.expanded_by<S: State, E>(
+  self,
+  expand: fn(S) -> List<Extension<S>> fails E,
+) -> List<List<Extension<S>>> fails E {
+  claim if succeeds { result.size == @live.size }
+
+  @live.map(parent => expand(parent.state))
 }
 
 // Takes one step, given a list of extensions for each of `live`, in the same order. That suits a
