@@ -203,11 +203,6 @@ spec fn Shortlist.results(self) -> [Sequence<S>] {
   sequences_of(oldest_key_first(@standings.members()))
 }
 
-// The limits of a beam that has as much room as the results do.
-pub spec fn room_of(limits: ResultLimits) -> Limits {
-  Limits { width: limits.total, per_group: limits.per_group }
-}
-
 // Going through `finished` from best to worst keeps just these, and cuts that many.
 spec fn is_shortlist<S: State>(
   kept: [Sequence<S>],
