@@ -14,7 +14,7 @@ import ./results/lineup { Lineup, is_in_turn, lists_each_key_in_order, two_sorts
 import ./results/standings { Standings, has_no_room_in_standings, is_in_the_way }
 import ./selection {
   Candidate, Contender, Selection, best_first, has_match_among, has_no_room_among, has_rival_among,
-  is_ranked_without_duplicates, rank_of, select, size_of_group_among, verdict_on,
+  is_accounted_for, is_ranked_without_duplicates, rank_of, select, size_of_group_among, verdict_on,
 }
 import ./sequence { starting_at }
 import ./state
@@ -141,8 +141,8 @@ pub fn Beam.new(
   }
 }
 
-// Takes one step. It calls `expand` once for each live sequence, best first, and a sequence that
-// gets no extensions is a dead end. If the step fails, the beam is left as it was.
+// Takes one step. It calls `expand` once for each live sequence, best outlook first, and a sequence
+// that gets no extensions is a dead end. If the step fails, the beam is left as it was.
 pub fn Beam.advance<S: State, E>(edit self, expand: fn(S) -> List<Extension<S>> fails E)
     fails ScoreOverflow | E {
   claim fails == any parent in old @live { fails_at(parent, expand) }
@@ -298,30 +298,12 @@ pub fn Beam.advance_with(edit self, take extensions: List<List<Extension<S>>>) f
   (merged_results, cut) = @store.keep(@live, finishing)
   @merged = add_count(@merged, merged_results)
   @dropped.cut = add_count(@dropped.cut, cut)
+
   (fresh, repeats) = without_repeats(@memory, continuing)
   spec contenders = fresh
   Selection { survivors, merged, dropped } = select(fresh, @limits)
   spec kept = survivors
   @live = all_built(@live, survivors)
-
-  // The package's own types don't need this step, but a user's may (slow/user_types.sh).
-  proof groups_are_kept(@live, kept, @limits)
-
-  // The same goes for this one.
-  prove every candidate in contenders {
-    is_kept_or_dropped(
-      @live,
-      @limits,
-      dropped.total(),
-      candidate.state,
-      candidate.score,
-      candidate.outlook,
-    )
-  } by {
-    // Without the lemma, it would take a search that depends on the user's `key` and `group`.
-    reasons_are_kept(@live, kept, @limits, candidate)
-  }
-
   if @remembers { memorize(edit @memory, @live) }
   @steps = add_count(@steps, 1)
   @repeats = add_count(@repeats, repeats)
@@ -329,6 +311,9 @@ pub fn Beam.advance_with(edit self, take extensions: List<List<Extension<S>>>) f
   @dropped.by_width = add_count(@dropped.by_width, dropped.by_width)
   @dropped.by_group = add_count(@dropped.by_group, dropped.by_group)
   @dropped.by_estimate = add_count(@dropped.by_estimate, dropped.by_estimate)
+
+  // The package's own types don't need this step, but a user's may (slow/user_types.sh).
+  proof selection_is_kept(@live, kept, contenders, dropped, @limits)
 }
 
 // Returns the best sequence that has finished with each key, best first, apart from any that were

@@ -460,7 +460,7 @@ pub fn read_any(searched: Beam<Sample>) -> (Bool, List<List<Int>>, Int?) {
 pub fn advance_watched(edit searched: Beam<Sample>, moves: Moves, edit asked: List<Sample>) {
   require asked.is_empty()
 
-  // `expand` is called once for each live sequence, best first. A failure only cuts that short.
+  // `expand` is called once for each live sequence, best outlook first, unless a call fails.
   spec states = (old searched.live).map(parent => parent.state)
 
   claim if succeeds { asked == states }

@@ -173,7 +173,7 @@ internal fn select<C: Contender>(take candidates: List<C>, limits: Limits) -> Se
       }
     }
 
-    // The same goes for these.
+    // No candidate so far is left without a reason. A user's types may need these steps to show it.
     prove is_accounted_for(ranked[at], survivors, dropped, limits)
     prove every earlier in ranked[..at] {
       is_accounted_for(earlier, survivors, dropped, limits)

@@ -2,6 +2,34 @@
 
 part of beam
 
+// The new beam is within its limits, and has a reason for the loss of each candidate.
+proof fn selection_is_kept<S: State>(
+  live: [Sequence<S>],
+  survivors: [Candidate<S>],
+  entrants: [Candidate<S>],
+  dropped: Dropped,
+  limits: Limits,
+) {
+  require live.size == survivors.size, survivors.size <= limits.width
+  require every at in 0..live.size { live[at].outlook == survivors[at].outlook }
+  require every at in 0..live.size {
+    identical(live[at].state, survivors[at].state) and live[at].score == survivors[at].score
+  }
+
+  require every group: S.Group { size_of_group_among(group, survivors) <= limits.per_group }
+  require every entrant in entrants { is_accounted_for(entrant, survivors, dropped, limits) }
+  claim is_within(limits, live)
+  claim every entrant in entrants {
+    is_kept_or_dropped(live, limits, dropped.total(), entrant.state, entrant.score, entrant.outlook)
+  } by {
+    // Without the lemma, it would take a search that depends on the user's `key` and `group`.
+    reasons_are_kept(live, survivors, limits, entrant)
+  }
+
+  // Without this lemma, some users' types would need a long search to count a group.
+  groups_are_kept(live, survivors, limits)
+}
+
 // Building the survivors doesn't change how many each group has.
 proof fn groups_are_kept<S: State>(live: [Sequence<S>], survivors: [Candidate<S>], limits: Limits) {
   require live.size == survivors.size, survivors.size <= limits.width
