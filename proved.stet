@@ -1,9 +1,12 @@
-// The harms that a user must never meet, stated through the package's public calls. This file is
-// only here for its proofs, and the package's users can't import it.
+// The harms that a user must never meet, stated through the package's public calls, and in the
+// order of the rules in NOTES.md. This file is only here for its proofs, and the package's users
+// can't import it.
 
 // This covers all of the package. In beam.stet, it would make each user's release prove the
 // package's claims again.
 must only panic explicitly
+
+part proofs/by_hand, proofs/samples
 
 import ./beam {
   Beam, Extension, Limit, Limits, Outcome, ResultLimits, Sequence, State, depth_of, has_match,
@@ -12,286 +15,9 @@ import ./beam {
 import ./count
 import ./sequence
 
-// Generic code is proved for the types that it's given. This one's key and group are unrelated, and
-// neither says all that there is to say about it.
-pub data Sample { id: Int, family: Int, rest: Int }
+// Harm 1: A good sequence is lost unfairly or in silence, or a limit is exceeded.
 
-Sample is State {
-  Label = Int
-  fn key(self) -> Int { @id }
-  fn group(self) -> Int { @family }
-}
-
-pub data Unknown {}
-
-// Any extensions, or a failure, for any state.
-pub type Moves = Map<Sample, List<Extension<Sample>>>
-
-fn moves_from(moves: Moves, sample: Sample) -> List<Extension<Sample>> {
-  moves.get(sample) else fail Unknown {}
-}
-
-fn offers_to(searched: Beam<Sample>, moves: Moves) -> List<List<Extension<Sample>>> {
-  searched.live.map(parent => moves_from(moves, parent.state))
-}
-
-// The claims of `advance_with` say exactly what a step does. These two change a beam in no other
-// way, so those rules hold for `advance` and `search`, which are proved to be the same as them.
-fn advance_by_hand(edit searched: Beam<Sample>, moves: Moves) {
-  claim never panics except [count.add_count]
-  claim terminates
-
-  searched.advance_with(offers_to(searched, moves))
-}
-
-fn search_by_hand(
-  start: Sample,
-  limits: Limits,
-  max_steps: Size,
-  moves: Moves,
-  result_limits: ResultLimits?,
-  remembers: Bool,
-  enough: Limit?,
-) -> Outcome<Sample> {
-  claim never panics except [count.add_count]
-  claim terminates
-
-  spec first = Beam.new(start, limits, result_limits, remembers)
-
-  // The outcome depends only on how far it went. Without `enough`, only a step can fail it.
-  claim if succeeds {
-    after_steps(first, moves, depth_of(result, max_steps)) is some(last)
-      and identical(result, last.outcome())
-  }
-
-  claim if enough is none and succeeds { depth_of(result, max_steps) == max_steps }
-  claim if enough is none and after_steps(first, moves, max_steps) is not none { succeeds }
-
-  // It never stops early with too few results, unless some were cut.
-  claim if succeeds and enough is some(wanted) and depth_of(result, max_steps) < max_steps {
-    result.finished.size >= wanted or result.dropped.cut > 0
-  }
-
-  // Nor does it ever take a step when it already has enough.
-  claim if succeeds and enough is some(wanted) {
-    every steps in 0..depth_of(result, max_steps) {
-      may_go_on(after_steps(first, moves, steps), wanted)
-    }
-  }
-
-  var searched = Beam.new(start, limits, result_limits, remembers), found = Set<Int>()
-  for taken in 0..max_steps {
-    invariant identical(after_steps(first, moves, taken), some(searched))
-    invariant every sequence in searched.live { sequence.size == taken }
-    invariant if enough is some(wanted) {
-      has_counted(found, searched)
-        and every steps in 0..taken { may_go_on(after_steps(first, moves, steps), wanted) }
-    }
-
-    proof if enough is not none { counts_agree(found, searched) }
-    prove every later in taken..max_steps {
-      if searched.live.is_empty() { identical(after_steps(first, moves, later), some(searched)) }
-    } by {
-      stays_put(first, moves, taken, later)
-    }
-
-    proof stays_put(first, moves, taken, max_steps)
-    proof stays_failed(first, moves, taken + 1, max_steps)
-    if searched.live.is_empty() { break }
-    if enough is some(wanted) and found.size >= wanted { break }
-    lists = offers_to(searched, moves)
-    spec found_before = found
-    spec before = searched
-    spec offers = lists
-    if enough is not none { add_finished_ids(edit found, lists) }
-    searched.advance_with(lists)
-    proof if enough is not none and searched.dropped.cut == 0 {
-      prove every earlier in before.results() {
-        has_match(searched.results(), earlier.state, earlier.score)
-      }
-
-      prove every id in found_before { has_result(searched, id) }
-      prove every parent, offered in offers {
-        every extension in offered {
-          if extension.is_finished { has_result(searched, extension.state.id) }
-        }
-      }
-    }
-  }
-
-  searched.outcome()
-}
-
-fn add_finished_ids(edit found: Set<Int>, lists: [List<Extension<Sample>>]) {
-  claim every id: Int {
-    found.has(id)
-      == ((old found).has(id) or any offered in lists {
-        any extension in offered { extension.is_finished and extension.state.id == id }
-      })
-  }
-
-  for offered in lists {
-    for extension in offered {
-      if extension.is_finished { found.add(extension.state.id) }
-    }
-  }
-}
-
-// Each result's id has been found, and unless something was cut, no other has.
-spec fn has_counted(found: Set<Int>, searched: Beam<Sample>) -> Bool {
-  (every kept in searched.results() { found.has(kept.state.id) })
-    and if searched.dropped.cut == 0 {
-      every id in found { has_result(searched, id) }
-    }
-}
-
-spec fn has_result(searched: Beam<Sample>, id: Int) -> Bool {
-  any kept in searched.results() { kept.state.id == id }
-}
-
-proof fn counts_agree(found: Set<Int>, searched: Beam<Sample>) {
-  require has_counted(found, searched)
-  claim searched.results().size <= found.size
-  claim if searched.dropped.cut == 0 { searched.results().size == found.size }
-
-  pigeonhole(searched.results(), kept => kept.state.id, found.keys())
-  if searched.dropped.cut == 0 {
-    pigeonhole(found.keys(), id => id, searched.results().map(kept => kept.state.id))
-  }
-}
-
-// The beam has too few results, or else has nothing to expand.
-spec fn may_go_on(reached: Beam<Sample>?, enough: Limit) -> Bool {
-  reached is some(searched) and (searched.results().size < enough or searched.live.is_empty())
-}
-
-// The beam after that many steps, or none if one of them fails.
-spec fn after_steps(first: Beam<Sample>, moves: Moves, steps: Int) -> Beam<Sample>? {
-  if steps <= 0 { return first }
-  stepped(try after_steps(first, moves, steps - 1), moves)
-}
-
-fn stepped(before: Beam<Sample>, moves: Moves) -> Beam<Sample>? {
-  var searched = copy before
-  if searched.live.is_empty() { return searched }
-  searched.advance_with(offers_to(searched, moves)) catch _ { return none }
-  searched
-}
-
-proof fn stays_put(first: Beam<Sample>, moves: Moves, taken: Size, later: Size) {
-  require taken <= later
-  decreases later
-  claim if after_steps(first, moves, taken) is some(searched) and searched.live.is_empty() {
-    identical(after_steps(first, moves, later), some(searched))
-  }
-
-  if taken < later { stays_put(first, moves, taken, later - 1) }
-}
-
-proof fn stays_failed(first: Beam<Sample>, moves: Moves, taken: Size, later: Size) {
-  require taken <= later
-  decreases later
-  claim if after_steps(first, moves, taken) is none { after_steps(first, moves, later) is none }
-
-  if taken < later { stays_failed(first, moves, taken, later - 1) }
-}
-
-// A search that stops early gives just what it would without `enough`, had its steps run out there.
-// That goes for `search` too, which is proved to be the same as `search_by_hand`.
-pub proof fn stopping_is_running_out(
-  start: Sample,
-  limits: Limits,
-  max_steps: Size,
-  moves: Moves,
-  result_limits: ResultLimits?,
-  remembers: Bool,
-  enough: Limit?,
-) {
-  claim if search_by_hand(
-    start, limits, max_steps, moves, result_limits, remembers, enough,
-  ) returns early {
-    depth = depth_of(early, max_steps)
-    (if search_by_hand(start, limits, depth, moves, result_limits, remembers, none) returns short {
-      identical(early, short)
-    }) and not (search_by_hand(start, limits, depth, moves, result_limits, remembers, none) fails)
-  }
-}
-
-// This has search's own claims proved for any moves.
-pub fn search_any(
-  start: Sample,
-  limits: Limits,
-  max_steps: Size,
-  moves: Moves,
-  result_limits: ResultLimits?,
-  remembers: Bool,
-  enough: Limit?,
-) -> Outcome<Sample> {
-  claim same as search_by_hand
-  claim never panics except [count.add_count]
-  claim terminates
-
-  beam.search(
-    start,
-    limits,
-    max_steps,
-    sample => moves_from(moves, sample),
-    result_limits,
-    remembers,
-    enough,
-  )
-}
-
-// It may give any extensions for a state, or none, and needn't give the same ones twice.
-pub port Scorer {
-  score(sample: Sample) -> List<Extension<Sample>>?
-}
-
-fn cached_moves(edit cache: Moves, sample: Sample) -> List<Extension<Sample>> {
-  cache.get_or_insert_by(sample, () => Scorer.score(sample) else fail Unknown {})
-}
-
-// This has search's own claims proved for moves that edit something and use a port. It leaves out
-// those that call `expand`, so no rule that doesn't depend on the moves may be tied to one.
-pub fn search_with_effects(
-  start: Sample,
-  limits: Limits,
-  max_steps: Size,
-  edit cache: Moves,
-  result_limits: ResultLimits?,
-  remembers: Bool,
-  enough: Limit?,
-) -> Outcome<Sample> {
-  // No sequence has more steps than were allowed.
-  claim if succeeds {
-    every found in result.finished + result.unfinished { found.size <= max_steps }
-  }
-
-  // One that's unfinished has had them all, unless some number of results is enough.
-  claim if succeeds and enough is none {
-    every found in result.unfinished { found.size == max_steps }
-  }
-
-  beam.search(
-    start,
-    limits,
-    max_steps,
-    sample => cached_moves(edit cache, sample),
-    result_limits,
-    remembers,
-    enough,
-  )
-}
-
-// The same goes for a beam that's stepped by hand.
-pub fn advance_with_effects(edit searched: Beam<Sample>, edit cache: Moves) {
-  claim if succeeds {
-    beam.have_sizes((old searched).steps_taken() + 1, searched.live, searched.finished())
-  }
-
-  searched.advance(sample => cached_moves(edit cache, sample))
-}
-
+// This has the claims of `advance` proved for any moves, along with those below.
 pub fn advance_any(edit searched: Beam<Sample>, moves: Moves) {
   claim same as advance_by_hand
   claim never panics except [count.add_count]
@@ -352,43 +78,41 @@ spec fn is_wronged(results: [Sequence<Sample>], reached: Sample, score: Int) -> 
     and not has_match(results, reached, score)
 }
 
-// Takes any steps with a beam that remembers, and carries on after those that fail. Returns the
-// beam, and all that has been live in it, from the start onward.
-pub fn remember_any(
+// This has search's own claims proved for any moves, and shows that it takes just such steps.
+pub fn search_any(
   start: Sample,
   limits: Limits,
+  max_steps: Size,
+  moves: Moves,
   result_limits: ResultLimits?,
-  rounds: [Moves],
-) -> (Beam<Sample>, List<Sequence<Sample>>) {
-  // No key is live again unless its score is higher than it ever was there before.
-  claim only_returns_higher(result.1)
+  remembers: Bool,
+  enough: Limit?,
+) -> Outcome<Sample> {
+  claim same as search_by_hand
+  claim never panics except [count.add_count]
+  claim terminates
 
-  // The beam remembers all that has been live, and nothing else.
-  claim remembers_just(result.0, result.1)
-
-  var searched = Beam.new(start, limits, result_limits, remembers: true)
-  var past = copy searched.live
-  for moves in rounds {
-    invariant searched.remembers and remembers_just(searched, past)
-
-    searched.advance(sample => moves_from(moves, sample)) catch _ { continue }
-    past.extend(searched.live)
-  }
-
-  (searched, past)
+  beam.search(
+    start,
+    limits,
+    max_steps,
+    sample => moves_from(moves, sample),
+    result_limits,
+    remembers,
+    enough,
+  )
 }
 
-pub spec fn only_returns_higher(past: [Sequence<Sample>]) -> Bool {
-  every j in 0..past.size, i in 0..j {
-    if past[i].state.id == past[j].state.id { past[i].score < past[j].score }
+// The results never exceed the limits that were given for them.
+pub proof fn results_fit(searched: Beam<Sample>) {
+  claim if searched.result_limits is some(limits) {
+    searched.finished().size <= limits.total and every family: Int {
+      searched.finished().count(found => found.state.family == family) <= limits.per_group
+    }
   }
 }
 
-pub spec fn remembers_just(searched: Beam<Sample>, past: [Sequence<Sample>]) -> Bool {
-  every reached: Sample, score: Int {
-    searched.has_had(reached, score) == has_match(past, reached, score)
-  }
-}
+// Harm 2: Limits on the results change where a search goes.
 
 // Takes the same step in a beam that may limit its results, and in one that doesn't.
 pub fn advance_both(
@@ -438,23 +162,114 @@ pub spec fn are_twins(limited: Beam<Sample>, plain: Beam<Sample>) -> Bool {
     }
 }
 
-// The results never exceed the limits that were given for them.
-pub proof fn results_fit(searched: Beam<Sample>) {
-  claim if searched.result_limits is some(limits) {
-    searched.finished().size <= limits.total and every family: Int {
-      searched.finished().count(found => found.state.family == family) <= limits.per_group
-    }
+// Harm 3: A beam that remembers goes back to a key for no gain, or avoids one that it never had.
+
+// Takes any steps with a beam that remembers, and carries on after those that fail. Returns the
+// beam, and all that has been live in it, from the start onward.
+pub fn remember_any(
+  start: Sample,
+  limits: Limits,
+  result_limits: ResultLimits?,
+  rounds: [Moves],
+) -> (Beam<Sample>, List<Sequence<Sample>>) {
+  // No key is live again unless its score is higher than it ever was there before.
+  claim only_returns_higher(result.1)
+
+  // The beam remembers all that has been live, and nothing else.
+  claim remembers_just(result.0, result.1)
+
+  var searched = Beam.new(start, limits, result_limits, remembers: true)
+  var past = copy searched.live
+  for moves in rounds {
+    invariant searched.remembers and remembers_just(searched, past)
+
+    searched.advance(sample => moves_from(moves, sample)) catch _ { continue }
+    past.extend(searched.live)
+  }
+
+  (searched, past)
+}
+
+pub spec fn only_returns_higher(past: [Sequence<Sample>]) -> Bool {
+  every j in 0..past.size, i in 0..j {
+    if past[i].state.id == past[j].state.id { past[i].score < past[j].score }
   }
 }
 
-// Reads a beam's results, by way of each of the calls that do that.
-pub fn read_any(searched: Beam<Sample>) -> (Bool, List<List<Int>>, Int?) {
-  claim never panics
-  claim terminates
-
-  outcome = searched.outcome()
-  (outcome.has_dropped(), outcome.finished.map(found => found.labels()), searched.best()?.score)
+pub spec fn remembers_just(searched: Beam<Sample>, past: [Sequence<Sample>]) -> Bool {
+  every reached: Sample, score: Int {
+    searched.has_had(reached, score) == has_match(past, reached, score)
+  }
 }
+
+// Harm 4: Stopping at `enough` changes the outcome. That it stops neither too soon nor too late is
+// claimed by `search_by_hand`.
+
+// A search that stops early gives just what it would without `enough`, had its steps run out there.
+// That goes for `search` too, which is proved to be the same as `search_by_hand`.
+pub proof fn stopping_is_running_out(
+  start: Sample,
+  limits: Limits,
+  max_steps: Size,
+  moves: Moves,
+  result_limits: ResultLimits?,
+  remembers: Bool,
+  enough: Limit?,
+) {
+  claim if search_by_hand(
+    start, limits, max_steps, moves, result_limits, remembers, enough,
+  ) returns early {
+    depth = depth_of(early, max_steps)
+    (if search_by_hand(start, limits, depth, moves, result_limits, remembers, none) returns short {
+      identical(early, short)
+    }) and not (search_by_hand(start, limits, depth, moves, result_limits, remembers, none) fails)
+  }
+}
+
+// Harm 5: A sequence has too many steps, if the moves edit something or use a port.
+
+// This has search's own claims proved for moves that edit something and use a port. It leaves out
+// those that call `expand`, so no rule that doesn't depend on the moves may be tied to one.
+pub fn search_with_effects(
+  start: Sample,
+  limits: Limits,
+  max_steps: Size,
+  edit cache: Moves,
+  result_limits: ResultLimits?,
+  remembers: Bool,
+  enough: Limit?,
+) -> Outcome<Sample> {
+  // No sequence has more steps than were allowed.
+  claim if succeeds {
+    every found in result.finished + result.unfinished { found.size <= max_steps }
+  }
+
+  // One that's unfinished has had them all, unless some number of results is enough.
+  claim if succeeds and enough is none {
+    every found in result.unfinished { found.size == max_steps }
+  }
+
+  beam.search(
+    start,
+    limits,
+    max_steps,
+    sample => cached_moves(edit cache, sample),
+    result_limits,
+    remembers,
+    enough,
+  )
+}
+
+// With such moves, a beam that's stepped by hand has no sequence with more steps than it took.
+pub fn advance_with_effects(edit searched: Beam<Sample>, edit cache: Moves) {
+  claim if succeeds {
+    beam.have_sizes((old searched).steps_taken() + 1, searched.live, searched.finished())
+  }
+
+  searched.advance(sample => cached_moves(edit cache, sample))
+}
+
+// Harm 6: `expand` is called twice for a sequence, or out of turn, or not at all.
 
 // Takes a step, and adds each state that `expand` is called with to `asked`.
 pub fn advance_watched(edit searched: Beam<Sample>, moves: Moves, edit asked: List<Sample>) {
@@ -470,6 +285,17 @@ pub fn advance_watched(edit searched: Beam<Sample>, moves: Moves, edit asked: Li
     asked.push(sample)
     moves_from(moves, sample)
   })
+}
+
+// Harm 7: The package panics or hangs. `advance_any` and `search_any` rule that out for steps.
+
+// Reads a beam's results, by way of each of the calls that do that.
+pub fn read_any(searched: Beam<Sample>) -> (Bool, List<List<Int>>, Int?) {
+  claim never panics
+  claim terminates
+
+  outcome = searched.outcome()
+  (outcome.has_dropped(), outcome.finished.map(found => found.labels()), searched.best()?.score)
 }
 
 // The claims above allow `add_count` to panic. It only does once a count would pass 2^56.
