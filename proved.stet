@@ -15,7 +15,7 @@ import ./beam {
 import ./count
 import ./sequence
 
-// Harm 1: A good sequence is lost unfairly or in silence, or a limit is exceeded.
+// Harm: A good sequence is lost unfairly or in silence, or a limit is exceeded.
 
 // This has the claims of `advance` proved for any moves, along with those below.
 pub fn advance_any(edit searched: Beam<Sample>, moves: Moves) {
@@ -112,7 +112,7 @@ pub proof fn results_fit(searched: Beam<Sample>) {
   }
 }
 
-// Harm 2: Limits on the results change where a search goes.
+// Harm: Limits on the results change where a search goes.
 
 // Takes the same step in a beam that may limit its results, and in one that doesn't.
 pub fn advance_both(
@@ -162,7 +162,7 @@ pub spec fn are_twins(limited: Beam<Sample>, plain: Beam<Sample>) -> Bool {
     }
 }
 
-// Harm 3: A beam that remembers goes back to a key for no gain, or avoids one that it never had.
+// Harm: A beam that remembers goes back to a key for no gain, or avoids one that it never had.
 
 // Takes any steps with a beam that remembers, and carries on after those that fail. Returns the
 // beam, and all that has been live in it, from the start onward.
@@ -202,7 +202,7 @@ pub spec fn remembers_just(searched: Beam<Sample>, past: [Sequence<Sample>]) -> 
   }
 }
 
-// Harm 4: Stopping at `enough` changes the outcome. That it stops neither too soon nor too late is
+// Harm: Stopping at `enough` changes the outcome. That it stops neither too soon nor too late is
 // claimed by `search_by_hand`.
 
 // A search that stops early gives just what it would without `enough`, had its steps run out there.
@@ -226,7 +226,7 @@ pub proof fn stopping_is_running_out(
   }
 }
 
-// Harm 5: A sequence has too many steps, if the moves edit something or use a port.
+// Harm: A sequence has too many steps, if the moves edit something or use a port.
 
 // This has search's own claims proved for moves that edit something and use a port. It leaves out
 // those that call `expand`, so no rule that doesn't depend on the moves may be tied to one.
@@ -269,7 +269,7 @@ pub fn advance_with_effects(edit searched: Beam<Sample>, edit cache: Moves) {
   searched.advance(sample => cached_moves(edit cache, sample))
 }
 
-// Harm 6: `expand` is called twice for a sequence, or out of turn, or not at all.
+// Harm: `expand` is called twice for a sequence, or out of turn, or not at all.
 
 // Takes a step, and adds each state that `expand` is called with to `asked`.
 pub fn advance_watched(edit searched: Beam<Sample>, moves: Moves, edit asked: List<Sample>) {
@@ -287,7 +287,7 @@ pub fn advance_watched(edit searched: Beam<Sample>, moves: Moves, edit asked: Li
   })
 }
 
-// Harm 7: The package panics or hangs. `advance_any` and `search_any` rule that out for steps.
+// Harm: The package panics or hangs. `advance_any` and `search_any` rule that out for steps.
 
 // Reads a beam's results, by way of each of the calls that do that.
 pub fn read_any(searched: Beam<Sample>) -> (Bool, List<List<Int>>, Int?) {
