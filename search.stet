@@ -89,6 +89,8 @@ pub fn search<S: State, E>(
   spec var depth = max_steps
   for taken in 0..max_steps {
     invariant beam.steps == taken
+
+    // Each sequence so far, live or finished, follows a real route.
     invariant every found in beam.live { is_real(found, origin, false, expand) }
     invariant every found in beam.results() { is_real(found, origin, true, expand) }
     invariant if not remembers

@@ -417,8 +417,12 @@ proof fn fate_is_clear<S: State>(
 
   // The package's own types don't need all these steps, but a user's may (slow/user_types.sh).
   prove has_stand_in(one, members) == (is_among(one, behind) or has_match_among(one, ahead))
+
+  // It can't be ahead of itself.
   prove is_among(one, members) == is_among(one, behind)
   counts_are_split(one, ahead, behind, room)
+
+  // A member had room at its turn, and its key was free.
   prove if is_among(one, behind) { has_room and not has_match_among(one, ahead) }
 }
 

@@ -200,6 +200,8 @@ proof fn is_admitted_in_turn<S: State>(
 
   earlier = turn.others + [turn.finalist]
   prove is_permutation(members + waiting, turn.members + earlier)
+
+  // Any that it unseated come after it, as the others that are waiting did.
   prove leads(turn.finalist, waiting)
 
   prove every lost in losses.cut {
