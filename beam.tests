@@ -109,7 +109,9 @@ const to_town = "S: inn -1, mill -2, pond -3; inn: town! -9; mill: town! -2"
 const with_a_cycle = "{to_town}; pond: pond -1"
 
 test "a narrow search ends when its beam empties, and says that it dropped something" {
-  outcome = run(with_a_cycle, width: 1, max_steps: 1 << 56).outcome
+  // A thorough run damages the roads that `run` is given, which could leave this search in a cycle.
+  var recorder = Recorder { roads: with_a_cycle }
+  outcome = search(start, wide(1), 1 << 56, place => recorder.expand(place))
   expect described(outcome.finished) == "inn>town -10" and outcome.unfinished.is_empty()
   expect outcome.has_dropped()
 }
